@@ -1,0 +1,47 @@
+// Exact counts and totals. Every number in a notice comes from these.
+
+import ./scoring { Amount, Score }
+
+pub data Tally {
+  scored: Size = 0,  // The cases whose outcomes are known.
+  missing: Size = 0,
+  capped: Size = 0,  // These are among the scored cases.
+  total: i128 = 0,   // The sum of the scored cases' errors, in thousandths.
+}
+
+pub fn Tally.add(edit self, score: Score) {
+  // A missing outcome is counted as missing, and can't move a mean.
+  claim if score is :missing {
+    @missing == old @missing + 1 and @scored == old @scored and @total == old @total
+  } else {
+    @missing == old @missing and @scored == old @scored + 1
+  }
+
+  match score {
+    :missing => @missing += 1
+    :exact(error) | :capped(error) => {
+      @scored += 1
+      @total += error
+    }
+  }
+
+  if score is :capped(_) { @capped += 1 }
+}
+
+pub fn Tally.plus(self, other: Tally) -> Tally {
+  Tally {
+    scored: @scored + other.scored,
+    missing: @missing + other.missing,
+    capped: @capped + other.capped,
+    total: @total + other.total,
+  }
+}
+
+// Returns the mean of the scored cases' errors, to the nearest thousandth, with halves rounded up.
+pub fn Tally.mean_error(self) -> Amount? {
+  claim (result is none) == (@scored == 0)
+  claim if result is some(mean) { -@scored < 2 * (mean.units * @scored - @total) <= @scored }
+
+  if @scored == 0 { return none }
+  Amount.units(Int((2 * @total + @scored).floor_div(2 * @scored)))
+}
