@@ -1,0 +1,82 @@
+fn cases(count: Size, mean: Int) -> Tally {
+  Tally { scored: count, total: i128(count) * mean * 1000 }
+}
+
+test "worse predictions on the same mix are all within" {
+  easy = Category { before: cases(80, 2), after: cases(40, 3) }
+  hard = Category { before: cases(20, 10), after: cases(10, 15) }
+  expect split(1.8, [easy, hard]) == Contributions { within: 1.8, mix: 0 }
+}
+
+test "more hard cases with the same errors are all mix" {
+  easy = Category { before: cases(80, 2), after: cases(20, 2) }
+  hard = Category { before: cases(20, 10), after: cases(80, 10) }
+  expect split(4.8, [easy, hard]) == Contributions { within: 0, mix: 4.8 }
+}
+
+test "every category can improve while the overall error rises" {
+  easy = Category { before: cases(80, 2), after: cases(20, 1) }
+  hard = Category { before: cases(20, 10), after: cases(80, 8) }
+  expect split(3, [easy, hard]) == Contributions { within: -1.5, mix: 4.5 }
+}
+
+test "a category that comes or goes is mix" {
+  gone = Category { before: cases(50, 2), after: Tally {} }
+  new = Category { before: Tally {}, after: cases(70, 9) }
+  expect split(7, [gone, new]) == Contributions { within: 0, mix: 7 }
+}
+
+test "a category whose outcomes go missing hasn't improved" {
+  easy = Category { before: cases(50, 2), after: cases(50, 2) }
+  hard = Category { before: cases(50, 10), after: Tally { missing: 50 } }
+  unknown = Category { before: Tally { missing: 9 }, after: Tally { missing: 90 } }
+  expect split(-4, [easy, hard, unknown]) == Contributions { within: 0, mix: -4 }
+}
+
+test "what rounding leaves over doesn't go to a cause that played no part" {
+  // The means are 0.0004 and 0.0006, which are reported as 0.000 and 0.001.
+  only = Category { before: Tally { scored: 10, total: 4 }, after: Tally { scored: 10, total: 6 } }
+  expect split(0.001, [only]) == Contributions { within: 0.001, mix: 0 }
+}
+
+test "a quadrillion of the largest errors fit" {
+  (count, error) = (1_000_000_000_000_000, 1_000_000_000_000)
+  only = Category { before: cases(count, 0), after: cases(count, error) }
+  expect split(1_000_000_000_000, [only]) == Contributions { within: 1_000_000_000_000, mix: 0 }
+}
+
+data Sample { count: u8, total: u32 }
+
+fn Sample.tally(self) -> Tally {
+  if @count == 0 { Tally {} } else { Tally { scored: @count, total: @total } }
+}
+
+test "each contribution is close to the textbook's" (samples: List<(Sample, Sample)>) {
+  categories = samples.map(((a, b)) => Category { before: a.tally(), after: b.tally() })
+  old_count = F64(categories.sum(category => category.before.scored))
+  new_count = F64(categories.sum(category => category.after.scored))
+  if old_count == 0.0 or new_count == 0.0 { return }
+
+  var within = 0.0, mix = 0.0
+  for (a, b) in samples {
+    (old_share, new_share) = (F64(a.count) / old_count, F64(b.count) / new_count)
+    (old_mean, new_mean) = (F64(a.total) / F64(a.count), F64(b.total) / F64(b.count))
+    if a.count > 0 and b.count > 0 {
+      within += (new_mean - old_mean) * (old_share + new_share) / 2.0
+      mix += (new_share - old_share) * (old_mean + new_mean) / 2.0
+    } else if a.count > 0 {
+      mix -= old_share * old_mean
+    } else if b.count > 0 {
+      mix += new_share * new_mean
+    }
+  }
+
+  before = F64(categories.sum(category => Int(category.before.total))) / old_count
+  after = F64(categories.sum(category => Int(category.after.total))) / new_count
+  change = (after.round() - before.round()).to_int() else panic("the means are finite")
+  found = split(Amount.units(change), categories)
+
+  // Three roundings, of the two means and of one contribution, are each within half a thousandth.
+  expect (F64(found.within.units) - within).abs() <= 1.501
+  expect (F64(found.mix.units) - mix).abs() <= 1.501
+}
