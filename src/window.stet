@@ -1,0 +1,52 @@
+// Keeps the recent cases in buckets that double in size as they age.
+
+import ./bucket { Bucket }
+import ./scoring { Score }
+
+// The window is searched each time a bucket fills, so a smaller one would cost more for each case.
+const smallest_bucket = 16
+
+// With this many of each size, no merged bucket is more than about an eighth of its own age.
+const buckets_per_size = 16
+
+pub type Window {
+  pub readonly full: List<Bucket> = [],  // The oldest is first.
+  pub readonly filling: Bucket = Bucket { first_case: 0 },
+}
+
+pub fn Window.new() -> Window { Window {} }
+
+// Returns true if this case filled a bucket.
+pub fn Window.add(edit self, score: Score, category: Str) -> Bool {
+  @filling.add(score, category)
+  if @filling.case_count() < smallest_bucket { return false }
+
+  next = Bucket { first_case: @filling.end() }
+  @full.push(replace(edit @filling, next))
+  @compress()
+  true
+}
+
+// Wherever a size has one bucket too many, merges its two oldest.
+fn Window.compress(edit self) {
+  var newest = @full.size - 1
+  while newest >= buckets_per_size {
+    oldest = newest - buckets_per_size
+    if @full[oldest].case_count() != @full[newest].case_count() { return }
+    @merge_with_next(oldest)
+    newest = oldest
+  }
+}
+
+fn Window.merge_with_next(edit self, at: Size) {
+  require at + 1 < @full.size
+
+  next = @full.remove(at + 1)
+  @full[at].absorb(next)
+}
+
+pub fn Window.drop_oldest(edit self, bucket_count: Size) {
+  require bucket_count <= @full.size
+
+  @full.remove_range(0, bucket_count)
+}

@@ -1,0 +1,38 @@
+import ./bucket { merged }
+import ./tally { Tally }
+
+// Each case's error is its number. Every third one is rural, and has no outcome.
+fn window_of(case_count: Size) -> Window {
+  var window = Window.new()
+  for number in 0..case_count {
+    _ = if number % 3 == 0 {
+      window.add(:missing, "rural")
+    } else {
+      window.add(:exact(number), "city")
+    }
+  }
+
+  window
+}
+
+test "buckets double in size as they age" {
+  sizes = window_of(1000).full.map(bucket => bucket.case_count())
+  expect sizes == List.filled(4, 64) + List.filled(15, 32) + List.filled(16, 16)
+}
+
+test "a hundred thousand cases take few buckets" { expect window_of(100_000).full.size <= 9 * 16 }
+
+test "merging loses no case, in any category" {
+  window = window_of(3000)
+  all = merged(window.full + [window.filling])
+  expect all.tally == Tally { scored: 2000, missing: 1000, total: 3_000_000 }
+  expect all.categories.get("city") == Tally { scored: 2000, total: 3_000_000 }
+  expect all.categories.get("rural") == Tally { missing: 1000 }
+  expect all.moments.count == 2000.0 and (all.moments.mean - 1500.0).abs() < 0.000001
+}
+
+test "dropping the past keeps the cases' numbers" {
+  var window = window_of(1000)
+  window.drop_oldest(5)
+  expect window.full[0].first_case == 4 * 64 + 32 and window.filling.end() == 1000
+}
