@@ -1,0 +1,108 @@
+// Decides whether the older and newer parts of a window differ clearly and lastingly.
+
+import ./moments { Moments }
+
+// About how likely noise alone may be to look like a change. A lower value needs more evidence.
+pub type Significance = F64 where 0.0 < it < 1.0
+
+// Cut number n divides the first n buckets from the rest.
+pub data Change { cut: Size, earliest_cut: Size, latest_cut: Size }
+
+pub type Verdict =
+  | steady
+  | changed(Change)
+  | unsettled_past(Size)  // This many of the oldest buckets are no baseline for what followed.
+
+// `buckets` has the moments of each bucket, oldest first.
+pub fn search(buckets: [Moments], min_cases: Size, significance: Significance) -> Verdict {
+  cuts = all_cuts(buckets)
+  at = strongest_cut(cuts, min_cases) else return :steady
+  cut = cuts[at]
+
+  // If the newer side is too short, wait. Moving the cut back to fill it would misdate the change.
+  if cut.newer.count < F64(min_cases) or not cut.is_clear(significance) { return :steady }
+  if last_lapse(buckets[at..], cut.newer, cut.older) is not none { return :steady }
+
+  // An old burst lifts the older side's mean, and would be reported as a fall that never happened.
+  if last_lapse(buckets[..at], cut.older, cut.newer) is some(end) { return :unsettled_past(end) }
+
+  :changed(plausible_cuts(cuts, at))
+}
+
+data Cut { older: Moments, newer: Moments }
+
+// Includes the two cuts that leave a side empty.
+fn all_cuts(buckets: [Moments]) -> List<Cut> {
+  var cuts = List.filled(buckets.size + 1, Cut { older: Moments.empty(), newer: Moments.empty() })
+  for at, bucket in buckets { cuts[at + 1].older = cuts[at].older.plus(bucket) }
+  for at, bucket in reverse buckets { cuts[at].newer = bucket.plus(cuts[at + 1].newer) }
+  cuts
+}
+
+// A side has to keep its level in each of this many parts.
+const parts_per_side = 4
+
+// The older side needs a bucket for each part, or a burst could hide inside one large bucket.
+fn strongest_cut(cuts: [Cut], min_cases: Size) -> Size? {
+  first = max(try cuts.find_where(cut => cut.older.count >= F64(min_cases)), parts_per_side)
+  if first >= cuts.size { return none }
+  first + try cuts[first..].find_max_by(cut => cut.strength())
+}
+
+fn Cut.gap(self) -> F64 { (@newer.mean - @older.mean).abs() }
+
+// Returns how much of the squared deviation is explained by giving each side its own mean.
+fn Cut.strength(self) -> F64 {
+  @gap() * @gap() * @older.count * @newer.count / (@older.count + @newer.count)
+}
+
+// This is the bound of ADWIN (Bifet and Gavaldà, 2007). The paper's values lie between 0 and 1, so
+// here its second term is scaled by the errors' range.
+fn Cut.is_clear(self, significance: Significance) -> Bool {
+  whole = @older.plus(@newer)
+  evidence = (2.0 * whole.count).ln() - significance.ln()
+  weight = evidence * (1.0 / @older.count + 1.0 / @newer.count)
+  bound = (2.0 * whole.variance() * weight).sqrt() + 2.0 / 3.0 * whole.range() * weight
+
+  // A gap of less than a thousandth could be reported as a change of zero.
+  @gap() > bound and @gap() >= 1.0
+}
+
+// Divides a side's buckets into parts with about as many scored cases each. If any part's mean is
+// no nearer to its own side's than to the other's, returns the end of the last such part.
+fn last_lapse(buckets: [Moments], own: Moments, other: Moments) -> Size? {
+  var lapse: Size? = none
+  var part = Moments.empty(), parts_done = 0, cases_done = 0.0
+  for at, bucket in buckets {
+    part = part.plus(bucket)
+    cases_done += bucket.count
+    is_full = cases_done * F64(parts_per_side) >= own.count * F64(parts_done + 1)
+    if part.count == 0.0 or not is_full { continue }
+
+    if (part.mean - own.mean).abs() >= (part.mean - other.mean).abs() { lapse = at + 1 }
+    part = Moments.empty()
+    parts_done += 1
+  }
+
+  lapse
+}
+
+// Twice the log-likelihood ratio that bounds a 99% confidence set for a step's position (Siegmund,
+// 1988).
+const plausible_shortfall = 10.6
+
+// Finds the first and last of the cuts that explain the errors nearly as well as the strongest.
+fn plausible_cuts(cuts: [Cut], strongest: Size) -> Change {
+  best = cuts[strongest]
+  noise = max(best.older.variance(), best.newer.variance())
+  needed = best.strength() - plausible_shortfall * noise
+
+  var change = Change { cut: strongest, earliest_cut: strongest, latest_cut: strongest }
+  for at in 1..cuts.size - 1 {
+    if cuts[at].strength() < needed { continue }
+    change.earliest_cut = min(change.earliest_cut, at)
+    change.latest_cut = max(change.latest_cut, at)
+  }
+
+  change
+}

@@ -1,0 +1,56 @@
+// Returns buckets of 16 errors each, which lie `noise` above and below `mean` in turn.
+fn level(bucket_count: Size, mean: F64, noise: F64 = 100.0) -> List<Moments> {
+  var bucket = Moments.empty()
+  for _ in 0..8 {
+    bucket = bucket.plus(Moments.single(mean - noise)).plus(Moments.single(mean + noise))
+  }
+
+  List.filled(bucket_count, bucket)
+}
+
+test "a step up or down is found where it is" {
+  buckets = level(20, 1000.0) + level(8, each(200.0, 2000.0))
+  expect search(buckets, 128, 0.01)
+    == :changed(Change { cut: 20, earliest_cut: 20, latest_cut: 20 })
+}
+
+test "a step waits until its newer side has the minimum" {
+  expect search(level(20, 1000.0) + level(8, 2000.0), 129, 0.01) == :steady
+}
+
+test "a step has to pass the bound, which the significance sets" {
+  // Worked by hand, the bound for 1,600 cases a side is 20.7 at 0.01, and 18.6 at 0.1.
+  expect search(level(100, 1000.0) + level(100, 1020.5), 100, 0.01) == :steady
+  expect search(level(100, 1000.0) + level(100, 1021.0), 100, 0.01) is :changed(_)
+  expect search(level(100, 1000.0) + level(100, 1019.0), 100, 0.1) is :changed(_)
+}
+
+test "a faint step has a wide starting range" {
+  buckets = level(100, 1000.0) + level(100, 1025.0)
+  expect search(buckets, 100, 0.01)
+    == :changed(Change { cut: 100, earliest_cut: 89, latest_cut: 111 })
+}
+
+test "a step could have begun anywhere in a stretch with no outcomes" {
+  buckets = level(20, 1000.0) + List.filled(5, Moments.empty()) + level(8, 2000.0)
+  expect search(buckets, 100, 0.01) is :changed(Change { earliest_cut: 20, latest_cut: 25, .. })
+}
+
+test "a burst that has passed is no change" {
+  expect search(level(20, 1000.0) + level(4, 9000.0) + level(4, 1000.0), 128, 0.01) == :steady
+}
+
+test "an old burst unsettles the past, and is no fall" {
+  buckets = level(12, 1000.0) + level(4, 9000.0) + level(100, 1000.0)
+  expect search(buckets, 128, 0.01) == :unsettled_past(12)
+}
+
+test "a step that's too small to report is no change" {
+  expect search(level(100, 5.0, 0.0) + level(100, 5.4, 0.0), 100, 0.01) == :steady
+}
+
+test "a window that's empty, constant or without outcomes is steady" {
+  expect search([], 1, 0.5) == :steady
+  expect search(level(50, 1.0e15, 0.0), 1, 0.5) == :steady
+  expect search(List.filled(50, Moments.empty()), 1, 0.5) == :steady
+}
