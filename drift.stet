@@ -1,1 +1,59 @@
-// Finds lasting changes in a stream of prediction errors.
+// Finds lasting changes in a stream of prediction errors, and tells worse predictions apart from a
+// changed mix of easy and hard cases.
+
+import ./src/notice { Notice, Summary, notice_of, summary_of }
+import ./src/scoring { BadCase, ErrorCap, score }
+import ./src/search { Significance, search }
+import ./src/window { Window }
+
+pub type MinCases = Size where it >= 1
+
+pub data Settings {
+  // A larger error counts as this much, so that one wild outcome can't hide later changes. Choose
+  // the error beyond which a prediction is simply useless, in the same unit as the predictions.
+  error_cap: ErrorCap,
+  // The fewest cases with known outcomes on each side of a notice. A change has to last about this
+  // long to be reported.
+  min_cases: MinCases = 200,
+  // About how likely noise alone may be to look like a change. A lower value needs more evidence.
+  significance: Significance = 0.01,
+}
+
+// Watches the errors of one model.
+pub type Detector { settings: Settings, window: Window }
+
+export fn Detector.new(settings: Settings) -> Detector {
+  Detector { settings, window: Window.new() }
+}
+
+// Adds the next case. Give no `actual` if its outcome is missing. If this reveals a lasting change,
+// returns a notice of it, and drops the cases from before it. A refused case changes nothing.
+export fn Detector.push(edit self, prediction: F64, actual: F64?, category: Str) -> Notice?
+    fails BadCase {
+  has_filled_bucket = @window.add(score(prediction, actual, @settings.error_cap), category)
+  if not has_filled_bucket { return none }
+
+  moments = @window.full.map(bucket => bucket.moments)
+  match search(moments, @settings.min_cases, @settings.significance) {
+    :steady => none
+    :unsettled_past(bucket_count) => {
+      @window.drop_oldest(bucket_count)
+      none
+    }
+    :changed(found) => {
+      notice = notice_of(@window.full, found)
+      @window.drop_oldest(found.cut)
+      notice
+    }
+  }
+}
+
+// Returns how many cases have been accepted, which is also the number that the next one will get.
+export fn Detector.case_count(self) -> Size { @window.filling.end() }
+
+// Describes the latest cases, which are those that haven't been dropped.
+export fn Detector.summary(self) -> Summary {
+  var tally = @window.filling.tally
+  for bucket in @window.full { tally = tally.plus(bucket.tally) }
+  summary_of(tally)
+}

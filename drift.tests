@@ -1,0 +1,100 @@
+import ./src/notice { Side }
+
+fn new_detector(min_cases: MinCases = 200) -> Detector {
+  Detector.new(Settings { error_cap: 60.0, min_cases })
+}
+
+// Pushes `count` cases that cycle through some categories and errors. An error of none is missing.
+fn Detector.feed(edit self, count: Size, cycle: [(Str, F64?)]) -> List<Notice> {
+  var notices = List<Notice>()
+  for at in 0..count {
+    (category, error) = cycle[at % cycle.size]
+    if @push(30.0, error.map(late => 30.0 + late), category) is some(notice) {
+      notices.push(notice)
+    }
+  }
+
+  notices
+}
+
+test "a notice describes both sides, and the past is then dropped" {
+  var detector = new_detector(min_cases: 120)
+  expect detector.feed(400, [("city", 2.0), ("city", -2.0), ("rural", 8.0), ("isle", none)]) == []
+  notices = detector.feed(160, [("city", 32.0), ("rural", 900.0), ("rural", 40.0), ("city", none)])
+
+  before = Side {
+    first_case: 0,
+    last_case: 399,
+    scored: 300,
+    missing: 100,
+    capped: 0,
+    mean_error: 4,
+    categories: Map.of_pairs([
+      ("city", Summary { scored: 200, missing: 0, capped: 0, mean_error: 2 }),
+      ("rural", Summary { scored: 100, missing: 0, capped: 0, mean_error: 8 }),
+      ("isle", Summary { scored: 0, missing: 100, capped: 0, mean_error: none }),
+    ]),
+  }
+
+  after = Side {
+    first_case: 400,
+    last_case: 559,
+    scored: 120,
+    missing: 40,
+    capped: 40,
+    mean_error: 44,
+    categories: Map.of_pairs([
+      ("city", Summary { scored: 40, missing: 40, capped: 0, mean_error: 32 }),
+      ("rural", Summary { scored: 80, missing: 0, capped: 40, mean_error: 50 }),
+    ]),
+  }
+
+  expect notices == [
+    Notice {
+      change: 40,
+      within: 36,
+      mix: 4,
+      earliest_start: 384,
+      latest_start: 415,
+      before,
+      after,
+    },
+  ]
+  expect detector.summary() == Summary { scored: 120, missing: 40, capped: 40, mean_error: 44 }
+}
+
+test "a rise and a later recovery are each reported once" {
+  var detector = new_detector()
+  expect detector.feed(1600, [("city", 2.0)]) == []
+  expect detector.feed(1600, [("city", 5.0)]).map(notice => notice.within) == [3]
+  expect detector.feed(1600, [("city", 2.0)]).map(notice => notice.within) == [-3]
+}
+
+test "outcomes that stop coming aren't an improvement" {
+  var detector = new_detector()
+  expect detector.summary().mean_error is none
+  expect detector.feed(1000, [("city", 9.0)]) == []
+  expect detector.feed(5003, [("city", none)]) == []
+  expect detector.summary() == Summary { scored: 1000, missing: 5003, capped: 0, mean_error: 9 }
+}
+
+test "missing outcomes don't count toward the minimum" {
+  var detector = new_detector()
+  expect detector.feed(1600, [("city", 2.0)]) == []
+  expect detector.feed(799, [("city", none), ("city", none), ("city", none), ("city", 9.0)]) == []
+  expect detector.feed(1, [("city", 9.0)]).map(notice => notice.after.scored) == [200]
+}
+
+test "one wild outcome neither is a change nor hides one" {
+  var detector = new_detector()
+  expect detector.feed(799, [("city", 2.0)]) == []
+  expect detector.feed(1, [("city", 1.0e300)]) == []
+  expect detector.feed(800, [("city", 2.0)]) == []
+  expect detector.feed(1000, [("city", 6.0)]).map(notice => notice.change) == [3.964]
+}
+
+test "a refused case gets no number" {
+  var detector = new_detector()
+  expect detector.push(30.0, 0.0 / 0.0, "city") fails :actual_not_finite
+  expect detector.case_count() == 0
+}

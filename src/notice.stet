@@ -1,0 +1,108 @@
+// What the caller is told about a change.
+
+import ./bucket { Bucket, merged }
+import ./scoring { Amount }
+import ./search { Change }
+import ./split { Category, split }
+import ./tally { Tally }
+
+// A lasting change in the mean absolute error. Cases are numbered from 0 as they're accepted,
+// including those whose outcomes are missing.
+pub data Notice {
+  // The mean error after, less the mean error before. It's exactly `within + mix`.
+  change: Amount,
+  // The part that comes from errors changing within categories. Above 0, predictions got worse.
+  within: Amount,
+  // The part that comes from the categories' shares changing. Above 0, the cases got harder.
+  mix: Amount,
+  // The earliest case at which the change is likely to have begun.
+  earliest_start: Size,
+  // The latest case at which the change is likely to have begun.
+  latest_start: Size,
+  // The older cases, which have now been dropped.
+  before: Side,
+  // The newer cases, up to the one that was just pushed.
+  after: Side,
+}
+
+// The consecutive cases on one side of a change.
+pub data Side {
+  first_case: Size,
+  last_case: Size,
+  // How many have a known outcome. Only these count toward the mean and the minimum.
+  scored: Size,
+  // How many have no outcome.
+  missing: Size,
+  // How many of the scored cases had an error above the cap, and were counted at the cap.
+  capped: Size,
+  mean_error: Amount,
+  // Each category that has a case on this side.
+  categories: Map<Text, Summary>,
+}
+
+// The counts and mean error of some cases.
+pub data Summary {
+  // How many have a known outcome.
+  scored: Size,
+  // How many have no outcome.
+  missing: Size,
+  // How many of the scored cases had an error above the cap, and were counted at the cap.
+  capped: Size,
+  // This is absent if no outcome is known.
+  mean_error: Amount?,
+}
+
+pub fn summary_of(tally: Tally) -> Summary {
+  Summary {
+    scored: tally.scored,
+    missing: tally.missing,
+    capped: tally.capped,
+    mean_error: tally.mean_error(),
+  }
+}
+
+pub fn notice_of(buckets: [Bucket], found: Change) -> Notice {
+  older = merged(buckets[..found.cut])
+  newer = merged(buckets[found.cut..])
+  (before, after) = (side_of(older), side_of(newer))
+  change = after.mean_error - before.mean_error
+  contributions = split(change, paired_categories(older, newer))
+
+  // The change may be anywhere in either of the buckets beside a plausible cut.
+  Notice {
+    change,
+    within: contributions.within,
+    mix: contributions.mix,
+    earliest_start: buckets[found.earliest_cut - 1].first_case,
+    latest_start: buckets[found.latest_cut].end() - 1,
+    before,
+    after,
+  }
+}
+
+fn side_of(bucket: Bucket) -> Side {
+  var categories = Map<Text, Summary>()
+  for name, tally in bucket.categories { categories[name] = summary_of(tally) }
+
+  Side {
+    first_case: bucket.first_case,
+    last_case: bucket.end() - 1,
+    scored: bucket.tally.scored,
+    missing: bucket.tally.missing,
+    capped: bucket.tally.capped,
+    mean_error: bucket.tally.mean_error() else panic("each side of a change has scored cases"),
+    categories,
+  }
+}
+
+fn paired_categories(older: Bucket, newer: Bucket) -> List<Category> {
+  var categories = older.categories.map((name, before) => {
+    Category { before, after: newer.categories.get(name) else Tally {} }
+  })
+
+  for name, after in newer.categories {
+    if not older.categories.has(name) { categories.push(Category { before: Tally {}, after }) }
+  }
+
+  categories
+}
