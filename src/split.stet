@@ -18,9 +18,18 @@ pub fn split(change: Amount, categories: [Category]) -> Contributions {
 
   shifts = categories.map(shift_of)
   before = weighted_mean(shifts.map(shift => (shift.old_count, shift.old_mean)))
-  only_errors_changed = weighted_mean(shifts.map(shift => (shift.old_count, shift.new_mean)))
   only_mix_changed = weighted_mean(shifts.map(shift => (shift.new_count, shift.old_mean)))
   after = weighted_mean(shifts.map(shift => (shift.new_count, shift.new_mean)))
+
+  // The newer side is short, so it may lack many categories by chance. Each of those is taken to
+  // have shifted as the newer cases did on average, or a stale model would pass for a changed mix.
+  unseen_shift = after - only_mix_changed
+  only_errors_changed = weighted_mean(shifts.map(shift => {
+    (
+      shift.old_count,
+      if shift.new_count > 0 { shift.new_mean } else { shift.old_mean + unseen_shift },
+    )
+  }))
 
   // Each contribution is the average of its effect if it came first, and if it came second.
   twice_within = (only_errors_changed - before) + (after - only_mix_changed)
@@ -38,16 +47,15 @@ pub fn split(change: Amount, categories: [Category]) -> Contributions {
 
 data Shift { old_count: Size, old_mean: i128, new_count: Size, new_mean: i128 }
 
-// A category that's scored on one side only gives no sign that its predictions changed. So it has
-// the same mean on both, and its coming or going counts as mix. One with no scored cases has no
-// weight on either side.
+// A new category gives no sign that its predictions changed. So it has the same mean on both sides,
+// and its arrival counts as mix. Where a mean defaults to 0, it has no weight.
 fn shift_of(category: Category) -> Shift {
   (old_mean, new_mean) = (fine_mean(category.before), fine_mean(category.after))
   Shift {
     old_count: category.before.scored,
     old_mean: old_mean else new_mean else 0,
     new_count: category.after.scored,
-    new_mean: new_mean else old_mean else 0,
+    new_mean: new_mean else 0,
   }
 }
 

@@ -26,6 +26,19 @@ test "a category that comes or goes is mix" {
   expect split(7, [gone, new]) == Contributions { within: 0, mix: 7 }
 }
 
+test "a shift in every category is all within, even if the newer side lacks some" {
+  seen = Category { before: cases(500, 2), after: cases(5, 7) }
+  unseen = Category { before: cases(500, 2), after: Tally {} }
+  expect split(5, [seen, unseen, unseen]) == Contributions { within: 5, mix: 0 }
+}
+
+test "one rare category's shift isn't taken for that of a whole new mix" {
+  gone = Category { before: cases(99, 2), after: Tally {} }
+  rare = Category { before: cases(1, 2), after: cases(1, 12) }
+  new = Category { before: Tally {}, after: cases(99, 12) }
+  expect split(10, [gone, rare, new]) == Contributions { within: 0.15, mix: 9.85 }
+}
+
 test "a category whose outcomes go missing hasn't improved" {
   easy = Category { before: cases(50, 2), after: cases(50, 2) }
   hard = Category { before: cases(50, 10), after: Tally { missing: 50 } }
@@ -57,19 +70,24 @@ test "each contribution is close to the textbook's" (samples: List<(Sample, Samp
   new_count = F64(categories.sum(category => category.after.scored))
   if old_count == 0.0 or new_count == 0.0 { return }
 
-  var within = 0.0, mix = 0.0
+  var within = 0.0, mix = 0.0, newer_shift = 0.0, unseen_share = 0.0
   for (a, b) in samples {
     (old_share, new_share) = (F64(a.count) / old_count, F64(b.count) / new_count)
     (old_mean, new_mean) = (F64(a.total) / F64(a.count), F64(b.total) / F64(b.count))
     if a.count > 0 and b.count > 0 {
       within += (new_mean - old_mean) * (old_share + new_share) / 2.0
       mix += (new_share - old_share) * (old_mean + new_mean) / 2.0
+      newer_shift += (new_mean - old_mean) * new_share
     } else if a.count > 0 {
+      unseen_share += old_share
       mix -= old_share * old_mean
     } else if b.count > 0 {
       mix += new_share * new_mean
     }
   }
+
+  within += newer_shift * unseen_share / 2.0
+  mix -= newer_shift * unseen_share / 2.0
 
   before = F64(categories.sum(category => Int(category.before.total))) / old_count
   after = F64(categories.sum(category => Int(category.after.total))) / new_count
