@@ -1,0 +1,82 @@
+//! A job that keeps a small model of delivery times, and says when its errors change.
+
+mod town;
+
+use std::error::Error;
+use stet_drift::{Detector, Notice, Settings, Side};
+use town::{Conditions, Town};
+
+const DELIVERIES_PER_SEASON: usize = 5000;
+
+#[rustfmt::skip]
+const SEASONS: [Conditions; 4] = [
+    Conditions { rural_share: 0.2, city_delay: 0.0, unconfirmed_share: 0.05 },
+    // More orders come from the country. The model is as good as it was.
+    Conditions { rural_share: 0.6, city_delay: 0.0, unconfirmed_share: 0.05 },
+    // Roadworks slow the city down. The model is now stale.
+    Conditions { rural_share: 0.6, city_delay: 9.0, unconfirmed_share: 0.05 },
+    // The couriers' app loses half of the confirmations. The errors are as they were.
+    Conditions { rural_share: 0.6, city_delay: 9.0, unconfirmed_share: 0.5 },
+];
+
+fn predict_minutes(km: f64) -> f64 {
+    12.0 + 2.5 * km
+}
+
+fn watch(mut town: Town) -> Result<Vec<Notice>, Box<dyn Error>> {
+    let mut detector = Detector::new(&Settings::with_defaults(60.0))?;
+    let mut notices = Vec::new();
+    for conditions in &SEASONS {
+        for _ in 0..DELIVERIES_PER_SEASON {
+            let delivery = town.deliver(conditions);
+            let prediction = predict_minutes(delivery.km);
+            notices.extend(detector.push(prediction, delivery.minutes, delivery.zone)?);
+        }
+    }
+    Ok(notices)
+}
+
+fn print_notice(notice: &Notice) {
+    println!(
+        "Mean error changed by {} minutes, starting between cases {} and {}",
+        notice.change, notice.earliest_start, notice.latest_start
+    );
+    println!(
+        "  {} within zones, and {} from their mix",
+        notice.within, notice.mix
+    );
+    print_side("before", &notice.before);
+    print_side("after", &notice.after);
+}
+
+fn print_side(label: &str, side: &Side) {
+    println!(
+        "  {label}: {} over {} cases, with {} more missing",
+        side.mean_error, side.scored, side.missing
+    );
+    for (zone, summary) in &side.categories {
+        match summary.mean_error {
+            Some(mean) => println!("    {zone}: {mean} over {} cases", summary.scored),
+            None => println!("    {zone}: no outcomes"),
+        }
+    }
+}
+
+fn main() -> Result<(), Box<dyn Error>> {
+    watch(Town::new(1))?.iter().for_each(print_notice);
+    Ok(())
+}
+
+#[test]
+fn a_harder_mix_is_told_apart_from_a_stale_model() {
+    let notices = watch(Town::new(1)).unwrap();
+    let [harder, stale] = &notices[..] else {
+        panic!("expected two notices, and got {notices:?}");
+    };
+
+    // The true changes are 2.4 minutes of mix, and then 2.8 minutes within the city.
+    assert!((harder.earliest_start..=harder.latest_start).contains(&5000));
+    assert!((harder.mix.units() - 2400).abs() < 500 && harder.within.units().abs() < 500);
+    assert!((stale.earliest_start..=stale.latest_start).contains(&10_000));
+    assert!((stale.within.units() - 2800).abs() < 500 && stale.mix.units().abs() < 500);
+}

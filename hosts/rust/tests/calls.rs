@@ -1,0 +1,68 @@
+//! What a Rust caller sees at the edges of the interface.
+
+use stet_drift::{stet, BadCase, Detector, Settings};
+
+#[test]
+fn bad_settings_are_rejected() {
+    let good = || Settings::with_defaults(60.0);
+    for error_cap in [0.0, -1.0, 1.1e12, f64::NAN, f64::INFINITY] {
+        assert!(Detector::new(&Settings {
+            error_cap,
+            ..good()
+        })
+        .is_err());
+    }
+    for significance in [0.0, 1.0, f64::NAN] {
+        assert!(Detector::new(&Settings {
+            significance,
+            ..good()
+        })
+        .is_err());
+    }
+    assert!(Detector::new(&Settings {
+        min_cases: 0,
+        ..good()
+    })
+    .is_err());
+}
+
+#[test]
+fn a_refused_case_leaves_the_detector_usable() {
+    let mut detector = Detector::new(&Settings::with_defaults(60.0)).unwrap();
+    let refused = detector.push(30.0, Some(f64::NAN), "city");
+    assert!(matches!(
+        refused,
+        Err(stet::Error::Failed(BadCase::ActualNotFinite))
+    ));
+
+    detector.push(30.0, Some(32.5), "city").unwrap();
+    detector.push(30.0, None, "").unwrap();
+    let summary = detector.summary().unwrap();
+    assert_eq!((summary.scored, summary.missing), (1, 1));
+    assert_eq!(summary.mean_error.unwrap().to_string(), "2.500");
+}
+
+#[test]
+fn five_million_of_the_largest_errors_are_counted_exactly() {
+    let mut detector = Detector::new(&Settings::with_defaults(1e12)).unwrap();
+    let zones: Vec<String> = (0..1000).map(|zone| format!("zone {zone}")).collect();
+    for zone in zones.iter().cycle().take(5_000_000) {
+        assert!(detector
+            .push(f64::MIN, Some(f64::MAX), zone)
+            .unwrap()
+            .is_none());
+    }
+
+    let notice = zones
+        .iter()
+        .find_map(|zone| detector.push(0.0, Some(0.001), zone).unwrap())
+        .unwrap();
+    assert_eq!(
+        (notice.before.scored, notice.before.capped),
+        (5_000_000, 5_000_000)
+    );
+    assert_eq!(notice.before.categories["zone 999"].scored, 5000);
+    assert_eq!(notice.after.scored, 208);
+    assert_eq!(notice.within.to_string(), "-999999999999.999");
+    assert_eq!(notice.mix.units(), 0);
+}
