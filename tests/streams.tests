@@ -1,0 +1,134 @@
+// Runs whole streams through a detector, and compares its notices with the cases themselves.
+
+import random
+import ../drift { Detector, Settings }
+import ../src/notice { Notice, Side, Summary }
+import ../src/scoring { Amount }
+
+// The error is in thousandths, and isn't capped yet.
+data Case { category: Text, error: Int? }
+
+// A run of cases whose errors are skewed, as delays are. Hard cases' are four times as large.
+data Season { length: Size, scale: F64 = 2.0, hard_share: F64 = 0.25, missing_share: F64 = 0.1 }
+
+fn stream(seed: Int, seasons: [Season]) -> List<Case> {
+  var rng = random.new(seed), cases = List<Case>()
+  for season in seasons {
+    for _ in 0..season.length {
+      (category, factor) = if rng.chance(season.hard_share) { ("hard", 4.0) } else { ("easy", 1.0) }
+      error = (-(1.0 - rng.float()).ln() * season.scale * factor * 1000.0).to_int()
+        else panic("the error is finite")
+      cases.push(Case {
+        category,
+        error: if rng.chance(season.missing_share) { none } else { error },
+      })
+    }
+  }
+
+  cases
+}
+
+fn watch(cases: [Case], min_cases: Int = 200) -> List<Notice> {
+  var detector = Detector.new(Settings { error_cap: 60.0, min_cases }), notices = List<Notice>()
+  for number, case in cases {
+    actual = case.error.map(error => F64(error) / 1000.0)
+    notice = detector.push(0.0, actual, case.category) else continue
+    expect notice.after.last_case == number
+    notices.push(notice)
+  }
+
+  notices
+}
+
+fn recount(cases: [Case]) -> Summary {
+  errors = cases.filter_map(case => case.error)
+  total = Amount.units(errors.sum(error => min(error, 60_000)))
+  Summary {
+    scored: errors.size,
+    missing: cases.size - errors.size,
+    capped: errors.count(error => error > 60_000),
+    mean_error: if errors.is_empty() { none } else { total.div(errors.size, :half_up) },
+  }
+}
+
+fn expect_exact(side: Side, all_cases: [Case]) {
+  cases = all_cases[side.first_case..side.last_case + 1]
+  expect recount(cases) == Summary {
+    scored: side.scored,
+    missing: side.missing,
+    capped: side.capped,
+    mean_error: side.mean_error,
+  }
+
+  groups = cases.group_by(case => case.category)
+  expect side.categories.size == groups.size
+  for name, group in groups { expect side.categories.get(name) == recount(group) }
+}
+
+type Seed = Int where 0 <= it < 1_000_000
+type SmallMinimum = Int where 1 <= it <= 150
+
+test "every notice agrees with a recount of the cases" (seed: Seed, min_cases: SmallMinimum) {
+  var rng = random.new(seed)
+  var seasons: List<Season> = [
+    Season { length: 400, scale: 0.1 },
+    Season { length: 400, scale: 20.0 },
+  ]
+  for _ in 0..4 {
+    seasons.push(Season {
+      length: rng.below(500),
+      scale: 20.0 * rng.float(),
+      hard_share: F64(rng.below(3)) / 2.0,
+      missing_share: F64(rng.below(4)) / 3.0,
+    })
+  }
+
+  cases = stream(seed, seasons)
+  notices = watch(cases, min_cases)
+  expect not notices.is_empty()
+
+  var first_kept = 0
+  for notice in notices {
+    expect_exact(notice.before, cases)
+    expect_exact(notice.after, cases)
+    expect min(notice.before.scored, notice.after.scored) >= min_cases
+    expect notice.within + notice.mix == notice.after.mean_error - notice.before.mean_error
+    expect first_kept
+      <= notice.before.first_case
+      <= notice.earliest_start
+      <= notice.before.last_case
+    expect notice.before.last_case + 1 == notice.after.first_case
+    expect notice.after.first_case <= notice.latest_start <= notice.after.last_case
+    first_kept = notice.after.first_case
+  }
+}
+
+test "noise isn't reported" {
+  expect watch(stream(each(0..10), [Season { length: 20_000 }])) == []
+}
+
+test "short bursts aren't reported, then or later" {
+  (calm, burst) = (Season { length: 1000 }, Season { length: each(10, 100), scale: 100.0 })
+  expect watch(stream(each(0..10), [calm, burst, calm, burst, Season { length: 10_000 }])) == []
+}
+
+test "a step is reported once and soon, with its start and its cause" {
+  (next, is_within) = each(
+    (Season { length: 3000, scale: 4.0 }, true),
+    (Season { length: 3000, scale: 0.5 }, true),
+    (Season { length: 3000, hard_share: 0.9 }, false),
+  )
+
+  notices = watch(stream(each(0..10), [Season { length: 3000 }, next]))
+  expect notices.size == 1
+  notice = notices[0]
+  expect notice.earliest_start <= 3000 <= notice.latest_start < notice.earliest_start + 500
+  expect notice.after.last_case < 4000
+  expect (notice.within.abs() > notice.mix.abs()) == is_within
+}
+
+test "a slow decay is reported as rises" {
+  seasons = List.filled_by(100, at => Season { length: 100, scale: 2.0 + F64(at) / 50.0 })
+  notices = watch(stream(each(0..10), seasons))
+  expect not notices.is_empty() and notices.all(notice => notice.within > 0)
+}
