@@ -16,7 +16,7 @@ pub data Settings {
   // long to be reported.
   min_cases: MinCases = 200,
   // About how likely noise alone may be to look like a change. A lower value needs more evidence.
-  significance: Significance = 0.01,
+  significance: Significance = 0.002,
 }
 
 // Watches the errors of one model.

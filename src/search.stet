@@ -60,7 +60,7 @@ fn Cut.strength(self) -> F64 {
 // here its second term is scaled by the errors' range.
 fn Cut.is_clear(self, significance: Significance) -> Bool {
   whole = @older.plus(@newer)
-  evidence = (2.0 * whole.count).ln() - significance.ln()
+  evidence = (2.0 * whole.count.ln()).ln() - significance.ln()
   weight = evidence * (1.0 / @older.count + 1.0 / @newer.count)
   bound = (2.0 * whole.variance() * weight).sqrt() + 2.0 / 3.0 * whole.range() * weight
 

@@ -19,10 +19,10 @@ test "a step waits until its newer side has the minimum" {
 }
 
 test "a step has to pass the bound, which the significance sets" {
-  // Worked by hand, the bound for 1,600 cases a side is 20.7 at 0.01, and 18.6 at 0.1.
-  expect search(level(100, 1000.0) + level(100, 1020.5), 100, 0.01) == :steady
-  expect search(level(100, 1000.0) + level(100, 1021.0), 100, 0.01) is :changed(_)
-  expect search(level(100, 1000.0) + level(100, 1019.0), 100, 0.1) is :changed(_)
+  // Worked by hand, the bound for 1,600 cases a side is 14.9 at 0.01, and 12.2 at 0.1.
+  expect search(level(100, 1000.0) + level(100, 1014.8), 100, 0.01) == :steady
+  expect search(level(100, 1000.0) + level(100, 1015.1), 100, 0.01) is :changed(_)
+  expect search(level(100, 1000.0) + level(100, 1012.4), 100, 0.1) is :changed(_)
 }
 
 test "a faint step has a wide starting range" {

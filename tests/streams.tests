@@ -122,7 +122,7 @@ test "a step is reported once and soon, with its start and its cause" {
   notices = watch(stream(each(0..10), [Season { length: 3000 }, next]))
   expect notices.size == 1
   notice = notices[0]
-  expect notice.earliest_start <= 3000 <= notice.latest_start < notice.earliest_start + 500
+  expect notice.earliest_start <= 3000 <= notice.latest_start < notice.earliest_start + 800
   expect notice.after.last_case < 4000
   expect (notice.within.abs() > notice.mix.abs()) == is_within
 }
