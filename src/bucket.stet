@@ -16,6 +16,22 @@ pub fn Bucket.case_count(self) -> Int { @tally.scored + @tally.missing }
 // Returns the number of the case that comes after this bucket.
 pub fn Bucket.end(self) -> Int { @first_case + @case_count() }
 
+// Says that the bucket's tally is right for its own stretch of all the cases so far.
+pub spec fn Bucket.matches(self, history: [Score]) -> Bool {
+  end = @first_case + @tally.scored + @tally.missing
+  end <= history.size and @tally.describes(history[@first_case..end])
+}
+
+pub spec fn Bucket.leads_to(self, next: Bucket) -> Bool {
+  @first_case + @tally.scored + @tally.missing == next.first_case
+}
+
+// Says that each bucket is right, and that no case between them is left out or counted twice.
+pub spec fn is_faithful(buckets: [Bucket], history: [Score]) -> Bool {
+  (every bucket in buckets { bucket.matches(history) })
+    and (every at in 1..buckets.size { buckets[at - 1].leads_to(buckets[at]) })
+}
+
 pub fn Bucket.add(edit self, score: Score, category: Str) {
   @tally.add(score)
   @categories.get_or_insert(category, Tally {}).add(score)

@@ -9,6 +9,18 @@ pub data Tally {
   total: i128 = 0,   // The sum of the scored cases' errors, in thousandths.
 }
 
+// Says that this is the tally of exactly those cases.
+pub spec fn Tally.describes(self, scores: [Score]) -> Bool {
+  @scored == scores.count(score => score is not :missing)
+    and @missing == scores.count(score => score is :missing)
+    and @capped == scores.count(score => score is :capped(_))
+    and @total == total_error(scores)
+}
+
+pub spec fn total_error(scores: [Score]) -> Int {
+  scores.sum(score => if score is :exact(error) | :capped(error) { error } else { 0 })
+}
+
 pub fn Tally.add(edit self, score: Score) {
   // A missing outcome is counted as missing, and can't move a mean.
   claim if score is :missing {

@@ -1,6 +1,6 @@
 // Keeps the recent cases in buckets that double in size as they age.
 
-import ./bucket { Bucket }
+import ./bucket { Bucket, is_faithful }
 import ./scoring { Score }
 
 // The window is searched each time a bucket fills, so a smaller one would cost more for each case.
@@ -12,12 +12,20 @@ const buckets_per_size = 16
 pub type Window {
   pub readonly full: List<Bucket> = [],  // The oldest is first.
   pub readonly filling: Bucket = Bucket { first_case: 0 },
+  // Every case that was ever added, for the claims to speak of. It takes no memory.
+  pub readonly history: ProofOnly<List<Score>> = proof_only([]),
 }
+  claim is_faithful(@full, @history)
+  claim if @full.last() is some(newest) { newest.leads_to(@filling) }
+  claim @filling.matches(@history) and @filling.end() == @history.size
 
 pub fn Window.new() -> Window { Window {} }
 
 // Returns true if this case filled a bucket.
 pub fn Window.add(edit self, score: Score, category: Str) -> Bool {
+  claim @history == old @history + [score]
+
+  @history = proof_only(@history + [score])
   @filling.add(score, category)
   if @filling.case_count() < smallest_bucket { return false }
 
