@@ -1,12 +1,11 @@
 // Finds lasting changes in a stream of prediction errors, and tells worse predictions apart from a
 // changed mix of easy and hard cases.
 
+import ./src/bucket { Bucket, counts_agree, is_faithful }
 import ./src/notice { Notice, Summary, notice_of, summary_of }
 import ./src/scoring { BadCase, ErrorCap, score }
-import ./src/search { Significance, search }
+import ./src/search { MinCases, Significance, Verdict, search }
 import ./src/window { Window }
-
-pub type MinCases = Size where it >= 1
 
 pub data Settings {
   // A larger error counts as this much, so that one wild outcome can't hide later changes. Choose
@@ -30,22 +29,67 @@ export fn Detector.new(settings: Settings) -> Detector {
 // returns a notice of it, and drops the cases from before it. A refused case changes nothing.
 export fn Detector.push(edit self, prediction: F64, actual: F64?, category: Str) -> Notice?
     fails BadCase {
+  claim fails == (not prediction.is_finite() or (actual is some(x) and not x.is_finite()))
+  claim if fails { identical(self, old self) }
+  claim identical(@settings, old @settings)
+
+  // The case is recorded once, and as missing exactly when it has no outcome.
+  claim if succeeds {
+    @window.history == old @window.history + [score(prediction, actual, @settings.error_cap)]
+      and (@window.history.last() is some(:missing)) == (actual is none)
+  }
+
+  claim if succeeds and result is some(notice) {
+    notice.within + notice.mix == notice.change
+      and notice.change == notice.after.mean_error - notice.before.mean_error
+  }
+
+  claim if succeeds and result is some(notice) {
+    notice.before.scored >= @settings.min_cases and notice.after.scored >= @settings.min_cases
+  }
+
+  claim if succeeds and result is some(notice) {
+    notice.before.is_exact(@window.history)
+      and notice.after.is_exact(@window.history)
+      and notice.before.last_case + 1 == notice.after.first_case
+      and notice.after.last_case + 1 == @window.history.size
+  }
+
   has_filled_bucket = @window.add(score(prediction, actual, @settings.error_cap), category)
   if not has_filled_bucket { return none }
 
-  moments = @window.full.map(bucket => bucket.moments)
-  match search(moments, @settings.min_cases, @settings.significance) {
+  match judge(@window.full, @settings) {
     :steady => none
     :unsettled_past(bucket_count) => {
       @window.drop_oldest(bucket_count)
       none
     }
     :changed(found) => {
-      notice = notice_of(@window.full, found)
+      notice = notice_of(@window.full, found, @window.history)
+      prove is_faithful(@window.full, @window.history)
+      prove notice.before.is_exact(@window.history) and notice.after.is_exact(@window.history)
       @window.drop_oldest(found.cut)
       notice
     }
   }
+}
+
+fn judge(buckets: [Bucket], settings: Settings) -> Verdict {
+  proved require every bucket in buckets { bucket.moments.count == bucket.tally.scored }
+  claim if result is :changed(found) {
+    0 < found.cut < buckets.size
+      and buckets[..found.cut].sum(bucket => bucket.tally.scored) >= settings.min_cases
+      and buckets[found.cut..].sum(bucket => bucket.tally.scored) >= settings.min_cases
+  }
+
+  moments = buckets.map(bucket => bucket.moments)
+  verdict = search(moments, settings.min_cases, settings.significance)
+  if verdict is :changed(found) {
+    proof counts_agree(buckets[..found.cut], moments[..found.cut])
+    proof counts_agree(buckets[found.cut..], moments[found.cut..])
+  }
+
+  verdict
 }
 
 // Returns how many cases have been accepted, which is also the number that the next one will get.

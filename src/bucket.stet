@@ -16,10 +16,15 @@ pub fn Bucket.case_count(self) -> Int { @tally.scored + @tally.missing }
 // Returns the number of the case that comes after this bucket.
 pub fn Bucket.end(self) -> Int { @first_case + @case_count() }
 
+// Every case that was ever added, for claims to speak of. It takes no memory.
+pub type History = ProofOnly<List<Score>>
+
 // Says that the bucket's tally is right for its own stretch of all the cases so far.
 pub spec fn Bucket.matches(self, history: [Score]) -> Bool {
   end = @first_case + @tally.scored + @tally.missing
-  end <= history.size and @tally.describes(history[@first_case..end])
+  end <= history.size
+    and @tally.describes(history[@first_case..end])
+    and @moments.count == @tally.scored
 }
 
 pub spec fn Bucket.leads_to(self, next: Bucket) -> Bool {
@@ -50,10 +55,27 @@ pub fn Bucket.absorb(edit self, next: Bucket) {
 }
 
 // Returns one bucket with all the cases of some consecutive ones.
-pub fn merged(buckets: [Bucket]) -> Bucket {
-  require not buckets.is_empty()
+pub fn merged(buckets: [Bucket], history: History) -> Bucket {
+  proved require not buckets.is_empty() and is_faithful(buckets, history)
+  claim result.matches(history)
+  claim result.first_case == buckets[0].first_case
+  claim result.end() == buckets[buckets.size - 1].end()
+  claim result.tally.scored == buckets.sum(bucket => bucket.tally.scored)
 
   var all = Bucket { first_case: buckets[0].first_case }
-  for bucket in buckets { all.absorb(bucket) }
+  for at, bucket in buckets {
+    invariant all.end() == if at == 0 { all.first_case } else { buckets[at - 1].end() }
+    invariant all.matches(history)
+
+    all.absorb(bucket)
+  }
+
   all
+}
+
+// The search counts cases by the buckets' moments, and a notice counts them by their tallies.
+pub proof fn counts_agree(buckets: [Bucket], moments: [Moments]) {
+  require buckets.size == moments.size
+  require every at in 0..buckets.size { moments[at].count == buckets[at].tally.scored }
+  claim moments.sum(each => each.count) == buckets.sum(bucket => bucket.tally.scored)
 }

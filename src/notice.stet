@@ -1,10 +1,10 @@
 // What the caller is told about a change.
 
-import ./bucket { Bucket, merged }
-import ./scoring { Amount }
+import ./bucket { Bucket, History, is_faithful, merged }
+import ./scoring { Amount, Score }
 import ./search { Change }
 import ./split { Category, split }
-import ./tally { Tally }
+import ./tally { Tally, total_error }
 
 // A lasting change in the mean absolute error. Cases are numbered from 0 as they're accepted,
 // including those whose outcomes are missing.
@@ -40,6 +40,16 @@ pub data Side {
   categories: Map<Text, Summary>,
 }
 
+// Says that the side's counts and mean are right for its own stretch of all the cases so far.
+pub spec fn Side.is_exact(self, history: [Score]) -> Bool {
+  if not @first_case <= @last_case < history.size { return false }
+  cases = history[@first_case..@last_case + 1]
+  @scored == cases.count(score => score is not :missing)
+    and @missing == cases.count(score => score is :missing)
+    and @capped == cases.count(score => score is :capped(_))
+    and -@scored < 2 * (@mean_error.units * @scored - total_error(cases)) <= @scored
+}
+
 // The counts and mean error of some cases.
 pub data Summary {
   // How many have a known outcome.
@@ -61,10 +71,17 @@ pub fn summary_of(tally: Tally) -> Summary {
   }
 }
 
-pub fn notice_of(buckets: [Bucket], found: Change) -> Notice {
-  older = merged(buckets[..found.cut])
-  newer = merged(buckets[found.cut..])
-  (before, after) = (side_of(older), side_of(newer))
+pub fn notice_of(buckets: [Bucket], found: Change, history: History) -> Notice {
+  proved require 0 < found.cut < buckets.size and is_faithful(buckets, history)
+  claim result.before.is_exact(history) and result.after.is_exact(history)
+  claim result.before.scored == buckets[..found.cut].sum(bucket => bucket.tally.scored)
+  claim result.after.scored == buckets[found.cut..].sum(bucket => bucket.tally.scored)
+  claim result.before.last_case + 1 == result.after.first_case
+  claim result.after.last_case + 1 == buckets[buckets.size - 1].end()
+
+  older = merged(buckets[..found.cut], history)
+  newer = merged(buckets[found.cut..], history)
+  (before, after) = (side_of(older, history), side_of(newer, history))
   change = after.mean_error - before.mean_error
   contributions = split(change, paired_categories(older, newer))
 
@@ -80,7 +97,11 @@ pub fn notice_of(buckets: [Bucket], found: Change) -> Notice {
   }
 }
 
-fn side_of(bucket: Bucket) -> Side {
+fn side_of(bucket: Bucket, history: History) -> Side {
+  proved require bucket.matches(history)
+  claim result.is_exact(history) and result.scored == bucket.tally.scored
+  claim result.first_case == bucket.first_case and result.last_case + 1 == bucket.end()
+
   var categories = Map<Text, Summary>()
   for name, tally in bucket.categories { categories[name] = summary_of(tally) }
 

@@ -5,6 +5,8 @@ import ./moments { Moments }
 // About how likely noise alone may be to look like a change. A lower value needs more evidence.
 pub type Significance = F64 where 0.0 < it < 1.0
 
+pub type MinCases = Size where it >= 1
+
 // Cut number n divides the first n buckets from the rest.
 pub data Change { cut: Size, earliest_cut: Size, latest_cut: Size }
 
@@ -14,13 +16,19 @@ pub type Verdict =
   | unsettled_past(Size)  // This many of the oldest buckets are no baseline for what followed.
 
 // `buckets` has the moments of each bucket, oldest first.
-pub fn search(buckets: [Moments], min_cases: Size, significance: Significance) -> Verdict {
+pub fn search(buckets: [Moments], min_cases: MinCases, significance: Significance) -> Verdict {
+  claim if result is :changed(change) {
+    0 < change.cut < buckets.size
+      and buckets[..change.cut].sum(bucket => bucket.count) >= min_cases
+      and buckets[change.cut..].sum(bucket => bucket.count) >= min_cases
+  }
+
   cuts = all_cuts(buckets)
   at = strongest_cut(cuts, min_cases) else return :steady
   cut = cuts[at]
 
   // If the newer side is too short, wait. Moving the cut back to fill it would misdate the change.
-  if cut.newer.count < F64(min_cases) or not cut.is_clear(significance) { return :steady }
+  if cut.newer.count < min_cases or not cut.is_clear(significance) { return :steady }
   if last_lapse(buckets[at..], cut.newer, cut.older) is not none { return :steady }
 
   // An old burst lifts the older side's mean, and would be reported as a fall that never happened.
@@ -33,6 +41,12 @@ data Cut { older: Moments, newer: Moments }
 
 // Includes the two cuts that leave a side empty.
 fn all_cuts(buckets: [Moments]) -> List<Cut> {
+  claim result.size == buckets.size + 1
+  claim every at in 0..result.size {
+    result[at].older.count == buckets[..at].sum(bucket => bucket.count)
+      and result[at].newer.count == buckets[at..].sum(bucket => bucket.count)
+  }
+
   var cuts = List.filled(buckets.size + 1, Cut { older: Moments.empty(), newer: Moments.empty() })
   for at, bucket in buckets { cuts[at + 1].older = cuts[at].older.plus(bucket) }
   for at, bucket in reverse buckets { cuts[at].newer = bucket.plus(cuts[at + 1].newer) }
@@ -43,8 +57,8 @@ fn all_cuts(buckets: [Moments]) -> List<Cut> {
 const parts_per_side = 4
 
 // The older side needs a bucket for each part, or a burst could hide inside one large bucket.
-fn strongest_cut(cuts: [Cut], min_cases: Size) -> Size? {
-  first = max(try cuts.find_where(cut => cut.older.count >= F64(min_cases)), parts_per_side)
+fn strongest_cut(cuts: [Cut], min_cases: MinCases) -> Size? {
+  first = max(try cuts.find_where(cut => cut.older.count >= min_cases), parts_per_side)
   if first >= cuts.size { return none }
   first + try cuts[first..].find_max_by(cut => cut.strength())
 }
@@ -53,15 +67,16 @@ fn Cut.gap(self) -> F64 { (@newer.mean - @older.mean).abs() }
 
 // Returns how much of the squared deviation is explained by giving each side its own mean.
 fn Cut.strength(self) -> F64 {
-  @gap() * @gap() * @older.count * @newer.count / (@older.count + @newer.count)
+  (older, newer) = (F64(@older.count), F64(@newer.count))
+  @gap() * @gap() * older * newer / (older + newer)
 }
 
 // This is the bound of ADWIN (Bifet and Gavaldà, 2007). The paper's values lie between 0 and 1, so
 // here its second term is scaled by the errors' range.
 fn Cut.is_clear(self, significance: Significance) -> Bool {
   whole = @older.plus(@newer)
-  evidence = (2.0 * whole.count.ln()).ln() - significance.ln()
-  weight = evidence * (1.0 / @older.count + 1.0 / @newer.count)
+  evidence = (2.0 * F64(whole.count).ln()).ln() - significance.ln()
+  weight = evidence * (1.0 / F64(@older.count) + 1.0 / F64(@newer.count))
   bound = (2.0 * whole.variance() * weight).sqrt() + 2.0 / 3.0 * whole.range() * weight
 
   // A gap of less than a thousandth could be reported as a change of zero.
@@ -72,12 +87,12 @@ fn Cut.is_clear(self, significance: Significance) -> Bool {
 // no nearer to its own side's than to the other's, returns the end of the last such part.
 fn last_lapse(buckets: [Moments], own: Moments, other: Moments) -> Size? {
   var lapse: Size? = none
-  var part = Moments.empty(), parts_done = 0, cases_done = 0.0
+  var part = Moments.empty(), parts_done = 0, cases_done = 0
   for at, bucket in buckets {
     part = part.plus(bucket)
     cases_done += bucket.count
-    is_full = cases_done * F64(parts_per_side) >= own.count * F64(parts_done + 1)
-    if part.count == 0.0 or not is_full { continue }
+    is_full = cases_done * parts_per_side >= own.count * (parts_done + 1)
+    if part.count == 0 or not is_full { continue }
 
     if (part.mean - own.mean).abs() >= (part.mean - other.mean).abs() { lapse = at + 1 }
     part = Moments.empty()

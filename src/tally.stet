@@ -55,5 +55,5 @@ pub fn Tally.mean_error(self) -> Amount? {
   claim if result is some(mean) { -@scored < 2 * (mean.units * @scored - @total) <= @scored }
 
   if @scored == 0 { return none }
-  Amount.units(Int((2 * @total + @scored).floor_div(2 * @scored)))
+  Amount.units(Int((@total + @scored / 2).floor_div(@scored)))
 }

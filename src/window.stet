@@ -1,6 +1,6 @@
 // Keeps the recent cases in buckets that double in size as they age.
 
-import ./bucket { Bucket, is_faithful }
+import ./bucket { Bucket, History, is_faithful }
 import ./scoring { Score }
 
 // The window is searched each time a bucket fills, so a smaller one would cost more for each case.
@@ -12,8 +12,7 @@ const buckets_per_size = 16
 pub type Window {
   pub readonly full: List<Bucket> = [],  // The oldest is first.
   pub readonly filling: Bucket = Bucket { first_case: 0 },
-  // Every case that was ever added, for the claims to speak of. It takes no memory.
-  pub readonly history: ProofOnly<List<Score>> = proof_only([]),
+  pub readonly history: History = proof_only([]),
 }
   claim is_faithful(@full, @history)
   claim if @full.last() is some(newest) { newest.leads_to(@filling) }
@@ -24,6 +23,9 @@ pub fn Window.new() -> Window { Window {} }
 // Returns true if this case filled a bucket.
 pub fn Window.add(edit self, score: Score, category: Str) -> Bool {
   claim @history == old @history + [score]
+  claim if result {
+    @full.last() is some(newest) and newest.end() == @history.size
+  }
 
   @history = proof_only(@history + [score])
   @filling.add(score, category)
@@ -55,6 +57,7 @@ fn Window.merge_with_next(edit self, at: Size) {
 
 pub fn Window.drop_oldest(edit self, bucket_count: Size) {
   require bucket_count <= @full.size
+  claim @history == old @history
 
   @full.remove_range(0, bucket_count)
 }

@@ -24,11 +24,11 @@ test "a hundred thousand cases take few buckets" { expect window_of(100_000).ful
 
 test "merging loses no case, in any category" {
   window = window_of(3000)
-  all = merged(window.full + [window.filling])
+  all = merged(window.full + [window.filling], window.history)
   expect all.tally == Tally { scored: 2000, missing: 1000, total: 3_000_000 }
   expect all.categories.get("city") == Tally { scored: 2000, total: 3_000_000 }
   expect all.categories.get("rural") == Tally { missing: 1000 }
-  expect all.moments.count == 2000.0 and (all.moments.mean - 1500.0).abs() < 0.000001
+  expect all.moments.count == 2000 and (all.moments.mean - 1500.0).abs() < 0.000001
 }
 
 test "dropping the past keeps the cases' numbers" {
