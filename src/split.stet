@@ -7,6 +7,13 @@ import ./tally { Tally }
 // One category's cases on the two sides of a change.
 pub data Category { before: Tally, after: Tally }
 
+// Says that its exact mean error is the same on both sides, or that a side has no mean.
+pub spec fn Category.is_unchanged(self) -> Bool {
+  @before.scored == 0
+    or @after.scored == 0
+    or @before.total * @after.scored == @after.total * @before.scored
+}
+
 pub data Contributions { within: Amount, mix: Amount }
 
 // The working is in millionths of a thousandth, so that only the last rounding shows.
@@ -16,20 +23,31 @@ const fine_per_thousandth = 1_000_000
 pub fn split(change: Amount, categories: [Category]) -> Contributions {
   claim result.within + result.mix == change
 
+  // The model isn't blamed for a change in the mix alone.
+  claim if every category in categories { category.is_unchanged() } { result.within == 0 }
+
   shifts = categories.map(shift_of)
-  before = weighted_mean(shifts.map(shift => (shift.old_count, shift.old_mean)))
-  only_mix_changed = weighted_mean(shifts.map(shift => (shift.new_count, shift.old_mean)))
-  after = weighted_mean(shifts.map(shift => (shift.new_count, shift.new_mean)))
+  spec is_all_mix = every category in categories { category.is_unchanged() }
+  prove if is_all_mix {
+    every shift in shifts { shift.old_mean == shift.new_mean }
+  }
+
+  old_count = shifts.sum(shift => shift.old_count)
+  new_count = shifts.sum(shift => shift.new_count)
+  before = shifts.sum(shift => shift.old_count * shift.old_mean) / old_count
+  only_mix_changed = shifts.sum(shift => shift.new_count * shift.old_mean) / new_count
+  after = shifts.sum(shift => shift.new_count * shift.new_mean) / new_count
 
   // The newer side is short, so it may lack many categories by chance. Each of those is taken to
   // have shifted as the newer cases did on average, or a stale model would pass for a changed mix.
   unseen_shift = after - only_mix_changed
-  only_errors_changed = weighted_mean(shifts.map(shift => {
-    (
-      shift.old_count,
-      if shift.new_count > 0 { shift.new_mean } else { shift.old_mean + unseen_shift },
-    )
-  }))
+  prove if is_all_mix { unseen_shift == 0 }
+  only_errors_changed = shifts.sum(shift => {
+    shift.old_count
+      * if shift.new_count > 0 { shift.new_mean } else { shift.old_mean + unseen_shift }
+  }) / old_count
+
+  prove if is_all_mix { only_errors_changed == before }
 
   // Each contribution is the average of its effect if it came first, and if it came second.
   twice_within = (only_errors_changed - before) + (after - only_mix_changed)
@@ -50,12 +68,21 @@ data Shift { old_count: Size, old_mean: i128, new_count: Size, new_mean: i128 }
 // A new category gives no sign that its predictions changed. So it has the same mean on both sides,
 // and its arrival counts as mix. Where a mean defaults to 0, it has no weight.
 fn shift_of(category: Category) -> Shift {
+  claim if category.is_unchanged() { result.old_mean == result.new_mean } by {
+    equal_quotients(
+      category.before.total * fine_per_thousandth,
+      category.before.scored,
+      category.after.total * fine_per_thousandth,
+      category.after.scored,
+    )
+  }
+
   (old_mean, new_mean) = (fine_mean(category.before), fine_mean(category.after))
   Shift {
     old_count: category.before.scored,
     old_mean: old_mean else new_mean else 0,
     new_count: category.after.scored,
-    new_mean: new_mean else 0,
+    new_mean: new_mean else old_mean else 0,
   }
 }
 
@@ -63,10 +90,11 @@ fn fine_mean(tally: Tally) -> i128? {
   if tally.scored == 0 { none } else { tally.total * fine_per_thousandth / tally.scored }
 }
 
-fn weighted_mean(means: [(Size, i128)]) -> i128 {
-  means.sum(((count, mean)) => count * mean) / means.sum(((count, _)) => i128(count))
-}
-
 fn rounded_half(twice: i128) -> Amount {
   Amount.units(Int((twice + fine_per_thousandth).floor_div(2 * fine_per_thousandth)))
+}
+
+proof fn equal_quotients(a: Int, b: Int, c: Int, d: Int) {
+  require a >= 0 and c >= 0
+  claim if b > 0 and d > 0 and a * d == c * b { a / b == c / d }
 }

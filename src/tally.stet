@@ -2,11 +2,13 @@
 
 import ./scoring { Amount, Score }
 
+pub type Total = i128 where it >= 0
+
 pub data Tally {
   scored: Size = 0,  // The cases whose outcomes are known.
   missing: Size = 0,
   capped: Size = 0,  // These are among the scored cases.
-  total: i128 = 0,   // The sum of the scored cases' errors, in thousandths.
+  total: Total = 0,  // The sum of the scored cases' errors, in thousandths.
 }
 
 // Says that this is the tally of exactly those cases.
