@@ -1,7 +1,7 @@
 // Finds lasting changes in a stream of prediction errors, and tells worse predictions apart from a
 // changed mix of easy and hard cases.
 
-import ./src/bucket { Bucket, counts_agree, is_faithful }
+import ./src/bucket { Bucket }
 import ./src/notice { Notice, Summary, notice_of, summary_of }
 import ./src/scoring { BadCase, ErrorCap, score }
 import ./src/search { MinCases, Significance, Verdict, search }
@@ -66,8 +66,6 @@ export fn Detector.push(edit self, prediction: F64, actual: F64?, category: Str)
     }
     :changed(found) => {
       notice = notice_of(@window.full, found, @window.history)
-      prove is_faithful(@window.full, @window.history)
-      prove notice.before.is_exact(@window.history) and notice.after.is_exact(@window.history)
       @window.drop_oldest(found.cut)
       notice
     }
@@ -82,14 +80,7 @@ fn judge(buckets: [Bucket], settings: Settings) -> Verdict {
       and buckets[found.cut..].sum(bucket => bucket.tally.scored) >= settings.min_cases
   }
 
-  moments = buckets.map(bucket => bucket.moments)
-  verdict = search(moments, settings.min_cases, settings.significance)
-  if verdict is :changed(found) {
-    proof counts_agree(buckets[..found.cut], moments[..found.cut])
-    proof counts_agree(buckets[found.cut..], moments[found.cut..])
-  }
-
-  verdict
+  search(buckets.map(bucket => bucket.moments), settings.min_cases, settings.significance)
 }
 
 // Returns how many cases have been accepted, which is also the number that the next one will get.

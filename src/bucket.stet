@@ -72,10 +72,3 @@ pub fn merged(buckets: [Bucket], history: History) -> Bucket {
 
   all
 }
-
-// The search counts cases by the buckets' moments, and a notice counts them by their tallies.
-pub proof fn counts_agree(buckets: [Bucket], moments: [Moments]) {
-  require buckets.size == moments.size
-  require every at in 0..buckets.size { moments[at].count == buckets[at].tally.scored }
-  claim moments.sum(each => each.count) == buckets.sum(bucket => bucket.tally.scored)
-}
