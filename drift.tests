@@ -98,3 +98,20 @@ test "a refused case gets no number" {
   expect detector.push(30.0, 0.0 / 0.0, "city") fails :actual_not_finite
   expect detector.case_count() == 0
 }
+
+test "categories that come and go are in the split" {
+  var detector = new_detector()
+  expect detector.feed(1600, [("city", 2.0), ("isle", 4.0)]) == []
+  notices = detector.feed(1600, [("rural", 12.0), ("city", 6.0)])
+
+  // The city's rise of 4 has half the weight. The isle's supposed rise of 2 has a quarter.
+  expect notices.map(notice => (notice.within, notice.mix)) == [(2.5, 3.5)]
+}
+
+test "an old burst is dropped from the window without a notice" {
+  var detector = new_detector()
+  expect detector.feed(1000, [("city", 2.0)]) == []
+  expect detector.feed(100, [("city", 50.0)]) == []
+  expect detector.feed(5000, [("city", 2.0)]) == []
+  expect detector.summary().mean_error == 2 and detector.case_count() == 6100
+}
