@@ -19,3 +19,19 @@
 5. My model isn't blamed for a change in the mix alone.
 6. A case that's refused changes nothing.
 7. A clear and lasting change is reported, and noise or a short burst isn't.
+
+## Other rules
+- Each error is rounded to a thousandth as it comes in. A mean's halves are rounded up.
+- The smaller contribution is rounded and the larger takes the rest, so the larger may be up to
+  0.0015 from its exact value.
+- A category that's new has no earlier errors to compare with, so its arrival counts as mix.
+- A category with no known outcome on the newer side is taken to have shifted as the newer cases did
+  on average. Its absence counts as mix.
+- Shares are of scored cases. So if only the hard cases lose their outcomes, that can be reported as
+  an easier mix, with the missing counts beside it.
+- A notice can come only on every 16th case, and its older side spans at least 64 cases, whatever
+  the minimum.
+- A change of less than a thousandth isn't reported.
+- If the older side differs clearly but didn't keep one level, as after a burst, it's dropped up to
+  its last lapse with no notice.
+- A gradual drift is reported as a series of steps, and each starting range is that of a step.
