@@ -32,6 +32,8 @@
 - A notice can come only on every 16th case, and its older side spans at least 64 cases, whatever
   the minimum.
 - A change of less than a thousandth isn't reported.
-- If the older side differs clearly but didn't keep one level, as after a burst, it's dropped up to
-  its last lapse with no notice.
+- If the older side differs clearly but didn't keep one level, as after a burst, the search is
+  repeated without the burst. A change that this finds is reported, with the burst counted on a side
+  where it doesn't reverse the change. If there's none, the older side is dropped up to its last
+  lapse with no notice, once four times the minimum has followed it.
 - A gradual drift is reported as a series of steps, and each starting range is that of a step.

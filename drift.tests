@@ -115,3 +115,22 @@ test "an old burst is dropped from the window without a notice" {
   expect detector.feed(5000, [("city", 2.0)]) == []
   expect detector.summary().mean_error == 2 and detector.case_count() == 6100
 }
+
+// Returns the notices of a stream that has some runs of constant errors.
+fn notices_for(runs: [(Size, F64)]) -> List<Notice> {
+  var detector = new_detector(), notices = List<Notice>()
+  for (count, error) in runs { notices.append(detector.feed(count, [("city", error)])) }
+  notices
+}
+
+test "dropping a burst doesn't lose the change that follows it" {
+  (baseline, burst, pause, level) = each(
+    (1000, (50, 60.0), 0, 0.5),
+    (1000, (100, 60.0), 100, 3.0),
+    (400, (100, 10.0), 200, 8.0),
+    (400, (100, 60.0), 300, 1.0),
+  )
+
+  notices = notices_for([(baseline, 2.0), burst, (pause, 2.0), (3000, level)])
+  expect notices.map(notice => notice.change > 0) == [level > 2.0]
+}

@@ -24,17 +24,70 @@ pub fn search(buckets: [Moments], min_cases: MinCases, significance: Significanc
   }
 
   cuts = all_cuts(buckets)
-  at = strongest_cut(cuts, min_cases) else return :steady
+  at = lasting_cut(buckets, cuts, min_cases, significance) else return :steady
+  cut = cuts[at]
+
+  // An old burst lifts the older side's mean, and would be reported as a fall that never happened.
+  lapse_end =
+    last_lapse(buckets[..at], cut.older, cut.newer) else return :changed(plausible_cuts(cuts, at))
+
+  // Once the past is dropped, nothing shows that the errors used to have another level.
+  if change_behind_burst(buckets, cuts, at, min_cases, significance) is some(change) {
+    return :changed(change)
+  }
+
+  if cut.newer.count < minimums_to_keep * min_cases { :steady } else { :unsettled_past(lapse_end) }
+}
+
+// The past is only dropped in silence once this many times the minimum has followed it. By then, a
+// change since the burst has either lasted long enough to be found, or has a baseline of its own.
+const minimums_to_keep = 4
+
+// Returns the strongest cut, if its sides differ clearly and the newer one has kept its level.
+fn lasting_cut(
+  buckets: [Moments],
+  cuts: [Cut],
+  min_cases: MinCases,
+  significance: Significance,
+) -> Size? {
+  at = try strongest_cut(cuts, min_cases)
   cut = cuts[at]
 
   // If the newer side is too short, wait. Moving the cut back to fill it would misdate the change.
-  if cut.newer.count < min_cases or not cut.is_clear(significance) { return :steady }
-  if last_lapse(buckets[at..], cut.newer, cut.older) is not none { return :steady }
+  if not cut.has_minimum(min_cases) or not cut.is_clear(significance) { return none }
+  if last_lapse(buckets[at..], cut.newer, cut.older) is not none { return none }
+  at
+}
 
-  // An old burst lifts the older side's mean, and would be reported as a fall that never happened.
-  if last_lapse(buckets[..at], cut.older, cut.newer) is some(end) { return :unsettled_past(end) }
+// Searches again, leaving out the buckets from where the past was disturbed up to the cut `end`.
+fn change_behind_burst(
+  buckets: [Moments],
+  cuts: [Cut],
+  end: Size,
+  min_cases: MinCases,
+  significance: Significance,
+) -> Change? {
+  start = try strongest_cut(all_cuts(buckets[..end]), min_cases)
 
-  :changed(plausible_cuts(cuts, at))
+  // The bucket after the cut may hold the last of the burst.
+  var calm = copy buckets
+  for at in start..=end { calm[at] = Moments.empty() }
+
+  calm_cuts = all_cuts(calm)
+  found = try lasting_cut(calm, calm_cuts, min_cases, significance)
+  step = calm_cuts[found]
+  if last_lapse(calm[..found], step.older, step.newer) is not none { return none }
+
+  // A notice counts every case. The burst goes on its older side, unless that reverses the change.
+  cut = try [max(found, end), min(found, start)].first_where(at => {
+    cuts[at].has_minimum(min_cases) and cuts[at].direction() == step.direction()
+  })
+
+  plausible_cuts(calm_cuts, found).moved_to(cut)
+}
+
+fn Change.moved_to(self, cut: Size) -> Change {
+  Change { cut, earliest_cut: min(@earliest_cut, cut), latest_cut: max(@latest_cut, cut) }
 }
 
 data Cut { older: Moments, newer: Moments }
@@ -63,7 +116,18 @@ fn strongest_cut(cuts: [Cut], min_cases: MinCases) -> Size? {
   first + try cuts[first..].find_max_by(cut => cut.strength())
 }
 
+fn Cut.has_minimum(self, min_cases: MinCases) -> Bool {
+  @older.count >= min_cases and @newer.count >= min_cases
+}
+
 fn Cut.gap(self) -> F64 { (@newer.mean - @older.mean).abs() }
+
+type Direction = rise | fall | level
+
+// A gap of less than a thousandth could be reported as a change of zero.
+fn Cut.direction(self) -> Direction {
+  if @gap() < 1.0 { :level } else if @newer.mean > @older.mean { :rise } else { :fall }
+}
 
 // Returns how much of the squared deviation is explained by giving each side its own mean.
 fn Cut.strength(self) -> F64 {
@@ -78,9 +142,7 @@ fn Cut.is_clear(self, significance: Significance) -> Bool {
   evidence = (2.0 * F64(whole.count).ln()).ln() - significance.ln()
   weight = evidence * (1.0 / F64(@older.count) + 1.0 / F64(@newer.count))
   bound = (2.0 * whole.variance() * weight).sqrt() + 2.0 / 3.0 * whole.range() * weight
-
-  // A gap of less than a thousandth could be reported as a change of zero.
-  @gap() > bound and @gap() >= 1.0
+  @gap() > bound and @direction() is not :level
 }
 
 // Divides a side's buckets into parts with about as many scored cases each. If any part's mean is

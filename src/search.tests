@@ -45,6 +45,20 @@ test "an old burst unsettles the past, and is no fall" {
   expect search(buckets, 128, 0.01) == :unsettled_past(12)
 }
 
+test "an old burst stays until four times the minimum has followed it" {
+  past = level(12, 1000.0) + level(4, 9000.0)
+  expect search(past + level(31, 1000.0), 128, 0.01) == :steady
+  expect search(past + level(32, 1000.0), 128, 0.01) == :unsettled_past(12)
+}
+
+test "a step behind a burst is cut where the burst doesn't reverse it" {
+  past = level(12, 1000.0) + level(4, 9000.0)
+  expect search(past + level(100, 1500.0), 128, 0.01)
+    == :changed(Change { cut: 12, earliest_cut: 12, latest_cut: 17 })
+  expect search(past + level(100, 500.0), 128, 0.01)
+    == :changed(Change { cut: 16, earliest_cut: 12, latest_cut: 17 })
+}
+
 test "a step that's too small to report is no change" {
   expect search(level(100, 5.0, 0.0) + level(100, 5.4, 0.0), 100, 0.01) == :steady
 }
