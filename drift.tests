@@ -116,8 +116,10 @@ test "an old burst is dropped from the window without a notice" {
   expect detector.summary().mean_error == 2 and detector.case_count() == 6100
 }
 
-// Returns the notices of a stream that has some runs of constant errors.
-fn notices_for(runs: [(Size, F64)]) -> List<Notice> {
+// A number of cases that all have the same error.
+type Run = (Size, F64)
+
+fn notices_for(runs: [Run]) -> List<Notice> {
   var detector = new_detector(), notices = List<Notice>()
   for (count, error) in runs { notices.append(detector.feed(count, [("city", error)])) }
   notices
@@ -126,6 +128,7 @@ fn notices_for(runs: [(Size, F64)]) -> List<Notice> {
 test "dropping a burst doesn't lose the change that follows it" {
   (baseline, burst, pause, level) = each(
     (1000, (50, 60.0), 0, 0.5),
+    (1330, (50, 58.0), 0, 1.0),
     (1000, (100, 60.0), 100, 3.0),
     (400, (100, 10.0), 200, 8.0),
     (400, (100, 60.0), 300, 1.0),
@@ -133,4 +136,55 @@ test "dropping a burst doesn't lose the change that follows it" {
 
   notices = notices_for([(baseline, 2.0), burst, (pause, 2.0), (3000, level)])
   expect notices.map(notice => notice.change > 0) == [level > 2.0]
+}
+
+type Baseline = Size where 800 <= it <= 3000
+type BurstLength = Size where 1 <= it <= 100
+type BurstError = Size where it <= 60
+type Pause = Size where it <= 1200
+
+test "a halving or doubling after any burst is reported, and never the wrong way" (
+  baseline: Baseline,
+  length: BurstLength,
+  burst: BurstError,
+  pause: Pause,
+  is_rise: Bool,
+) {
+  level = if is_rise { 4.0 } else { 1.0 }
+  notices = notices_for([(baseline, 2.0), (length, F64(burst)), (pause, 2.0), (5000, level)])
+  expect not notices.is_empty() and notices.all(notice => (notice.change > 0) == is_rise)
+}
+
+test "a burst with no change after it is never reported" (
+  baseline: Baseline,
+  length: BurstLength,
+  burst: BurstError,
+) {
+  expect notices_for([(baseline, 2.0), (length, F64(burst)), (5000, 2.0)]) == []
+}
+
+// The next three tests record the limits that README.md warns of.
+test "a large burst can delay, misdate and overstate the rise that follows it" {
+  calm: Run = (1000, 2.0)
+  rise: Run = (5000, 4.0)
+  [clean] = notices_for([calm, (100, 2.0), (300, 2.0), rise]) else panic("one notice")
+  expect clean.earliest_start <= 1400 <= clean.latest_start
+  expect clean.after.last_case < 1616 and (clean.change - 2).abs() < 0.1
+
+  [late] = notices_for([calm, (100, 60.0), (300, 2.0), rise]) else panic("one notice")
+  expect late.earliest_start <= 1000 <= late.latest_start < 1400
+  expect 1616 < late.after.last_case < 3400 and 2.1 < late.change < 4
+}
+
+test "a burst can split the rise that follows it into two notices" {
+  notices = notices_for([(1000, 2.0), (50, 10.0), (500, 2.0), (5000, 3.0)])
+  expect notices.map(notice => notice.change > 0) == [true, true]
+  expect notices[1].earliest_start <= 1550 <= notices[1].latest_start
+}
+
+test "a few very large errors can hide a small change from a short baseline" {
+  calm: Run = (400, 2.0)
+  rise: Run = (5000, 3.0)
+  expect notices_for([calm, (10, 2.0), rise]).size == 1
+  expect notices_for([calm, (10, 60.0), rise]) == []
 }

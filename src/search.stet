@@ -68,10 +68,11 @@ fn change_behind_burst(
   significance: Significance,
 ) -> Change? {
   start = try strongest_cut(all_cuts(buckets[..end]), min_cases)
+  if start - 1 < parts_per_side { return none }
 
-  // The bucket after the cut may hold the last of the burst.
+  // The buckets just outside those two cuts may hold the first and the last of the burst.
   var calm = copy buckets
-  for at in start..=end { calm[at] = Moments.empty() }
+  for at in start - 1..=end { calm[at] = Moments.empty() }
 
   calm_cuts = all_cuts(calm)
   found = try lasting_cut(calm, calm_cuts, min_cases, significance)
@@ -153,7 +154,11 @@ fn last_lapse(buckets: [Moments], own: Moments, other: Moments) -> Size? {
   for at, bucket in buckets {
     part = part.plus(bucket)
     cases_done += bucket.count
-    is_full = cases_done * parts_per_side >= own.count * (parts_done + 1)
+
+    // A part ends at the nearest boundary. At the next one, a bucket that's just short of a part
+    // would be joined to its neighbor, and one burst could then reach every part.
+    halfway_to_next = cases_done + (buckets.get(at + 1)?.count else 0) / 2
+    is_full = halfway_to_next * parts_per_side >= own.count * (parts_done + 1)
     if part.count == 0 or not is_full { continue }
 
     if (part.mean - own.mean).abs() >= (part.mean - other.mean).abs() { lapse = at + 1 }

@@ -45,6 +45,13 @@ test "an old burst unsettles the past, and is no fall" {
   expect search(buckets, 128, 0.01) == :unsettled_past(12)
 }
 
+test "a calm bucket that's just short of a quarter still counts as a lapse" {
+  calm = level(1, 1000.0)[0]
+  burst = level(1, 9000.0)[0]
+  past = [calm, burst.plus(Moments.single(9000.0)), burst, burst]
+  expect search(past + level(100, 1000.0), 64, 0.01) == :unsettled_past(1)
+}
+
 test "an old burst stays until four times the minimum has followed it" {
   past = level(12, 1000.0) + level(4, 9000.0)
   expect search(past + level(31, 1000.0), 128, 0.01) == :steady
@@ -54,9 +61,9 @@ test "an old burst stays until four times the minimum has followed it" {
 test "a step behind a burst is cut where the burst doesn't reverse it" {
   past = level(12, 1000.0) + level(4, 9000.0)
   expect search(past + level(100, 1500.0), 128, 0.01)
-    == :changed(Change { cut: 12, earliest_cut: 12, latest_cut: 17 })
+    == :changed(Change { cut: 11, earliest_cut: 11, latest_cut: 17 })
   expect search(past + level(100, 500.0), 128, 0.01)
-    == :changed(Change { cut: 16, earliest_cut: 12, latest_cut: 17 })
+    == :changed(Change { cut: 16, earliest_cut: 11, latest_cut: 17 })
 }
 
 test "a step that's too small to report is no change" {

@@ -127,6 +127,26 @@ test "a step is reported once and soon, with its start and its cause" {
   expect (notice.within.abs() > notice.mix.abs()) == is_within
 }
 
+test "a step that follows a burst is reported, and never the wrong way" {
+  (calm, next) = (Season { length: 2000 }, Season { length: 5000, scale: each(0.5, 6.0) })
+  burst = Season { length: each(20, 100), scale: 100.0 }
+  pause = Season { length: each(0, 150, 600) }
+  notices = watch(stream(each(0..4), [calm, burst, pause, next]))
+  expect not notices.is_empty()
+  expect notices.all(notice => (notice.within > 0) == (next.scale > calm.scale))
+}
+
+test "a step long after a burst is reported as if there had been none" {
+  (calm, burst) = (Season { length: 1000 }, Season { length: 100, scale: 100.0 })
+  seasons = [calm, burst, Season { length: 3000 }, Season { length: 3000, scale: each(0.5, 4.0) }]
+  notices = watch(stream(each(0..10), seasons))
+  expect notices.size == 1
+  notice = notices[0]
+  expect notice.before.first_case >= 1100
+  expect notice.earliest_start <= 4100 <= notice.latest_start
+  expect notice.after.last_case < 5100
+}
+
 test "a slow decay is reported as rises" {
   seasons = List.filled_by(100, at => Season { length: 100, scale: 2.0 + F64(at) / 50.0 })
   notices = watch(stream(each(0..10), seasons))
