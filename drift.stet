@@ -42,6 +42,7 @@ export fn Detector.push(edit self, prediction: F64, actual: F64?, category: Str)
   claim if succeeds and result is some(notice) {
     notice.within + notice.mix == notice.change
       and notice.change == notice.after.mean_error - notice.before.mean_error
+      and notice.change != 0
   }
 
   claim if succeeds and result is some(notice) {
@@ -66,6 +67,9 @@ export fn Detector.push(edit self, prediction: F64, actual: F64?, category: Str)
     }
     :changed(found) => {
       notice = notice_of(@window.full, found, @window.history)
+
+      // With huge errors, the search's floats can show a gap that the exact means don't.
+      if notice.change == 0 { return none }
       @window.drop_oldest(found.cut)
       notice
     }

@@ -93,6 +93,19 @@ test "one wild outcome neither is a change nor hides one" {
   expect detector.feed(1000, [("city", 6.0)]).map(notice => notice.change) == [3.964]
 }
 
+test "rounding in the search doesn't give a notice of no change" {
+  var detector = Detector.new(Settings { error_cap: 1.0e12 })
+
+  // The means are half a thousandth below `usual` and then a third above, and both round to it.
+  usual = 999_999_999_999_999
+  for at in 0..3000 {
+    error = if at < 1600 { usual - at % 2 } else { usual + at % 3 % 2 }
+    expect detector.push(0.0, F64(error) / 1000.0, "city") is none
+  }
+
+  expect detector.summary().scored == 3000
+}
+
 test "a refused case gets no number" {
   var detector = new_detector()
   expect detector.push(30.0, 0.0 / 0.0, "city") fails :actual_not_finite
