@@ -22,6 +22,9 @@ pub data Settings {
 pub type Detector { settings: Settings, window: Window }
 
 export fn Detector.new(settings: Settings) -> Detector {
+  claim identical(result.settings, settings)
+  claim result.window.history.size == 0 and result.window.first_kept() == 0
+
   Detector { settings, window: Window.new() }
 }
 
@@ -56,6 +59,19 @@ export fn Detector.push(edit self, prediction: F64, actual: F64?, category: Str)
       and notice.after.last_case + 1 == @window.history.size
   }
 
+  // A notice covers the whole window, and leaves exactly its newer side there.
+  claim if succeeds and result is some(notice) {
+    notice.before.first_case == (old @window).first_kept()
+      and notice.after.first_case == @window.first_kept()
+  }
+
+  // If cases are dropped with no notice, they're the oldest, and four times the minimum remain.
+  claim if succeeds and result is none and @window.first_kept() != (old @window).first_kept() {
+    @window.first_kept() > (old @window).first_kept()
+      and @window.history[@window.first_kept()..].count(score => score is not :missing)
+        >= 4 * @settings.min_cases
+  }
+
   has_filled_bucket = @window.add(score(prediction, actual, @settings.error_cap), category)
   if not has_filled_bucket { return none }
 
@@ -84,15 +100,24 @@ fn judge(buckets: [Bucket], settings: Settings) -> Verdict {
       and buckets[found.cut..].sum(bucket => bucket.tally.scored) >= settings.min_cases
   }
 
+  claim if result is :unsettled_past(end) {
+    0 < end < buckets.size
+      and buckets[end..].sum(bucket => bucket.tally.scored) >= 4 * settings.min_cases
+  }
+
   search(buckets.map(bucket => bucket.moments), settings.min_cases, settings.significance)
 }
 
 // Returns how many cases have been accepted, which is also the number that the next one will get.
-export fn Detector.case_count(self) -> Size { @window.filling.end() }
+export fn Detector.case_count(self) -> Size {
+  claim result == @window.history.size
+
+  @window.filling.end()
+}
 
 // Describes the latest cases, which are those that haven't been dropped.
 export fn Detector.summary(self) -> Summary {
-  var tally = @window.filling.tally
-  for bucket in @window.full { tally = tally.plus(bucket.tally) }
-  summary_of(tally)
+  claim result.is_exact(@window.history[@window.first_kept()..])
+
+  summary_of(@window.tally())
 }

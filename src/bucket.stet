@@ -72,3 +72,14 @@ pub fn merged(buckets: [Bucket], history: History) -> Bucket {
 
   all
 }
+
+pub proof fn buckets_add_up(buckets: [Bucket], history: [Score]) {
+  require is_faithful(buckets, history)
+  claim if buckets.last() is some(newest) {
+    buckets[0].first_case <= newest.first_case
+      and buckets.sum(bucket => bucket.tally.scored)
+        == history[buckets[0].first_case..newest.end()].count(score => score is not :missing)
+  }
+
+  if buckets.size > 1 { buckets_add_up(buckets[..buckets.size - 1], history) }
+}

@@ -62,6 +62,17 @@ pub data Summary {
   mean_error: Amount?,
 }
 
+// Says that these are the counts and mean of exactly those cases.
+pub spec fn Summary.is_exact(self, cases: [Score]) -> Bool {
+  @scored == cases.count(score => score is not :missing)
+    and @missing == cases.count(score => score is :missing)
+    and @capped == cases.count(score => score is :capped(_))
+    and match @mean_error {
+      some(mean) => -@scored < 2 * (mean.units * @scored - total_error(cases)) <= @scored
+      none => @scored == 0
+    }
+}
+
 pub fn summary_of(tally: Tally) -> Summary {
   Summary {
     scored: tally.scored,
@@ -76,7 +87,8 @@ pub fn notice_of(buckets: [Bucket], found: Change, history: History) -> Notice {
   claim result.before.is_exact(history) and result.after.is_exact(history)
   claim result.before.scored == buckets[..found.cut].sum(bucket => bucket.tally.scored)
   claim result.after.scored == buckets[found.cut..].sum(bucket => bucket.tally.scored)
-  claim result.before.last_case + 1 == result.after.first_case
+  claim result.before.first_case == buckets[0].first_case
+  claim result.before.last_case + 1 == result.after.first_case == buckets[found.cut].first_case
   claim result.after.last_case + 1 == buckets[buckets.size - 1].end()
 
   older = merged(buckets[..found.cut], history)

@@ -23,6 +23,11 @@ pub fn search(buckets: [Moments], min_cases: MinCases, significance: Significanc
       and buckets[change.cut..].sum(bucket => bucket.count) >= min_cases
   }
 
+  claim if result is :unsettled_past(end) {
+    0 < end < buckets.size
+      and buckets[end..].sum(bucket => bucket.count) >= minimums_to_keep * min_cases
+  }
+
   cuts = all_cuts(buckets)
   at = lasting_cut(buckets, cuts, min_cases, significance) else return :steady
   cut = cuts[at]
@@ -149,6 +154,8 @@ fn Cut.is_clear(self, significance: Significance) -> Bool {
 // Divides a side's buckets into parts with about as many scored cases each. If any part's mean is
 // no nearer to its own side's than to the other's, returns the end of the last such part.
 fn last_lapse(buckets: [Moments], own: Moments, other: Moments) -> Size? {
+  claim if result is some(end) { 0 < end <= buckets.size }
+
   var lapse: Size? = none
   var part = Moments.empty(), parts_done = 0, cases_done = 0
   for at, bucket in buckets {

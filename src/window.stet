@@ -1,7 +1,8 @@
 // Keeps the recent cases in buckets that double in size as they age.
 
-import ./bucket { Bucket, History, is_faithful }
+import ./bucket { Bucket, History, buckets_add_up, is_faithful }
 import ./scoring { Score }
+import ./tally { Tally }
 
 // The window is searched each time a bucket fills, so a smaller one would cost more for each case.
 const smallest_bucket = 16
@@ -15,14 +16,37 @@ pub type Window {
   pub readonly history: History = proof_only([]),
 }
   claim is_faithful(@full, @history)
+  claim every bucket in @full { bucket.case_count() > 0 }
   claim if @full.last() is some(newest) { newest.leads_to(@filling) }
   claim @filling.matches(@history) and @filling.end() == @history.size
 
 pub fn Window.new() -> Window { Window {} }
 
+// Returns the number of the oldest case that hasn't been dropped.
+pub spec fn Window.first_kept(self) -> Int {
+  if @full.is_empty() { @filling.first_case } else { @full[0].first_case }
+}
+
+// Returns the tally of the cases that haven't been dropped.
+pub fn Window.tally(self) -> Tally {
+  claim result.describes(@history[@first_kept()..])
+
+  var tally = @filling.tally
+  for at, bucket in reverse @full {
+    invariant tally.describes(
+      @history[if at < @full.size { @full[at].first_case } else { @filling.first_case }..]
+    )
+
+    tally = tally.plus(bucket.tally)
+  }
+
+  tally
+}
+
 // Returns true if this case filled a bucket.
 pub fn Window.add(edit self, score: Score, category: Str) -> Bool {
   claim @history == old @history + [score]
+  claim @first_kept() == (old self).first_kept()
   claim if result {
     @full.last() is some(newest) and newest.end() == @history.size
   }
@@ -58,6 +82,11 @@ fn Window.merge_with_next(edit self, at: Size) {
 pub fn Window.drop_oldest(edit self, bucket_count: Size) {
   require bucket_count <= @full.size
   claim @history == old @history
+  claim identical(@full, (old @full)[bucket_count..]) and identical(@filling, old @filling)
+  claim if bucket_count > 0 { @first_kept() > (old self).first_kept() }
+  claim @history[@first_kept()..].count(score => score is not :missing)
+    >= @full.sum(bucket => bucket.tally.scored)
 
   @full.remove_range(0, bucket_count)
+  proof buckets_add_up(@full, @history)
 }

@@ -34,8 +34,13 @@ fn watch(cases: [Case], min_cases: Int = 200) -> List<Notice> {
     actual = case.error.map(error => F64(error) / 1000.0)
     notice = detector.push(0.0, actual, case.category) else continue
     expect notice.after.last_case == number
+    expect detector.summary() == recount(cases[notice.after.first_case..number + 1])
     notices.push(notice)
   }
+
+  kept = detector.summary()
+  expect kept == recount(cases.last_items(kept.scored + kept.missing))
+  expect detector.case_count() == cases.size
 
   notices
 }
