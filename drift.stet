@@ -59,6 +59,12 @@ export fn Detector.push(edit self, prediction: F64, actual: F64?, category: Str)
       and notice.after.last_case + 1 == @window.history.size
   }
 
+  // The starting range begins in the older side and ends in the newer, so it holds their boundary.
+  claim if succeeds and result is some(notice) {
+    notice.before.first_case <= notice.earliest_start <= notice.before.last_case
+      and notice.after.first_case <= notice.latest_start <= notice.after.last_case
+  }
+
   // A notice covers the whole window, and leaves exactly its newer side there.
   claim if succeeds and result is some(notice) {
     notice.before.first_case == (old @window).first_kept()
@@ -95,7 +101,7 @@ export fn Detector.push(edit self, prediction: F64, actual: F64?, category: Str)
 fn judge(buckets: [Bucket], settings: Settings) -> Verdict {
   proved require every bucket in buckets { bucket.moments.count == bucket.tally.scored }
   claim if result is :changed(found) {
-    0 < found.cut < buckets.size
+    found.is_inside(buckets.size)
       and buckets[..found.cut].sum(bucket => bucket.tally.scored) >= settings.min_cases
       and buckets[found.cut..].sum(bucket => bucket.tally.scored) >= settings.min_cases
   }

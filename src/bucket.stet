@@ -33,7 +33,7 @@ pub spec fn Bucket.leads_to(self, next: Bucket) -> Bool {
 
 // Says that each bucket is right, and that no case between them is left out or counted twice.
 pub spec fn is_faithful(buckets: [Bucket], history: [Score]) -> Bool {
-  (every bucket in buckets { bucket.matches(history) })
+  (every bucket in buckets { bucket.matches(history) and bucket.case_count() > 0 })
     and (every at in 1..buckets.size { buckets[at - 1].leads_to(buckets[at]) })
 }
 
@@ -82,4 +82,13 @@ pub proof fn buckets_add_up(buckets: [Bucket], history: [Score]) {
   }
 
   if buckets.size > 1 { buckets_add_up(buckets[..buckets.size - 1], history) }
+}
+
+pub proof fn buckets_are_in_order(buckets: [Bucket], history: [Score]) {
+  require is_faithful(buckets, history)
+  claim every later in 0..buckets.size {
+    every earlier in 0..later { buckets[earlier].end() <= buckets[later].first_case }
+  }
+
+  if buckets.size > 1 { buckets_are_in_order(buckets[..buckets.size - 1], history) }
 }

@@ -1,6 +1,6 @@
 // What the caller is told about a change.
 
-import ./bucket { Bucket, History, is_faithful, merged }
+import ./bucket { Bucket, History, buckets_are_in_order, is_faithful, merged }
 import ./scoring { Amount, Score }
 import ./search { Change }
 import ./split { Category, split }
@@ -83,19 +83,23 @@ pub fn summary_of(tally: Tally) -> Summary {
 }
 
 pub fn notice_of(buckets: [Bucket], found: Change, history: History) -> Notice {
-  proved require 0 < found.cut < buckets.size and is_faithful(buckets, history)
+  proved require found.is_inside(buckets.size) and is_faithful(buckets, history)
   claim result.before.is_exact(history) and result.after.is_exact(history)
   claim result.before.scored == buckets[..found.cut].sum(bucket => bucket.tally.scored)
   claim result.after.scored == buckets[found.cut..].sum(bucket => bucket.tally.scored)
   claim result.before.first_case == buckets[0].first_case
   claim result.before.last_case + 1 == result.after.first_case == buckets[found.cut].first_case
   claim result.after.last_case + 1 == buckets[buckets.size - 1].end()
+  claim result.before.first_case <= result.earliest_start <= result.before.last_case
+  claim result.after.first_case <= result.latest_start <= result.after.last_case
 
   older = merged(buckets[..found.cut], history)
   newer = merged(buckets[found.cut..], history)
   (before, after) = (side_of(older, history), side_of(newer, history))
   change = after.mean_error - before.mean_error
   contributions = split(change, paired_categories(older, newer))
+
+  proof buckets_are_in_order(buckets, history)
 
   // The change may be anywhere in either of the buckets beside a plausible cut.
   Notice {

@@ -10,6 +10,11 @@ pub type MinCases = Size where it >= 1
 // Cut number n divides the first n buckets from the rest.
 pub data Change { cut: Size, earliest_cut: Size, latest_cut: Size }
 
+// Says that the cuts are in order, and that each has a bucket on both sides.
+pub spec fn Change.is_inside(self, bucket_count: Int) -> Bool {
+  0 < @earliest_cut <= @cut <= @latest_cut < bucket_count
+}
+
 pub type Verdict =
   | steady
   | changed(Change)
@@ -18,7 +23,7 @@ pub type Verdict =
 // `buckets` has the moments of each bucket, oldest first.
 pub fn search(buckets: [Moments], min_cases: MinCases, significance: Significance) -> Verdict {
   claim if result is :changed(change) {
-    0 < change.cut < buckets.size
+    change.is_inside(buckets.size)
       and buckets[..change.cut].sum(bucket => bucket.count) >= min_cases
       and buckets[change.cut..].sum(bucket => bucket.count) >= min_cases
   }
@@ -182,6 +187,9 @@ const plausible_shortfall = 10.6
 
 // Finds the first and last of the cuts that explain the errors nearly as well as the strongest.
 fn plausible_cuts(cuts: [Cut], strongest: Size) -> Change {
+  claim result.cut == strongest
+  claim if 0 < strongest < cuts.size - 1 { result.is_inside(cuts.size - 1) }
+
   best = cuts[strongest]
   noise = max(best.older.variance(), best.newer.variance())
   needed = best.strength() - plausible_shortfall * noise

@@ -16,7 +16,6 @@ pub type Window {
   pub readonly history: History = proof_only([]),
 }
   claim is_faithful(@full, @history)
-  claim every bucket in @full { bucket.case_count() > 0 }
   claim if @full.last() is some(newest) { newest.leads_to(@filling) }
   claim @filling.matches(@history) and @filling.end() == @history.size
 
