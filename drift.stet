@@ -59,6 +59,10 @@ export fn Detector.push(edit self, prediction: F64, actual: F64?, category: Str)
       and notice.after.last_case + 1 == @window.history.size
   }
 
+  claim if succeeds and result is some(notice) {
+    notice.before.adds_up() and notice.after.adds_up()
+  }
+
   // The starting range begins in the older side and ends in the newer, so it holds their boundary.
   claim if succeeds and result is some(notice) {
     notice.before.first_case <= notice.earliest_start <= notice.before.last_case

@@ -4,12 +4,18 @@ import ./moments { Moments }
 import ./scoring { Score }
 import ./tally { Tally }
 
-pub data Bucket {
-  first_case: Size,
-  tally: Tally = Tally {},
-  categories: Map<Text, Tally> = Map(),
-  moments: Moments = Moments.empty(),
+pub type Bucket {
+  pub readonly first_case: Size,
+  pub readonly tally: Tally = Tally {},
+  pub readonly categories: Map<Text, Tally> = Map(),
+  pub readonly moments: Moments = Moments.empty(),
 }
+  claim @categories.values().sum(part => part.scored) == @tally.scored
+  claim @categories.values().sum(part => part.missing) == @tally.missing
+  claim @categories.values().sum(part => part.capped) == @tally.capped
+  claim every _, part in @categories { part.scored + part.missing > 0 }
+
+pub fn Bucket.starting_at(first_case: Size) -> Bucket { Bucket { first_case } }
 
 pub fn Bucket.case_count(self) -> Int { @tally.scored + @tally.missing }
 
@@ -49,6 +55,16 @@ pub fn Bucket.absorb(edit self, next: Bucket) {
   @tally = @tally.plus(next.tally)
   @moments = @moments.plus(next.moments)
   for name, tally in next.categories {
+    invariant @categories.values().sum(part => part.scored)
+        + _rest.entry_list().sum(entry => entry.value.scored)
+      == @tally.scored
+    invariant @categories.values().sum(part => part.missing)
+        + _rest.entry_list().sum(entry => entry.value.missing)
+      == @tally.missing
+    invariant @categories.values().sum(part => part.capped)
+        + _rest.entry_list().sum(entry => entry.value.capped)
+      == @tally.capped
+
     edit own = @categories.get_or_insert(name, Tally {})
     own = own.plus(tally)
   }

@@ -50,6 +50,13 @@ pub spec fn Side.is_exact(self, history: [Score]) -> Bool {
     and -@scored < 2 * (@mean_error.units * @scored - total_error(cases)) <= @scored
 }
 
+// Says that the categories' counts add up to the side's.
+pub spec fn Side.adds_up(self) -> Bool {
+  @categories.values().sum(summary => summary.scored) == @scored
+    and @categories.values().sum(summary => summary.missing) == @missing
+    and @categories.values().sum(summary => summary.capped) == @capped
+}
+
 // The counts and mean error of some cases.
 pub data Summary {
   // How many have a known outcome.
@@ -85,6 +92,7 @@ pub fn summary_of(tally: Tally) -> Summary {
 pub fn notice_of(buckets: [Bucket], found: Change, history: History) -> Notice {
   proved require found.is_inside(buckets.size) and is_faithful(buckets, history)
   claim result.before.is_exact(history) and result.after.is_exact(history)
+  claim result.before.adds_up() and result.after.adds_up()
   claim result.before.scored == buckets[..found.cut].sum(bucket => bucket.tally.scored)
   claim result.after.scored == buckets[found.cut..].sum(bucket => bucket.tally.scored)
   claim result.before.first_case == buckets[0].first_case
@@ -115,11 +123,24 @@ pub fn notice_of(buckets: [Bucket], found: Change, history: History) -> Notice {
 
 fn side_of(bucket: Bucket, history: History) -> Side {
   proved require bucket.matches(history)
-  claim result.is_exact(history) and result.scored == bucket.tally.scored
+  claim result.is_exact(history) and result.adds_up() and result.scored == bucket.tally.scored
   claim result.first_case == bucket.first_case and result.last_case + 1 == bucket.end()
 
   var categories = Map<Text, Summary>()
-  for name, tally in bucket.categories { categories[name] = summary_of(tally) }
+  for name, tally in bucket.categories {
+    invariant every done, _ in categories { not _rest.has(done) }
+    invariant categories.values().sum(part => part.scored)
+        + _rest.entry_list().sum(entry => entry.value.scored)
+      == bucket.tally.scored
+    invariant categories.values().sum(part => part.missing)
+        + _rest.entry_list().sum(entry => entry.value.missing)
+      == bucket.tally.missing
+    invariant categories.values().sum(part => part.capped)
+        + _rest.entry_list().sum(entry => entry.value.capped)
+      == bucket.tally.capped
+
+    categories[name] = summary_of(tally)
+  }
 
   Side {
     first_case: bucket.first_case,

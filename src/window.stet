@@ -12,7 +12,7 @@ const buckets_per_size = 16
 
 pub type Window {
   pub readonly full: List<Bucket> = [],  // The oldest is first.
-  pub readonly filling: Bucket = Bucket { first_case: 0 },
+  pub readonly filling: Bucket = Bucket.starting_at(0),
   pub readonly history: History = proof_only([]),
 }
   claim is_faithful(@full, @history)
@@ -54,7 +54,7 @@ pub fn Window.add(edit self, score: Score, category: Str) -> Bool {
   @filling.add(score, category)
   if @filling.case_count() < smallest_bucket { return false }
 
-  next = Bucket { first_case: @filling.end() }
+  next = Bucket.starting_at(@filling.end())
   @full.push(replace(edit @filling, next))
   @compress()
   true
