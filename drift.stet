@@ -3,7 +3,7 @@
 
 import ./src/bucket { Bucket }
 import ./src/notice { Notice, Summary, notice_of, summary_of }
-import ./src/scoring { BadCase, ErrorCap, score }
+import ./src/scoring { BadCase, Case, ErrorCap, score }
 import ./src/search { MinCases, Significance, Verdict, search }
 import ./src/window { Window }
 
@@ -38,8 +38,10 @@ export fn Detector.push(edit self, prediction: F64, actual: F64?, category: Str)
 
   // The case is recorded once, and as missing exactly when it has no outcome.
   claim if succeeds {
-    @window.history == old @window.history + [score(prediction, actual, @settings.error_cap)]
-      and (@window.history.last() is some(:missing)) == (actual is none)
+    @window.history
+        == old @window.history
+          + [Case { score: score(prediction, actual, @settings.error_cap), category }]
+      and (@window.history.last()?.score is some(:missing)) == (actual is none)
   }
 
   claim if succeeds and result is some(notice) {
@@ -78,7 +80,7 @@ export fn Detector.push(edit self, prediction: F64, actual: F64?, category: Str)
   // If cases are dropped with no notice, they're the oldest, and four times the minimum remain.
   claim if succeeds and result is none and @window.first_kept() != (old @window).first_kept() {
     @window.first_kept() > (old @window).first_kept()
-      and @window.history[@window.first_kept()..].count(score => score is not :missing)
+      and @window.history[@window.first_kept()..].count(case => case.score is not :missing)
         >= 4 * @settings.min_cases
   }
 

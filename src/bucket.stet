@@ -1,7 +1,8 @@
 // A summary of consecutive cases.
 
+import ./grouping { in_category, is_grouping, joined_groupings, tally_for }
 import ./moments { Moments }
-import ./scoring { Score }
+import ./scoring { Case, Score }
 import ./tally { Tally }
 
 pub type Bucket {
@@ -23,14 +24,15 @@ pub fn Bucket.case_count(self) -> Int { @tally.scored + @tally.missing }
 pub fn Bucket.end(self) -> Int { @first_case + @case_count() }
 
 // Every case that was ever added, for claims to speak of. It takes no memory.
-pub type History = ProofOnly<List<Score>>
+pub type History = ProofOnly<List<Case>>
 
-// Says that the bucket's tally is right for its own stretch of all the cases so far.
-pub spec fn Bucket.matches(self, history: [Score]) -> Bool {
+// Says that the bucket's tallies are right for its own stretch of all the cases so far.
+pub spec fn Bucket.matches(self, history: [Case]) -> Bool {
   end = @first_case + @tally.scored + @tally.missing
   end <= history.size
     and @tally.describes(history[@first_case..end])
     and @moments.count == @tally.scored
+    and is_grouping(@categories, history[@first_case..end])
 }
 
 pub spec fn Bucket.leads_to(self, next: Bucket) -> Bool {
@@ -38,20 +40,38 @@ pub spec fn Bucket.leads_to(self, next: Bucket) -> Bool {
 }
 
 // Says that each bucket is right, and that no case between them is left out or counted twice.
-pub spec fn is_faithful(buckets: [Bucket], history: [Score]) -> Bool {
+pub spec fn is_faithful(buckets: [Bucket], history: [Case]) -> Bool {
   (every bucket in buckets { bucket.matches(history) and bucket.case_count() > 0 })
     and (every at in 1..buckets.size { buckets[at - 1].leads_to(buckets[at]) })
 }
 
-pub fn Bucket.add(edit self, score: Score, category: Str) {
+pub fn Bucket.add(edit self, score: Score, category: Str, history: History) {
+  proved require @matches(history) and history.get(@end()) == Case { score, category }
+  claim @matches(history)
+  claim @first_case == old @first_case and @case_count() == (old self).case_count() + 1
+
   @tally.add(score)
   @categories.get_or_insert(category, Tally {}).add(score)
   if score is :exact(error) | :capped(error) {
     @moments = @moments.plus(Moments.single(F64(error)))
   }
+
+  spec older = history[@first_case..@end() - 1]
+  spec all = older + [Case { score, category }]
+  prove history[@first_case..@end()] == all
+  prove every name: Text {
+    tally_for(@categories, name).describes(in_category(all, name))
+  } by {
+    prove tally_for(old @categories, name).describes(in_category(older, name))
+    cases name == category
+  }
 }
 
-pub fn Bucket.absorb(edit self, next: Bucket) {
+pub fn Bucket.absorb(edit self, next: Bucket, history: History) {
+  proved require @matches(history) and next.matches(history) and @leads_to(next)
+  claim @matches(history)
+  claim @first_case == old @first_case and @tally.is_sum_of(old @tally, next.tally)
+
   @tally = @tally.plus(next.tally)
   @moments = @moments.plus(next.moments)
   for name, tally in next.categories {
@@ -64,10 +84,23 @@ pub fn Bucket.absorb(edit self, next: Bucket) {
     invariant @categories.values().sum(part => part.capped)
         + _rest.entry_list().sum(entry => entry.value.capped)
       == @tally.capped
+    invariant every key: Text {
+      if _rest.has(key) {
+        tally_for(@categories, key) == tally_for(old @categories, key)
+      } else {
+        tally_for(@categories, key)
+          .is_sum_of(tally_for(old @categories, key), tally_for(next.categories, key))
+      }
+    }
 
     edit own = @categories.get_or_insert(name, Tally {})
     own = own.plus(tally)
   }
+
+  spec older = history[@first_case..next.first_case]
+  spec newer = history[next.first_case..next.end()]
+  proof joined_groupings(old @categories, older, next.categories, newer, @categories)
+  prove history[@first_case..next.end()] == older + newer
 }
 
 // Returns one bucket with all the cases of some consecutive ones.
@@ -83,24 +116,24 @@ pub fn merged(buckets: [Bucket], history: History) -> Bucket {
     invariant all.end() == if at == 0 { all.first_case } else { buckets[at - 1].end() }
     invariant all.matches(history)
 
-    all.absorb(bucket)
+    all.absorb(bucket, history)
   }
 
   all
 }
 
-pub proof fn buckets_add_up(buckets: [Bucket], history: [Score]) {
+pub proof fn buckets_add_up(buckets: [Bucket], history: [Case]) {
   require is_faithful(buckets, history)
   claim if buckets.last() is some(newest) {
     buckets[0].first_case <= newest.first_case
       and buckets.sum(bucket => bucket.tally.scored)
-        == history[buckets[0].first_case..newest.end()].count(score => score is not :missing)
+        == history[buckets[0].first_case..newest.end()].count(case => case.score is not :missing)
   }
 
   if buckets.size > 1 { buckets_add_up(buckets[..buckets.size - 1], history) }
 }
 
-pub proof fn buckets_are_in_order(buckets: [Bucket], history: [Score]) {
+pub proof fn buckets_are_in_order(buckets: [Bucket], history: [Case]) {
   require is_faithful(buckets, history)
   claim every later in 0..buckets.size {
     every earlier in 0..later { buckets[earlier].end() <= buckets[later].first_case }

@@ -1,7 +1,8 @@
 // What the caller is told about a change.
 
 import ./bucket { Bucket, History, buckets_are_in_order, is_faithful, merged }
-import ./scoring { Amount, Score }
+import ./grouping { in_category, tally_for }
+import ./scoring { Amount, Case }
 import ./search { Change }
 import ./split { Category, split }
 import ./tally { Tally, total_error }
@@ -41,13 +42,21 @@ pub data Side {
 }
 
 // Says that the side's counts and mean are right for its own stretch of all the cases so far.
-pub spec fn Side.is_exact(self, history: [Score]) -> Bool {
+pub spec fn Side.is_exact(self, history: [Case]) -> Bool {
   if not @first_case <= @last_case < history.size { return false }
   cases = history[@first_case..@last_case + 1]
-  @scored == cases.count(score => score is not :missing)
-    and @missing == cases.count(score => score is :missing)
-    and @capped == cases.count(score => score is :capped(_))
+  @scored == cases.count(case => case.score is not :missing)
+    and @missing == cases.count(case => case.score is :missing)
+    and @capped == cases.count(case => case.score is :capped(_))
     and -@scored < 2 * (@mean_error.units * @scored - total_error(cases)) <= @scored
+    and every name: Text {
+      own = in_category(cases, name)
+      if @categories.get(name) is some(summary) {
+        own.size > 0 and summary.is_exact(own)
+      } else {
+        own.size == 0
+      }
+    }
 }
 
 // Says that the categories' counts add up to the side's.
@@ -70,10 +79,10 @@ pub data Summary {
 }
 
 // Says that these are the counts and mean of exactly those cases.
-pub spec fn Summary.is_exact(self, cases: [Score]) -> Bool {
-  @scored == cases.count(score => score is not :missing)
-    and @missing == cases.count(score => score is :missing)
-    and @capped == cases.count(score => score is :capped(_))
+pub spec fn Summary.is_exact(self, cases: [Case]) -> Bool {
+  @scored == cases.count(case => case.score is not :missing)
+    and @missing == cases.count(case => case.score is :missing)
+    and @capped == cases.count(case => case.score is :capped(_))
     and match @mean_error {
       some(mean) => -@scored < 2 * (mean.units * @scored - total_error(cases)) <= @scored
       none => @scored == 0
@@ -126,9 +135,22 @@ fn side_of(bucket: Bucket, history: History) -> Side {
   claim result.is_exact(history) and result.adds_up() and result.scored == bucket.tally.scored
   claim result.first_case == bucket.first_case and result.last_case + 1 == bucket.end()
 
+  spec cases = history[bucket.first_case..bucket.end()]
+  prove every key: Text {
+    tally_for(bucket.categories, key).describes(in_category(cases, key))
+  }
+
+  prove every key: Text {
+    bucket.categories.has(key) == (in_category(cases, key).size > 0)
+  }
+
   var categories = Map<Text, Summary>()
   for name, tally in bucket.categories {
-    invariant every done, _ in categories { not _rest.has(done) }
+    invariant every key: Text {
+      categories.has(key) == (bucket.categories.has(key) and not _rest.has(key))
+    }
+
+    invariant every key, summary in categories { summary.is_exact(in_category(cases, key)) }
     invariant categories.values().sum(part => part.scored)
         + _rest.entry_list().sum(entry => entry.value.scored)
       == bucket.tally.scored

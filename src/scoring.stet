@@ -12,6 +12,9 @@ pub type ErrorCap = F64 where 0.001 <= it <= 1.0e12
 // What one case says about the model. A missing outcome has no error, not even one of zero.
 pub type Score = missing | exact(Thousandths) | capped(Thousandths)
 
+// A case as the claims know it. The code only keeps tallies.
+pub data Case { score: Score, category: Text }
+
 // Why a case was refused.
 pub type BadCase = prediction_not_finite | actual_not_finite
 

@@ -1,6 +1,6 @@
 // Exact counts and totals. Every number in a notice comes from these.
 
-import ./scoring { Amount, Score }
+import ./scoring { Amount, Case, Score }
 
 pub type Total = i128 where it >= 0
 
@@ -12,15 +12,15 @@ pub data Tally {
 }
 
 // Says that this is the tally of exactly those cases.
-pub spec fn Tally.describes(self, scores: [Score]) -> Bool {
-  @scored == scores.count(score => score is not :missing)
-    and @missing == scores.count(score => score is :missing)
-    and @capped == scores.count(score => score is :capped(_))
-    and @total == total_error(scores)
+pub spec fn Tally.describes(self, cases: [Case]) -> Bool {
+  @scored == cases.count(case => case.score is not :missing)
+    and @missing == cases.count(case => case.score is :missing)
+    and @capped == cases.count(case => case.score is :capped(_))
+    and @total == total_error(cases)
 }
 
-pub spec fn total_error(scores: [Score]) -> Int {
-  scores.sum(score => if score is :exact(error) | :capped(error) { error } else { 0 })
+pub spec fn total_error(cases: [Case]) -> Int {
+  cases.sum(case => if case.score is :exact(error) | :capped(error) { error } else { 0 })
 }
 
 pub fn Tally.add(edit self, score: Score) {
@@ -40,6 +40,13 @@ pub fn Tally.add(edit self, score: Score) {
   }
 
   if score is :capped(_) { @capped += 1 }
+}
+
+pub spec fn Tally.is_sum_of(self, a: Tally, b: Tally) -> Bool {
+  @scored == a.scored + b.scored
+    and @missing == a.missing + b.missing
+    and @capped == a.capped + b.capped
+    and @total == a.total + b.total
 }
 
 pub fn Tally.plus(self, other: Tally) -> Tally {

@@ -1,7 +1,7 @@
 // Keeps the recent cases in buckets that double in size as they age.
 
 import ./bucket { Bucket, History, buckets_add_up, is_faithful }
-import ./scoring { Score }
+import ./scoring { Case, Score }
 import ./tally { Tally }
 
 // The window is searched each time a bucket fills, so a smaller one would cost more for each case.
@@ -44,14 +44,14 @@ pub fn Window.tally(self) -> Tally {
 
 // Returns true if this case filled a bucket.
 pub fn Window.add(edit self, score: Score, category: Str) -> Bool {
-  claim @history == old @history + [score]
+  claim @history == old @history + [Case { score, category }]
   claim @first_kept() == (old self).first_kept()
   claim if result {
     @full.last() is some(newest) and newest.end() == @history.size
   }
 
-  @history = proof_only(@history + [score])
-  @filling.add(score, category)
+  @history = proof_only(@history + [Case { score, category }])
+  @filling.add(score, category, @history)
   if @filling.case_count() < smallest_bucket { return false }
 
   next = Bucket.starting_at(@filling.end())
@@ -75,7 +75,7 @@ fn Window.merge_with_next(edit self, at: Size) {
   require at + 1 < @full.size
 
   next = @full.remove(at + 1)
-  @full[at].absorb(next)
+  @full[at].absorb(next, @history)
 }
 
 pub fn Window.drop_oldest(edit self, bucket_count: Size) {
@@ -83,7 +83,7 @@ pub fn Window.drop_oldest(edit self, bucket_count: Size) {
   claim @history == old @history
   claim identical(@full, (old @full)[bucket_count..]) and identical(@filling, old @filling)
   claim if bucket_count > 0 { @first_kept() > (old self).first_kept() }
-  claim @history[@first_kept()..].count(score => score is not :missing)
+  claim @history[@first_kept()..].count(case => case.score is not :missing)
     >= @full.sum(bucket => bucket.tally.scored)
 
   @full.remove_range(0, bucket_count)
