@@ -2,6 +2,7 @@
 // changed mix of easy and hard cases.
 
 import ./src/bucket { Bucket }
+import ./src/grouping { keeps_each_mean }
 import ./src/notice { Notice, Summary, notice_of, summary_of }
 import ./src/scoring { BadCase, Case, ErrorCap, score }
 import ./src/search { MinCases, Significance, Verdict, search }
@@ -63,6 +64,13 @@ export fn Detector.push(edit self, prediction: F64, actual: F64?, category: Str)
 
   claim if succeeds and result is some(notice) {
     notice.before.adds_up() and notice.after.adds_up()
+  }
+
+  // The model isn't blamed for a change in the mix alone.
+  claim if succeeds and result is some(notice) {
+    if keeps_each_mean(notice.before.cases(@window.history), notice.after.cases(@window.history)) {
+      notice.within == 0
+    }
   }
 
   // The starting range begins in the older side and ends in the newer, so it holds their boundary.

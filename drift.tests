@@ -112,6 +112,15 @@ test "a refused case gets no number" {
   expect detector.case_count() == 0
 }
 
+test "a change in the mix alone is all mix, and one in the errors alone is all within" {
+  var detector = new_detector()
+  expect detector.feed(1600, [("city", 2.0), ("city", 2.0), ("city", 2.0), ("rural", 10.0)]) == []
+  harder = detector.feed(1600, [("city", 2.0), ("rural", 10.0)])
+  expect harder.map(notice => (notice.within, notice.mix)) == [(0, 2)]
+  worse = detector.feed(1600, [("city", 8.0), ("rural", 10.0)])
+  expect worse.map(notice => (notice.within, notice.mix)) == [(3, 0)]
+}
+
 test "categories that come and go are in the split" {
   var detector = new_detector()
   expect detector.feed(1600, [("city", 2.0), ("isle", 4.0)]) == []

@@ -1,10 +1,20 @@
 // Says what it means for a tally of each category to be right. Only claims use this.
 
 import ./scoring { Case }
-import ./tally { Tally }
+import ./tally { Tally, total_error }
 
 pub spec fn in_category(cases: [Case], name: Str) -> [Case] {
   cases.filter(case => case.category == name)
+}
+
+// Says that every category with outcomes on both sides has exactly the same mean error on each.
+pub spec fn keeps_each_mean(older: [Case], newer: [Case]) -> Bool {
+  opaque
+  every name: Text {
+    (a, b) = (in_category(older, name), in_category(newer, name))
+    total_error(a) * b.count(case => case.score is not :missing)
+      == total_error(b) * a.count(case => case.score is not :missing)
+  }
 }
 
 // Returns an empty tally for a category that has no case.

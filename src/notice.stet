@@ -1,7 +1,7 @@
 // What the caller is told about a change.
 
 import ./bucket { Bucket, History, buckets_are_in_order, is_faithful, merged }
-import ./grouping { in_category, tally_for }
+import ./grouping { in_category, is_grouping, keeps_each_mean, tally_for }
 import ./scoring { Amount, Case }
 import ./search { Change }
 import ./split { Category, split }
@@ -41,11 +41,15 @@ pub data Side {
   categories: Map<Text, Summary>,
 }
 
+pub spec fn Side.cases(self, history: [Case]) -> [Case] {
+  if @first_case <= @last_case < history.size { history[@first_case..@last_case + 1] } else { [] }
+}
+
 // Says that the side's counts and mean are right for its own stretch of all the cases so far.
 pub spec fn Side.is_exact(self, history: [Case]) -> Bool {
-  if not @first_case <= @last_case < history.size { return false }
-  cases = history[@first_case..@last_case + 1]
-  @scored == cases.count(case => case.score is not :missing)
+  cases = @cases(history)
+  @first_case <= @last_case < history.size
+    and @scored == cases.count(case => case.score is not :missing)
     and @missing == cases.count(case => case.score is :missing)
     and @capped == cases.count(case => case.score is :capped(_))
     and -@scored < 2 * (@mean_error.units * @scored - total_error(cases)) <= @scored
@@ -109,11 +113,20 @@ pub fn notice_of(buckets: [Bucket], found: Change, history: History) -> Notice {
   claim result.after.last_case + 1 == buckets[buckets.size - 1].end()
   claim result.before.first_case <= result.earliest_start <= result.before.last_case
   claim result.after.first_case <= result.latest_start <= result.after.last_case
+  claim if keeps_each_mean(result.before.cases(history), result.after.cases(history)) {
+    result.within == 0
+  }
 
   older = merged(buckets[..found.cut], history)
   newer = merged(buckets[found.cut..], history)
   (before, after) = (side_of(older, history), side_of(newer, history))
   change = after.mean_error - before.mean_error
+  proof unchanged_tallies(
+    older.categories,
+    before.cases(history),
+    newer.categories,
+    after.cases(history),
+  )
   contributions = split(change, paired_categories(older, newer))
 
   proof buckets_are_in_order(buckets, history)
@@ -176,6 +189,12 @@ fn side_of(bucket: Bucket, history: History) -> Side {
 }
 
 fn paired_categories(older: Bucket, newer: Bucket) -> List<Category> {
+  claim if every name: Text {
+    pair_for(older.categories, newer.categories, name).is_unchanged()
+  } {
+    every category in result { category.is_unchanged() }
+  }
+
   var categories = older.categories.map((name, before) => {
     Category { before, after: newer.categories.get(name) else Tally {} }
   })
@@ -185,4 +204,20 @@ fn paired_categories(older: Bucket, newer: Bucket) -> List<Category> {
   }
 
   categories
+}
+
+spec fn pair_for(older: Map<Text, Tally>, newer: Map<Text, Tally>, name: Str) -> Category {
+  Category { before: tally_for(older, name), after: tally_for(newer, name) }
+}
+
+proof fn unchanged_tallies(
+  older: Map<Text, Tally>,
+  older_cases: [Case],
+  newer: Map<Text, Tally>,
+  newer_cases: [Case],
+) {
+  require is_grouping(older, older_cases) and is_grouping(newer, newer_cases)
+  claim if keeps_each_mean(older_cases, newer_cases) {
+    every name: Text { pair_for(older, newer, name).is_unchanged() }
+  }
 }

@@ -70,6 +70,29 @@ fn expect_exact(side: Side, all_cases: [Case]) {
   for name, group in groups { expect side.categories.get(name) == recount(group) }
 }
 
+// Works out the part of a change that's within categories, in thousandths, as NOTES.md describes.
+fn plain_within(older: [Case], newer: [Case]) -> F64 {
+  var within = 0.0, newer_shift = 0.0, unseen_share = 0.0
+  for name in ["easy", "hard"] {
+    (old_share, old_mean) = share_and_mean(older, name)
+    (new_share, new_mean) = share_and_mean(newer, name)
+    if new_share == 0.0 {
+      unseen_share += old_share
+    } else if old_share > 0.0 {
+      within += (new_mean - old_mean) * (old_share + new_share) / 2.0
+      newer_shift += (new_mean - old_mean) * new_share
+    }
+  }
+
+  within + newer_shift * unseen_share / 2.0
+}
+
+fn share_and_mean(cases: [Case], name: Str) -> (F64, F64) {
+  errors = cases.filter(case => case.category == name).filter_map(case => case.error)
+  share = F64(errors.size) / F64(cases.count(case => case.error is not none))
+  (share, F64(errors.sum(error => min(error, 60_000))) / F64(errors.size))
+}
+
 type Seed = Int where 0 <= it < 1_000_000
 type SmallMinimum = Int where 1 <= it <= 150
 
@@ -98,6 +121,12 @@ test "every notice agrees with a recount of the cases" (seed: Seed, min_cases: S
     expect_exact(notice.after, cases)
     expect min(notice.before.scored, notice.after.scored) >= min_cases
     expect notice.within + notice.mix == notice.after.mean_error - notice.before.mean_error
+
+    within = plain_within(
+      cases[notice.before.first_case..notice.after.first_case],
+      cases[notice.after.first_case..notice.after.last_case + 1],
+    )
+    expect (F64(notice.within.units) - within).abs() <= 1.501
     expect first_kept
       <= notice.before.first_case
       <= notice.earliest_start
