@@ -29,6 +29,7 @@ pub BadCase is Shown {
 }
 
 pub fn score(prediction: F64, actual: F64?, cap: ErrorCap) -> Score fails BadCase {
+  claim never panics
   claim fails == (not prediction.is_finite() or (actual is some(x) and not x.is_finite()))
   claim if succeeds { (result is :missing) == (actual is none) }
 

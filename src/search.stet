@@ -1,5 +1,7 @@
 // Decides whether the older and newer parts of a window differ clearly and lastingly.
 
+must only panic explicitly
+
 import ./moments { Moments }
 
 // About how likely noise alone may be to look like a change. A lower value needs more evidence.
@@ -60,6 +62,9 @@ fn lasting_cut(
   min_cases: MinCases,
   significance: Significance,
 ) -> Size? {
+  require cuts.size == buckets.size + 1
+  claim if result is some(at) { at < cuts.size and cuts[at].has_minimum(min_cases) }
+
   at = try strongest_cut(cuts, min_cases)
   cut = cuts[at]
 
@@ -77,6 +82,8 @@ fn change_behind_burst(
   min_cases: MinCases,
   significance: Significance,
 ) -> Change? {
+  require cuts.size == buckets.size + 1 and end < buckets.size
+
   start = try strongest_cut(all_cuts(buckets[..end]), min_cases)
   if start - 1 < parts_per_side { return none }
 
@@ -122,6 +129,8 @@ const parts_per_side = 4
 
 // The older side needs a bucket for each part, or a burst could hide inside one large bucket.
 fn strongest_cut(cuts: [Cut], min_cases: MinCases) -> Size? {
+  claim if result is some(at) { parts_per_side <= at < cuts.size }
+
   first = max(try cuts.find_where(cut => cut.older.count >= min_cases), parts_per_side)
   if first >= cuts.size { return none }
   first + try cuts[first..].find_max_by(cut => cut.strength())
@@ -162,7 +171,7 @@ fn last_lapse(buckets: [Moments], own: Moments, other: Moments) -> Size? {
   claim if result is some(end) { 0 < end <= buckets.size }
 
   var lapse: Size? = none
-  var part = Moments.empty(), parts_done = 0, cases_done = 0
+  var part = Moments.empty(), parts_done = i128(0), cases_done = i128(0)
   for at, bucket in buckets {
     part = part.plus(bucket)
     cases_done += bucket.count
@@ -187,6 +196,7 @@ const plausible_shortfall = 10.6
 
 // Finds the first and last of the cuts that explain the errors nearly as well as the strongest.
 fn plausible_cuts(cuts: [Cut], strongest: Size) -> Change {
+  require strongest < cuts.size
   claim result.cut == strongest
   claim if 0 < strongest < cuts.size - 1 { result.is_inside(cuts.size - 1) }
 
