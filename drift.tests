@@ -63,6 +63,21 @@ test "a notice describes both sides, and the past is then dropped" {
   expect detector.summary() == Summary { scored: 120, missing: 40, capped: 40, mean_error: 44 }
 }
 
+test "the defaults are those in README.md" {
+  settings = Settings { error_cap: 60.0 }
+  expect settings.min_cases == 200 and settings.significance == 0.002
+}
+
+test "a lower significance waits for more evidence" {
+  delays = [0.2, 0.002, 0.00002].map(significance => {
+    var detector = Detector.new(Settings { error_cap: 60.0, significance })
+    expect detector.feed(1600, [("city", 1.0), ("city", 9.0)]) == []
+    detector.feed(3000, [("city", 2.0), ("city", 10.0)])[0].after.scored
+  })
+
+  expect delays[0] < delays[1] < delays[2]
+}
+
 test "a rise and a later recovery are each reported once" {
   var detector = new_detector()
   expect detector.feed(1600, [("city", 2.0)]) == []

@@ -66,8 +66,36 @@ test "a step behind a burst is cut where the burst doesn't reverse it" {
     == :changed(Change { cut: 16, earliest_cut: 11, latest_cut: 17 })
 }
 
+test "a rise that a burst would reverse is cut at the burst, and its range reaches the rise" {
+  buckets = level(12, 1000.0) + level(4, 9000.0) + level(10, 1000.0) + level(30, 1500.0)
+  expect search(buckets, 128, 0.01)
+    == :changed(Change { cut: 12, earliest_cut: 12, latest_cut: 26 })
+}
+
+test "the calm before a burst needs a bucket for each part to be a baseline" {
+  rest = level(2, 9000.0) + level(100, 500.0)
+  expect search(level(5, 1000.0) + rest, 16, 0.01) is :changed(_)
+  expect search(level(4, 1000.0) + rest, 16, 0.01) is :unsettled_past(_)
+}
+
 test "a step that's too small to report is no change" {
   expect search(level(100, 5.0, 0.0) + level(100, 5.4, 0.0), 100, 0.01) == :steady
+  expect search(level(100, 5.0, 0.0) + level(100, 5.9, 0.0), 100, 0.01) == :steady
+}
+
+test "a step of one thousandth is a change, if there's no noise" {
+  expect search(level(100, 5.0, 0.0) + level(100, 6.0, 0.0), 100, 0.01) is :changed(_)
+}
+
+test "a part that's halfway between the two levels has lapsed" {
+  (own, other) = (Moments.single(2000.0), Moments.single(1000.0))
+  expect last_lapse([Moments.single(1500.0)], own, other) == 1
+  expect last_lapse([Moments.single(1501.0)], own, other) is none
+}
+
+test "a part with no outcomes isn't taken for one with no errors" {
+  own = level(1, 2000.0)[0]
+  expect last_lapse([own, Moments.empty(), Moments.empty()], own, Moments.single(1000.0)) is none
 }
 
 test "a window that's empty, constant or without outcomes is steady" {
