@@ -4,6 +4,9 @@
 - **Should a change that the mix hides be reported?** The spec speaks of changes in the stream of
   errors, so only the overall mean is tested. If predictions get worse just as the cases get easier,
   and the mean stays put, there's no notice. A detector for each category sees that.
+- **Should a burst's cases be left out of a notice?** They aren't, since the spec wants exact counts
+  for both sides. So a large burst near a change distorts the notice's size and date, and one that's
+  too short to be dropped can hide a small change. Bursts that keep recurring can count as a level.
 - **Which error is meant?** It's the absolute error, so early and late count alike. Each error is
   capped at a value that the caller chooses, since one wild outcome would otherwise hide every later
   change. A notice says how many were capped.
@@ -19,6 +22,8 @@
 5. My model isn't blamed for a change in the mix alone.
 6. A case that's refused changes nothing.
 7. A clear and lasting change is reported, and noise or a short burst isn't.
+8. A notice's change isn't zero, and its starting range holds the boundary between its sides.
+9. A notice drops exactly its older side, and the summary is that of the cases that remain.
 
 ## Other rules
 - Each error is rounded to a thousandth as it comes in. A mean's halves are rounded up.

@@ -70,23 +70,45 @@ exponentially distributed errors, a doubling was typically reported in 215 cases
 quarter in 800.
 
 The test takes the cases to be independent, so a daily cycle that outlasts `min_cases` is reported as
-changes. A far larger burst shortly before a change can delay it, misdate it or, if the change is
-small, hide it.
+changes. So, now and then, are bursts that keep recurring, or a faint one amid heavy noise.
+
+If the older side holds a burst, the search is repeated without it before the past is dropped, so
+that a change behind it is still found. But a notice counts every case, so a large burst near a
+change can delay the notice, misdate it, distort its size or split it in two. A few errors that are
+far above the rest also widen the bound, which can hide a small change from a short baseline: after
+400 errors of 2 and ten of 60, a rise to 3 isn't reported.
 
 ## What's proved, and what's tested
 
-These are proved, for every `push` that returns:
-- `within + mix` is exactly `change`, which is exactly the difference of the two reported means.
-- Each side's counts are those of the cases in its range. The sides are adjacent, and end at the case
-  just pushed.
-- Each side has at least `min_cases` cases with known outcomes.
-- A case is counted as missing exactly when it has no outcome. Each side's mean is that of its other
-  cases' errors, to the nearest thousandth.
+These are proved, for every call that returns:
 - A case is refused exactly when one of its numbers is NaN or infinite, and then nothing changes.
+- A case is counted as missing exactly when it has no outcome. Otherwise its error is the distance
+  between its two numbers, or the cap if that's less, rounded to a thousandth in floating point. It
+  counts as capped exactly when the distance is above the cap, and never as more than the rounded cap.
+- `within + mix` is exactly `change`, which is exactly the difference of the two reported means.
+- Each side's counts are those of the cases in its range, and its mean is that of their errors, to
+  the nearest thousandth, with missing outcomes left out. The sides are adjacent, and end at the
+  case just pushed.
+- Each side lists exactly the categories of its cases. Each of those has the counts and mean of its
+  own cases, and their counts add up to the side's.
+- Each side has at least `min_cases` cases with known outcomes.
+- `within` is zero if each category with outcomes on both sides has exactly the same mean on each.
+- The starting range begins in the older side and ends in the newer, so it holds their boundary.
+- A notice covers the whole window, and leaves exactly its newer side there. If the oldest cases
+  are dropped with no notice, at least four times `min_cases` cases with known outcomes remain.
+- `case_count()` is the number of cases accepted, and `summary()` has the counts and mean of those
+  that haven't been dropped.
 
-It's also proved that the split gives a `within` of zero if no category's mean error has changed.
-Gathering the categories' figures for it is only tested.
+It's also proved that working out an error never panics, and that the search for a cut never reads
+outside its buckets.
 
-Also only tested: working out and capping each error, the sizes of the two contributions, the
-starting range, `summary()`, that lasting changes are reported while noise and bursts aren't, that
-no call panics, and the Rust caller. The settings' ranges are checked when a detector is made.
+These are checked at run time: the settings' ranges when a detector is made, and that `change` isn't
+zero before each notice is given.
+
+The proofs say what a notice holds, and not when one is given, so a detector that never gave one
+would meet them all. These are only tested:
+- Lasting changes are reported, after a burst too, while noise and short bursts aren't. The tests
+  also show each way in which a burst can spoil or hide a notice.
+- The starting range holds the true start.
+- The sizes of the two contributions are right, when a category's mean has moved.
+- No call panics, the window takes few buckets, and the Rust caller works.
