@@ -100,6 +100,15 @@ test "missing outcomes don't count toward the minimum" {
   expect detector.feed(1, [("city", 9.0)]).map(notice => notice.after.scored) == [200]
 }
 
+test "a burst is still no change if outcomes then stop for a while" {
+  var detector = new_detector()
+  expect detector.feed(400, [("city", 2.0)]) == []
+  expect detector.feed(96, [("city", 60.0)]) == []
+  expect detector.feed(175, [("city", 2.0)]) == []
+  expect detector.feed(26_000, [("city", none)]) == []
+  expect detector.feed(4000, [("city", 2.0)]) == []
+}
+
 test "one wild outcome neither is a change nor hides one" {
   var detector = new_detector()
   expect detector.feed(799, [("city", 2.0)]) == []
