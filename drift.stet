@@ -45,6 +45,11 @@ export fn Detector.push(edit self, prediction: F64, actual: F64?, category: Str)
       and (@window.history.last()?.score is some(:missing)) == (actual is none)
   }
 
+  // A missing outcome is no evidence, so it neither gives a notice nor drops a case.
+  claim if succeeds and actual is none {
+    result is none and @window.first_kept() == (old @window).first_kept()
+  }
+
   claim if succeeds and result is some(notice) {
     notice.within + notice.mix == notice.change
       and notice.change == notice.after.mean_error - notice.before.mean_error

@@ -137,6 +137,27 @@ test "every notice agrees with a recount of the cases" (seed: Seed, min_cases: S
   }
 }
 
+// What a notice says of the known outcomes, which is all but its case numbers and missing counts.
+fn findings(notice: Notice) -> (Amount, Amount, Size, Size) {
+  (notice.within, notice.mix, notice.before.scored, notice.after.scored)
+}
+
+test "the same changes are found with the missing outcomes left out" (
+  seed: Seed,
+  min_cases: SmallMinimum,
+) {
+  var rng = random.new(seed)
+  var seasons: List<Season> = [Season { length: 400, scale: 0.1 }]
+  for _ in 0..4 {
+    seasons.push(Season { length: rng.below(500), scale: 20.0 * rng.float() })
+    seasons.push(Season { length: rng.below(2000), missing_share: 1.0 - F64(rng.below(3)) / 20.0 })
+  }
+
+  cases = stream(seed, seasons)
+  known = cases.filter(case => case.error is not none)
+  expect watch(cases, min_cases).map(findings) == watch(known, min_cases).map(findings)
+}
+
 test "noise isn't reported" {
   expect watch(stream(each(0..10), [Season { length: 20_000 }])) == []
 }
