@@ -18,7 +18,8 @@
 1. The two contributions add up to the reported change, to the last stated digit.
 2. A notice's case counts are exactly those of the cases that I pushed, on both sides.
 3. Each side of a notice has at least my minimum of cases with known outcomes.
-4. A missing outcome is never treated as a correct prediction.
+4. A missing outcome is never treated as a correct prediction, and has no effect on which changes
+   are found.
 5. My model isn't blamed for a change in the mix alone.
 6. A case that's refused changes nothing.
 7. A clear and lasting change is reported, and noise or a short burst isn't.
@@ -34,8 +35,8 @@
   on average. Its absence counts as mix.
 - Shares are of scored cases. So if only the hard cases lose their outcomes, that can be reported as
   an easier mix, with the missing counts beside it.
-- A notice can come only on every 16th case, and its older side spans at least 64 cases, whatever
-  the minimum.
+- A notice can come only on every 16th known outcome, and its older side has at least 64 of them,
+  whatever the minimum.
 - A change of less than a thousandth isn't reported.
 - If the older side differs clearly but didn't keep one level, as after a burst, the search is
   repeated without the burst. A change that this finds is reported, with the burst counted on a side

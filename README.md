@@ -58,10 +58,10 @@ so that you can map them to dates. `summary()` describes the cases that are stil
 
 ## How it works
 
-Cases go into buckets of 16, which merge and double in size as they age. Whenever one fills, the
-boundary that best divides the window is tested with ADWIN's bound. A clear difference is reported
-if both sides have the minimum, and each keeps its level through all four of its quarters. The
-older side is then dropped. The split is Kitagawa's: each cause is weighed at the average of the
+Cases go into buckets of 16 known outcomes, which merge and double in size as they age. Whenever one
+fills, the boundary that best divides the window is tested with ADWIN's bound. A clear difference is
+reported if both sides have the minimum, and each keeps its level through all four of its quarters.
+The older side is then dropped. The split is Kitagawa's: each cause is weighed at the average of the
 other's old and new values.
 
 Memory grows with the number of categories and the logarithm of the window's length. A hundred
@@ -85,6 +85,7 @@ These are proved, for every call that returns:
 - A case is counted as missing exactly when it has no outcome. Otherwise its error is the distance
   between its two numbers, or the cap if that's less, rounded to a thousandth in floating point. It
   counts as capped exactly when the distance is above the cap, and never as more than the rounded cap.
+- Pushing a case with no outcome never gives a notice, and never drops a case.
 - `within + mix` is exactly `change`, which is exactly the difference of the two reported means.
 - Each side's counts are those of the cases in its range, and its mean is that of their errors, to
   the nearest thousandth, with missing outcomes left out. The sides are adjacent, and end at the
@@ -109,6 +110,7 @@ The proofs say what a notice holds, and not when one is given, so a detector tha
 would meet them all. These are only tested:
 - Lasting changes are reported, after a burst too, while noise and short bursts aren't. The tests
   also show each way in which a burst can spoil or hide a notice.
+- A stream gives the same changes with its missing outcomes left out.
 - The starting range holds the true start.
 - The sizes of the two contributions are right, when a category's mean has moved.
 - No call panics, the window takes few buckets, and the Rust caller works.

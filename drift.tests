@@ -18,34 +18,34 @@ fn Detector.feed(edit self, count: Size, cycle: [(Str, F64?)]) -> List<Notice> {
 }
 
 test "a notice describes both sides, and the past is then dropped" {
-  var detector = new_detector(min_cases: 120)
-  expect detector.feed(400, [("city", 2.0), ("city", -2.0), ("rural", 8.0), ("isle", none)]) == []
-  notices = detector.feed(160, [("city", 32.0), ("rural", 900.0), ("rural", 40.0), ("city", none)])
+  var detector = new_detector(min_cases: 144)
+  expect detector.feed(384, [("isle", none), ("city", 2.0), ("city", -2.0), ("rural", 8.0)]) == []
+  notices = detector.feed(192, [("city", none), ("city", 32.0), ("rural", 900.0), ("rural", 40.0)])
 
   before = Side {
     first_case: 0,
-    last_case: 399,
-    scored: 300,
-    missing: 100,
+    last_case: 383,
+    scored: 288,
+    missing: 96,
     capped: 0,
     mean_error: 4,
     categories: Map.of_pairs([
-      ("city", Summary { scored: 200, missing: 0, capped: 0, mean_error: 2 }),
-      ("rural", Summary { scored: 100, missing: 0, capped: 0, mean_error: 8 }),
-      ("isle", Summary { scored: 0, missing: 100, capped: 0, mean_error: none }),
+      ("city", Summary { scored: 192, missing: 0, capped: 0, mean_error: 2 }),
+      ("rural", Summary { scored: 96, missing: 0, capped: 0, mean_error: 8 }),
+      ("isle", Summary { scored: 0, missing: 96, capped: 0, mean_error: none }),
     ]),
   }
 
   after = Side {
-    first_case: 400,
-    last_case: 559,
-    scored: 120,
-    missing: 40,
-    capped: 40,
+    first_case: 384,
+    last_case: 575,
+    scored: 144,
+    missing: 48,
+    capped: 48,
     mean_error: 44,
     categories: Map.of_pairs([
-      ("city", Summary { scored: 40, missing: 40, capped: 0, mean_error: 32 }),
-      ("rural", Summary { scored: 80, missing: 0, capped: 40, mean_error: 50 }),
+      ("city", Summary { scored: 48, missing: 48, capped: 0, mean_error: 32 }),
+      ("rural", Summary { scored: 96, missing: 0, capped: 48, mean_error: 50 }),
     ]),
   }
 
@@ -54,13 +54,13 @@ test "a notice describes both sides, and the past is then dropped" {
       change: 40,
       within: 36,
       mix: 4,
-      earliest_start: 384,
-      latest_start: 415,
+      earliest_start: 363,
+      latest_start: 405,
       before,
       after,
     },
   ]
-  expect detector.summary() == Summary { scored: 120, missing: 40, capped: 40, mean_error: 44 }
+  expect detector.summary() == Summary { scored: 144, missing: 48, capped: 48, mean_error: 44 }
 }
 
 test "the defaults are those in README.md" {
@@ -94,10 +94,10 @@ test "outcomes that stop coming aren't an improvement" {
 }
 
 test "missing outcomes don't count toward the minimum" {
-  var detector = new_detector()
+  var detector = new_detector(min_cases: 208)
   expect detector.feed(1600, [("city", 2.0)]) == []
-  expect detector.feed(799, [("city", none), ("city", none), ("city", none), ("city", 9.0)]) == []
-  expect detector.feed(1, [("city", 9.0)]).map(notice => notice.after.scored) == [200]
+  expect detector.feed(831, [("city", none), ("city", none), ("city", none), ("city", 9.0)]) == []
+  expect detector.feed(1, [("city", 9.0)]).map(notice => notice.after.scored) == [208]
 }
 
 test "a burst is still no change if outcomes then stop for a while" {

@@ -49,6 +49,7 @@ pub fn Bucket.add(edit self, score: Score, category: Str, history: History) {
   proved require @matches(history) and history.get(@end()) == Case { score, category }
   claim @matches(history)
   claim @first_case == old @first_case and @case_count() == (old self).case_count() + 1
+  claim if score is :missing { @tally.scored == old @tally.scored }
 
   @tally.add(score)
   @categories.get_or_insert(category, Tally {}).add(score)

@@ -4,6 +4,8 @@ import ./bucket { Bucket, History, buckets_add_up, is_faithful }
 import ./scoring { Case, Score }
 import ./tally { Tally }
 
+// A bucket's size is its number of known outcomes. If missing ones counted, a long run of them
+// would merge all the known ones into a few buckets, in which a burst can't be told from a level.
 // The window is searched each time a bucket fills, so a smaller one would cost more for each case.
 const smallest_bucket = 16
 
@@ -18,6 +20,7 @@ pub type Window {
   claim is_faithful(@full, @history)
   claim if @full.last() is some(newest) { newest.leads_to(@filling) }
   claim @filling.matches(@history) and @filling.end() == @history.size
+  claim @filling.tally.scored < smallest_bucket
 
 pub fn Window.new() -> Window { Window {} }
 
@@ -46,13 +49,14 @@ pub fn Window.tally(self) -> Tally {
 pub fn Window.add(edit self, score: Score, category: Str) -> Bool {
   claim @history == old @history + [Case { score, category }]
   claim @first_kept() == (old self).first_kept()
+  claim if score is :missing { not result }
   claim if result {
     @full.last() is some(newest) and newest.end() == @history.size
   }
 
   @history = proof_only(@history + [Case { score, category }])
   @filling.add(score, category, @history)
-  if @filling.case_count() < smallest_bucket { return false }
+  if @filling.tally.scored < smallest_bucket { return false }
 
   next = Bucket.starting_at(@filling.end())
   @full.push(replace(edit @filling, next))
@@ -65,7 +69,7 @@ fn Window.compress(edit self) {
   var newest = @full.size - 1
   while newest >= buckets_per_size {
     oldest = newest - buckets_per_size
-    if @full[oldest].case_count() != @full[newest].case_count() { return }
+    if @full[oldest].tally.scored != @full[newest].tally.scored { return }
     @merge_with_next(oldest)
     newest = oldest
   }

@@ -16,7 +16,7 @@ fn window_of(case_count: Size) -> Window {
 }
 
 test "buckets double in size as they age" {
-  sizes = window_of(1000).full.map(bucket => bucket.case_count())
+  sizes = window_of(1500).full.map(bucket => bucket.tally.scored)
   expect sizes == List.filled(4, 64) + List.filled(15, 32) + List.filled(16, 16)
 }
 
@@ -32,7 +32,7 @@ test "merging loses no case, in any category" {
 }
 
 test "dropping the past keeps the cases' numbers" {
-  var window = window_of(1000)
+  var window = window_of(1500)
   window.drop_oldest(5)
-  expect window.full[0].first_case == 4 * 64 + 32 and window.filling.end() == 1000
+  expect window.full[0].first_case == (4 * 64 + 32) * 3 / 2 and window.filling.end() == 1500
 }

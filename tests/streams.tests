@@ -174,10 +174,12 @@ test "a step is reported once and soon, with its start and its cause" {
     (Season { length: 3000, hard_share: 0.9 }, false),
   )
 
-  notices = watch(stream(each(0..10), [Season { length: 3000 }, next]))
+  cases = stream(each(0..10), [Season { length: 3000 }, next])
+  notices = watch(cases)
   expect notices.size == 1
   notice = notices[0]
-  expect notice.earliest_start <= 3000 <= notice.latest_start < notice.earliest_start + 800
+  expect notice.earliest_start <= 3000 <= notice.latest_start
+  expect recount(cases[notice.earliest_start..notice.latest_start + 1]).scored <= 47 * 16
   expect notice.after.last_case < 4000
   expect (notice.within.abs() > notice.mix.abs()) == is_within
 }
