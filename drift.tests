@@ -165,8 +165,8 @@ test "an old burst is dropped from the window without a notice" {
 // A number of cases that all have the same error.
 type Run = (Size, F64)
 
-fn notices_for(runs: [Run]) -> List<Notice> {
-  var detector = new_detector(), notices = List<Notice>()
+fn notices_for(runs: [Run], min_cases: MinCases = 200) -> List<Notice> {
+  var detector = new_detector(min_cases), notices = List<Notice>()
   for (count, error) in runs { notices.append(detector.feed(count, [("city", error)])) }
   notices
 }
@@ -207,6 +207,10 @@ test "a burst with no change after it is never reported" (
   burst: BurstError,
 ) {
   expect notices_for([(baseline, 2.0), (length, F64(burst)), (5000, 2.0)]) == []
+}
+
+test "a burst that straddles two buckets is no change under a small minimum" {
+  expect notices_for([(426, 2.0), (12, 20.0), (2000, 2.0)], min_cases: 26) == []
 }
 
 // The next three tests record the limits that README.md warns of.
