@@ -213,6 +213,11 @@ test "a burst that straddles two buckets is no change under a small minimum" {
   expect notices_for([(426, 2.0), (12, 20.0), (2000, 2.0)], min_cases: 26) == []
 }
 
+test "a burst is never reported if the minimum is twice its length, wherever it falls" {
+  (length, lead, burst) = (each(1..=40), each(400..416), each(0.0, 20.0))
+  expect notices_for([(lead, 2.0), (length, burst), (600, 2.0)], min_cases: 2 * length) == []
+}
+
 // The next three tests record the limits that README.md warns of.
 test "a large burst can delay, misdate and overstate the rise that follows it" {
   calm: Run = (1000, 2.0)
