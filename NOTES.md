@@ -35,7 +35,7 @@
   on average. Its absence counts as mix.
 - Shares are of scored cases. So if only the hard cases lose their outcomes, that can be reported as
   an easier mix, with the missing counts beside it.
-- A notice can come only on every 16th known outcome, and its older side has at least 64 of them,
+- A notice can come only on every 16th known outcome, and each side has at least 64 of them,
   whatever the minimum.
 - A change of less than a thousandth isn't reported.
 - If the older side differs clearly but didn't keep one level, as after a burst, the search is

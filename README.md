@@ -45,7 +45,7 @@ so that you can map them to dates. `summary()` describes the cases that are stil
 | Setting | Default | Meaning |
 |-|-|-|
 | `error_cap` | yours to choose | A larger error counts as this much, so one wild outcome can't hide later changes. From 0.001 to 10¹². |
-| `min_cases` | 200 | The fewest known outcomes on each side of a notice. Make it at least twice the longest burst that you'd ignore. |
+| `min_cases` | 200 | The fewest known outcomes on each side of a notice. Make it at least twice the longest burst that you'd ignore. A value below 64 still waits for 64. |
 | `significance` | 0.002 | Between 0 and 1. Lower means fewer false alarms, and later notices. |
 
 | In a notice | Meaning |

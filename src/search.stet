@@ -70,6 +70,9 @@ fn lasting_cut(
 
   // If the newer side is too short, wait. Moving the cut back to fill it would misdate the change.
   if not cut.has_minimum(min_cases) or not cut.is_clear(significance) { return none }
+
+  // With fewer buckets than parts, a burst on the edge between two could reach them all.
+  if buckets[at..].count(bucket => bucket.count > 0) < parts_per_side { return none }
   if last_lapse(buckets[at..], cut.newer, cut.older) is not none { return none }
   at
 }
