@@ -218,6 +218,11 @@ test "a burst is never reported if the minimum is twice its length, wherever it 
   expect notices_for([(lead, 2.0), (length, burst), (600, 2.0)], min_cases: 2 * length) == []
 }
 
+test "one wild outcome doesn't hide a rise that's already under way" {
+  notices = notices_for([(400, 2.0), (50, 3.0), (1, 60.0), (9000, 3.0)])
+  expect notices.map(notice => notice.change > 0) == [true]
+}
+
 // The next three tests record the limits that README.md warns of.
 test "a large burst can delay, misdate and overstate the rise that follows it" {
   calm: Run = (1000, 2.0)
