@@ -223,6 +223,21 @@ test "one wild outcome doesn't hide a rise that's already under way" {
   expect notices.map(notice => notice.change > 0) == [true]
 }
 
+type ShortBaseline = Size where 400 <= it <= 600
+type Position = Size where it <= 1200
+
+test "a rise by half is reported wherever a wild outcome falls" (
+  baseline: ShortBaseline,
+  wild_at: Position,
+) {
+  runs = List.filled_by(3000, at => {
+    (Size(1), if at == wild_at { 900.0 } else if at < baseline { 2.0 } else { 3.0 })
+  })
+
+  notices = notices_for(runs)
+  expect not notices.is_empty() and notices.all(notice => notice.change > 0)
+}
+
 // The next three tests record the limits that README.md warns of.
 test "a large burst can delay, misdate and overstate the rise that follows it" {
   calm: Run = (1000, 2.0)
