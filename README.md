@@ -44,7 +44,7 @@ so that you can map them to dates. `summary()` describes the cases that are stil
 
 | Setting | Default | Meaning |
 |-|-|-|
-| `error_cap` | yours to choose | A larger error counts as this much, so one wild outcome can't hide later changes. From 0.001 to 10¹². |
+| `error_cap` | yours to choose | A larger error counts as this much, which limits what a wild outcome can hide. From 0.001 to 10¹². |
 | `min_cases` | 200 | The fewest known outcomes on each side of a notice. Make it at least twice the longest burst that you'd ignore. A value below 64 still waits for 64. |
 | `significance` | 0.002 | Between 0 and 1. Lower means fewer false alarms, and later notices. |
 
@@ -74,9 +74,9 @@ changes. So, now and then, are bursts that keep recurring, or a faint one amid h
 
 If the older side holds a burst, the search is repeated without it before the past is dropped, so
 that a change behind it is still found. But a notice counts every case, so a large burst near a
-change can delay the notice, misdate it, distort its size or split it in two. A few errors that are
-far above the rest also widen the bound, which can hide a small change from a short baseline: after
-400 errors of 2 and ten of 60, a rise to 3 isn't reported.
+change can delay the notice, misdate it, distort its size or split it in two. Even one wild
+outcome in a short baseline can hide a fall, or a small rise: after 390 errors of 2 with one of 60
+among them, a fall to 1 isn't reported. A lower cap makes that less likely.
 
 ## What's proved, and what's tested
 

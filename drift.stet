@@ -9,7 +9,7 @@ import ./src/search { MinCases, Significance, Verdict, search }
 import ./src/window { Window }
 
 pub data Settings {
-  // A larger error counts as this much, so that one wild outcome can't hide later changes. Choose
+  // A larger error counts as this much, which limits what a wild outcome can hide. Choose
   // the error beyond which a prediction is simply useless, in the same unit as the predictions.
   error_cap: ErrorCap,
   // The fewest cases with known outcomes on each side of a notice. A change has to last about this

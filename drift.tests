@@ -223,6 +223,11 @@ test "one wild outcome doesn't hide a rise that's already under way" {
   expect notices.map(notice => notice.change > 0) == [true]
 }
 
+test "a few very large errors don't hide the rise that follows them" {
+  expect notices_for([(400, 2.0), (10, 60.0), (5000, 3.0)]).map(notice => notice.change > 0)
+    == [true]
+}
+
 type ShortBaseline = Size where 400 <= it <= 600
 type Position = Size where it <= 1200
 
@@ -257,9 +262,8 @@ test "a burst can split the rise that follows it into two notices" {
   expect notices[1].earliest_start <= 1550 <= notices[1].latest_start
 }
 
-test "a few very large errors can hide a small change from a short baseline" {
-  calm: Run = (400, 2.0)
-  rise: Run = (5000, 3.0)
-  expect notices_for([calm, (10, 2.0), rise]).size == 1
-  expect notices_for([calm, (10, 60.0), rise]) == []
+test "a wild outcome in a short baseline can hide a fall" {
+  fall: Run = (9000, 1.0)
+  expect notices_for([(391, 2.0), fall]).size == 1
+  expect notices_for([(220, 2.0), (1, 60.0), (170, 2.0), fall]) == []
 }

@@ -6,8 +6,8 @@ pub type Moments {
   pub readonly mean: F64 = 0.0,
   // A plain sum of squares would lose the spread of errors that are large and alike.
   squared_deviations: F64 = 0.0,
-  lowest: F64 = 0.0,
-  highest: F64 = 0.0,
+  pub readonly lowest: F64 = 0.0,
+  pub readonly highest: F64 = 0.0,
 }
 
 pub fn Moments.empty() -> Moments { Moments {} }

@@ -159,12 +159,20 @@ fn Cut.strength(self) -> F64 {
 }
 
 // This is the bound of ADWIN (Bifet and Gavaldà, 2007). The paper's values lie between 0 and 1, so
-// here its second term is scaled by the errors' range.
+// here its second term is scaled by the errors' range, as far as that could have opened the gap.
 fn Cut.is_clear(self, significance: Significance) -> Bool {
   whole = @older.plus(@newer)
   evidence = (2.0 * F64(whole.count).ln()).ln() - significance.ln()
   weight = evidence * (1.0 / F64(@older.count) + 1.0 / F64(@newer.count))
-  bound = (2.0 * whole.variance() * weight).sqrt() + 2.0 / 3.0 * whole.range() * weight
+
+  // Only its own low errors can pull the lower side down, and its own high ones the higher side up.
+  // With the whole range for both, one wild error would hide a change for good, since the older
+  // side never grows. For errors that lie evenly about their mean, twice the reach is the range.
+  (lower, higher) = if @newer.mean > @older.mean { (@older, @newer) } else { (@newer, @older) }
+  pull = min(2.0 * (whole.mean - lower.lowest), whole.range()) / F64(lower.count)
+    + min(2.0 * (higher.highest - whole.mean), whole.range()) / F64(higher.count)
+
+  bound = (2.0 * whole.variance() * weight).sqrt() + 2.0 / 3.0 * evidence * pull
   @gap() > bound and @direction() is not :level
 }
 
