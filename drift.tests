@@ -243,6 +243,11 @@ test "a rise by half is reported wherever a wild outcome falls" (
   expect not notices.is_empty() and notices.all(notice => notice.change > 0)
 }
 
+test "dropping a burst at the start doesn't lose the fall that comes later" {
+  notices = notices_for([(16, 2.0), (54, 58.0), (343, 2.0), (4000, 1.0)])
+  expect notices.map(notice => notice.change > 0) == [false]
+}
+
 // The next three tests record the limits that README.md warns of.
 test "a large burst can delay, misdate and overstate the rise that follows it" {
   calm: Run = (1000, 2.0)
