@@ -248,6 +248,19 @@ test "dropping a burst at the start doesn't lose the fall that comes later" {
   expect notices.map(notice => notice.change > 0) == [false]
 }
 
+type Lead = Size where it <= 200
+type Calm = Size where 340 <= it <= 500
+
+test "a halving is reported if a baseline of its own has followed an early burst" (
+  lead: Lead,
+  length: BurstLength,
+  burst: BurstError,
+  calm: Calm,
+) {
+  notices = notices_for([(lead, 2.0), (length, F64(burst)), (calm, 2.0), (4000, 1.0)])
+  expect not notices.is_empty() and notices.all(notice => notice.change < 0)
+}
+
 // The next three tests record the limits that README.md warns of.
 test "a large burst can delay, misdate and overstate the rise that follows it" {
   calm: Run = (1000, 2.0)

@@ -58,6 +58,12 @@ test "an old burst stays until four times the minimum has followed it" {
   expect search(past + level(32, 1000.0), 128, 0.01) == :unsettled_past(12)
 }
 
+test "no more than one bucket is dropped after a burst's end, however early that is" {
+  (lead, length) = (each(0..20), each(1..=8))
+  buckets = level(lead, 1000.0) + level(length, 9000.0) + level(100, 1000.0)
+  expect search(buckets, 256, 0.01) is :unsettled_past(end) and end <= lead + length + 1
+}
+
 test "a step behind a burst is cut where the burst doesn't reverse it" {
   past = level(12, 1000.0) + level(4, 9000.0)
   expect search(past + level(100, 1500.0), 128, 0.01)
