@@ -40,6 +40,7 @@
 - A change of less than a thousandth isn't reported.
 - If the older side differs clearly but didn't keep one level, as after a burst, the search is
   repeated without the burst. A change that this finds is reported, with the burst counted on a side
-  where it doesn't reverse the change. If there's none, the older side is dropped up to its last
-  lapse with no notice, once four times the minimum has followed it.
+  where it doesn't reverse the change. If there's none, the older side is dropped with no notice, once
+  four times the minimum has followed it. That goes up to its last lapse, or to just after the burst
+  if that's sooner.
 - A gradual drift is reported as a series of steps, and each starting range is that of a step.

@@ -48,7 +48,12 @@ pub fn search(buckets: [Moments], min_cases: MinCases, significance: Significanc
     return :changed(change)
   }
 
-  if cut.newer.count < minimums_to_keep * min_cases { :steady } else { :unsettled_past(lapse_end) }
+  if cut.newer.count < minimums_to_keep * min_cases { return :steady }
+
+  // The minimum may have pushed the cut well past an early burst, and the calm between the two is
+  // the next baseline. The bucket after the burst goes too, since it may hold the last of it.
+  burst_end = cuts[..=at].find_max_by(earlier => earlier.strength()) else panic("there's a cut")
+  :unsettled_past(min(lapse_end, burst_end + 1))
 }
 
 // The past is only dropped in silence once this many times the minimum has followed it. By then, a
