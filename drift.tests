@@ -223,6 +223,12 @@ test "one wild outcome doesn't hide a rise that's already under way" {
   expect notices.map(notice => notice.change > 0) == [true]
 }
 
+test "one wild outcome in a short baseline doesn't hide a fall" {
+  (lead, wild, calm) = each((0, 47.0, 340), (220, 60.0, 170))
+  notices = notices_for([(lead, 2.0), (1, wild), (calm, 2.0), (4000, 1.0)])
+  expect notices.map(notice => notice.change > 0) == [false]
+}
+
 test "a few very large errors don't hide the rise that follows them" {
   expect notices_for([(400, 2.0), (10, 60.0), (5000, 3.0)]).map(notice => notice.change > 0)
     == [true]
@@ -261,7 +267,7 @@ test "a halving is reported if a baseline of its own has followed an early burst
   expect not notices.is_empty() and notices.all(notice => notice.change < 0)
 }
 
-// The next three tests record the limits that README.md warns of.
+// The remaining tests record the limits that README.md warns of.
 test "a large burst can delay, misdate and overstate the rise that follows it" {
   calm: Run = (1000, 2.0)
   rise: Run = (5000, 4.0)
@@ -278,10 +284,4 @@ test "a burst can split the rise that follows it into two notices" {
   notices = notices_for([(1000, 2.0), (50, 10.0), (500, 2.0), (5000, 3.0)])
   expect notices.map(notice => notice.change > 0) == [true, true]
   expect notices[1].earliest_start <= 1550 <= notices[1].latest_start
-}
-
-test "a wild outcome in a short baseline can hide a fall" {
-  fall: Run = (9000, 1.0)
-  expect notices_for([(391, 2.0), fall]).size == 1
-  expect notices_for([(220, 2.0), (1, 60.0), (170, 2.0), fall]) == []
 }
