@@ -237,16 +237,18 @@ test "a few very large errors don't hide the rise that follows them" {
 type ShortBaseline = Size where 400 <= it <= 600
 type Position = Size where it <= 1200
 
-test "a rise by half is reported wherever a wild outcome falls" (
+test "a rise or fall by half is reported wherever a wild outcome comes" (
   baseline: ShortBaseline,
   wild_at: Position,
+  is_rise: Bool,
 ) {
+  level = if is_rise { 3.0 } else { 1.0 }
   runs = List.filled_by(3000, at => {
-    (Size(1), if at == wild_at { 900.0 } else if at < baseline { 2.0 } else { 3.0 })
+    (Size(1), if at == wild_at { 900.0 } else if at < baseline { 2.0 } else { level })
   })
 
   notices = notices_for(runs)
-  expect not notices.is_empty() and notices.all(notice => notice.change > 0)
+  expect not notices.is_empty() and notices.all(notice => (notice.change > 0) == is_rise)
 }
 
 test "dropping a burst at the start doesn't lose the fall that comes later" {
