@@ -74,9 +74,8 @@ changes. So, now and then, are bursts that keep recurring, or a faint one amid h
 
 If the older side holds a burst, the search is repeated without it before the past is dropped, so
 that a change behind it is still found. But a notice counts every case, so a large burst near a
-change can delay the notice, misdate it, distort its size or split it in two. Even one wild
-outcome in a short baseline can hide a fall, or a small rise: after 390 errors of 2 with one of 60
-among them, a fall to 1 isn't reported. A lower cap makes that less likely.
+change can delay the notice, misdate it, distort its size or split it in two. Wild outcomes
+can still hide a small change from a short baseline. A lower cap makes that less likely.
 
 ## What's proved, and what's tested
 

@@ -229,6 +229,11 @@ test "one wild outcome in a short baseline doesn't hide a fall" {
   expect notices.map(notice => notice.change > 0) == [false]
 }
 
+test "a few wild outcomes on the edge of a bucket don't hide a fall" {
+  notices = notices_for([(124, 2.0), (7, 53.0), (343, 2.0), (4000, 1.0)])
+  expect notices.map(notice => notice.change > 0) == [false]
+}
+
 test "a few very large errors don't hide the rise that follows them" {
   expect notices_for([(400, 2.0), (10, 60.0), (5000, 3.0)]).map(notice => notice.change > 0)
     == [true]

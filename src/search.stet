@@ -36,7 +36,13 @@ pub fn search(buckets: [Moments], min_cases: MinCases, significance: Significanc
   }
 
   cuts = all_cuts(buckets)
-  at = lasting_cut(buckets, cuts, min_cases, significance) else return :steady
+  at = strongest_cut(cuts, min_cases) else return :steady
+  if not is_lasting(buckets, cuts, at, min_cases, significance) {
+    return :changed(
+      fall_behind_wild_error(buckets, cuts, at, min_cases, significance) else return :steady
+    )
+  }
+
   cut = cuts[at]
 
   // An old burst lifts the older side's mean, and would be reported as a fall that never happened.
@@ -60,26 +66,48 @@ pub fn search(buckets: [Moments], min_cases: MinCases, significance: Significanc
 // change since the burst has either lasted long enough to be found, or has a baseline of its own.
 const minimums_to_keep = 4
 
-// Returns the strongest cut, if its sides differ clearly and the newer one has kept its level.
-fn lasting_cut(
+// Says that the sides of the cut `at` differ clearly, and that the newer one has kept its level.
+fn is_lasting(
   buckets: [Moments],
   cuts: [Cut],
+  at: Size,
   min_cases: MinCases,
   significance: Significance,
-) -> Size? {
-  require cuts.size == buckets.size + 1
-  claim if result is some(at) { at < cuts.size and cuts[at].has_minimum(min_cases) }
-
-  at = try strongest_cut(cuts, min_cases)
-  cut = cuts[at]
+) -> Bool {
+  require cuts.size == buckets.size + 1 and at < cuts.size
+  claim if result { cuts[at].has_minimum(min_cases) }
 
   // If the newer side is too short, wait. Moving the cut back to fill it would misdate the change.
-  if not cut.has_minimum(min_cases) or not cut.is_clear(significance) { return none }
+  cut = cuts[at]
+  if not cut.has_minimum(min_cases) or not cut.is_clear(significance) { return false }
 
   // With fewer buckets than parts, a burst on the edge between two could reach them all.
-  if buckets[at..].count(bucket => bucket.count > 0) < parts_per_side { return none }
-  if last_lapse(buckets[at..], cut.newer, cut.older) is not none { return none }
-  at
+  if buckets[at..].count(bucket => bucket.count > 0) < parts_per_side { return false }
+  last_lapse(buckets[at..], cut.newer, cut.older) is none
+}
+
+// One wild error on the older side could explain a fall, so that no number of newer cases makes it
+// clear. This searches again without the buckets around that side's highest error.
+fn fall_behind_wild_error(
+  buckets: [Moments],
+  cuts: [Cut],
+  at: Size,
+  min_cases: MinCases,
+  significance: Significance,
+) -> Change? {
+  require cuts.size == buckets.size + 1 and at < cuts.size
+
+  cut = cuts[at]
+  if not cut.has_minimum(min_cases) or cut.direction() is not :fall { return none }
+  if cut.gap() <= cut.spread_allowance(significance) { return none }
+
+  wildest = try buckets[..at].find_max_by(bucket => bucket.highest)
+
+  // It may be one of a few in a row, which can reach into the bucket on either side.
+  (start, end) = (max(wildest - 1, 0), min(wildest + 2, at))
+  var calm = copy buckets
+  for near in start..end { calm[near] = Moments.empty() }
+  change_in_calm(calm, cuts, start, end, min_cases, significance)
 }
 
 // Searches again, leaving out the buckets from where the past was disturbed up to the cut `end`.
@@ -99,8 +127,25 @@ fn change_behind_burst(
   var calm = copy buckets
   for at in start - 1..=end { calm[at] = Moments.empty() }
 
+  change_in_calm(calm, cuts, start, end, min_cases, significance)
+}
+
+// Searches buckets from which a burst between the cuts `start` and `end` has been emptied. `cuts`
+// still counts it.
+fn change_in_calm(
+  calm: [Moments],
+  cuts: [Cut],
+  start: Size,
+  end: Size,
+  min_cases: MinCases,
+  significance: Significance,
+) -> Change? {
+  require cuts.size == calm.size + 1 and start < cuts.size and end < cuts.size
+
   calm_cuts = all_cuts(calm)
-  found = try lasting_cut(calm, calm_cuts, min_cases, significance)
+  found = try strongest_cut(calm_cuts, min_cases)
+  if not is_lasting(calm, calm_cuts, found, min_cases, significance) { return none }
+  if calm[..found].count(bucket => bucket.count > 0) < parts_per_side { return none }
   step = calm_cuts[found]
   if last_lapse(calm[..found], step.older, step.newer) is not none { return none }
 
@@ -167,8 +212,6 @@ fn Cut.strength(self) -> F64 {
 // here its second term is scaled by the errors' range, as far as that could have opened the gap.
 fn Cut.is_clear(self, significance: Significance) -> Bool {
   whole = @older.plus(@newer)
-  evidence = (2.0 * F64(whole.count).ln()).ln() - significance.ln()
-  weight = evidence * (1.0 / F64(@older.count) + 1.0 / F64(@newer.count))
 
   // Only its own low errors can pull the lower side down, and its own high ones the higher side up.
   // With the whole range for both, one wild error would hide a change for good, since the older
@@ -177,8 +220,18 @@ fn Cut.is_clear(self, significance: Significance) -> Bool {
   pull = min(2.0 * (whole.mean - lower.lowest), whole.range()) / F64(lower.count)
     + min(2.0 * (higher.highest - whole.mean), whole.range()) / F64(higher.count)
 
-  bound = (2.0 * whole.variance() * weight).sqrt() + 2.0 / 3.0 * evidence * pull
+  bound = @spread_allowance(significance) + 2.0 / 3.0 * @evidence(significance) * pull
   @gap() > bound and @direction() is not :level
+}
+
+// Returns the bound's first term, which comes from the errors' variance.
+fn Cut.spread_allowance(self, significance: Significance) -> F64 {
+  weight = @evidence(significance) * (1.0 / F64(@older.count) + 1.0 / F64(@newer.count))
+  (2.0 * @older.plus(@newer).variance() * weight).sqrt()
+}
+
+fn Cut.evidence(self, significance: Significance) -> F64 {
+  (2.0 * F64(@older.count + @newer.count).ln()).ln() - significance.ln()
 }
 
 // Divides a side's buckets into parts with about as many scored cases each. If any part's mean is
