@@ -43,6 +43,6 @@
   where it doesn't reverse the change. If there's none, the older side is dropped with no notice, once
   four times the minimum has followed it. That goes up to its last lapse, or to just after the burst
   if that's sooner.
-- If a fall would be clear but for the older side's highest error, the search is repeated without
-  the cases around that error. A notice still counts them.
+- If a change would be clear but for the errors' range, the search is repeated without the cases
+  around the older side's highest error. A notice still counts them.
 - A gradual drift is reported as a series of steps, and each starting range is that of a step.

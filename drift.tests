@@ -229,6 +229,11 @@ test "one wild outcome in a short baseline doesn't hide a fall" {
   expect notices.map(notice => notice.change > 0) == [false]
 }
 
+test "a wild outcome doesn't put off a rise until its baseline is dropped" {
+  notices = notices_for([(192, 2.0), (1, 60.0), (207, 2.0), (2600, 3.0)])
+  expect notices.map(notice => notice.change > 0) == [true]
+}
+
 test "a few wild outcomes on the edge of a bucket don't hide a fall" {
   notices = notices_for([(124, 2.0), (7, 53.0), (343, 2.0), (4000, 1.0)])
   expect notices.map(notice => notice.change > 0) == [false]

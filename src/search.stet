@@ -37,13 +37,17 @@ pub fn search(buckets: [Moments], min_cases: MinCases, significance: Significanc
 
   cuts = all_cuts(buckets)
   at = strongest_cut(cuts, min_cases) else return :steady
-  if not is_lasting(buckets, cuts, at, min_cases, significance) {
-    return :changed(
-      fall_behind_wild_error(buckets, cuts, at, min_cases, significance) else return :steady
-    )
+  cut = cuts[at]
+
+  // One wild error on the older side widens the bound. That could hide a change for good, or until
+  // the buckets around it are too coarse to show it.
+  if cut.has_minimum(min_cases) and cut.is_hidden_by_range(significance) {
+    change =
+      change_behind_wild_error(buckets, cuts, at, min_cases, significance) else return :steady
+    return :changed(change)
   }
 
-  cut = cuts[at]
+  if not is_lasting(buckets, cuts, at, min_cases, significance) { return :steady }
 
   // An old burst lifts the older side's mean, and would be reported as a fall that never happened.
   lapse_end =
@@ -86,9 +90,8 @@ fn is_lasting(
   last_lapse(buckets[at..], cut.newer, cut.older) is none
 }
 
-// One wild error on the older side could explain a fall, so that no number of newer cases makes it
-// clear. This searches again without the buckets around that side's highest error.
-fn fall_behind_wild_error(
+// Searches again, leaving out the buckets around the highest error before the cut `at`.
+fn change_behind_wild_error(
   buckets: [Moments],
   cuts: [Cut],
   at: Size,
@@ -96,10 +99,6 @@ fn fall_behind_wild_error(
   significance: Significance,
 ) -> Change? {
   require cuts.size == buckets.size + 1 and at < cuts.size
-
-  cut = cuts[at]
-  if not cut.has_minimum(min_cases) or cut.direction() is not :fall { return none }
-  if cut.gap() <= cut.spread_allowance(significance) { return none }
 
   wildest = try buckets[..at].find_max_by(bucket => bucket.highest)
 
@@ -213,15 +212,24 @@ fn Cut.strength(self) -> F64 {
 fn Cut.is_clear(self, significance: Significance) -> Bool {
   whole = @older.plus(@newer)
 
-  // Only its own low errors can pull the lower side down, and its own high ones the higher side up.
-  // With the whole range for both, one wild error would hide a change for good, since the older
-  // side never grows. For errors that lie evenly about their mean, twice the reach is the range.
-  (lower, higher) = if @newer.mean > @older.mean { (@older, @newer) } else { (@newer, @older) }
-  pull = min(2.0 * (whole.mean - lower.lowest), whole.range()) / F64(lower.count)
-    + min(2.0 * (higher.highest - whole.mean), whole.range()) / F64(higher.count)
+  // The older side never grows, so with the whole range, one wild error would hide a change for
+  // good. But only its own errors, in the gap's direction, can have pulled it away. For errors that
+  // lie evenly about their mean, twice that reach is the range.
+  reach = if @direction() is :rise {
+    whole.mean - @older.lowest
+  } else {
+    @older.highest - whole.mean
+  }
+
+  pull = min(2.0 * reach, whole.range()) / F64(@older.count) + whole.range() / F64(@newer.count)
 
   bound = @spread_allowance(significance) + 2.0 / 3.0 * @evidence(significance) * pull
   @gap() > bound and @direction() is not :level
+}
+
+// Says that the gap would be clear, but for the bound's second term.
+fn Cut.is_hidden_by_range(self, significance: Significance) -> Bool {
+  @gap() > @spread_allowance(significance) and not @is_clear(significance)
 }
 
 // Returns the bound's first term, which comes from the errors' variance.
