@@ -1,12 +1,25 @@
 # Notes
 
 ## Open questions about the spec
+- **Should a category that's new count as mix?** It does, since it has no earlier errors. But with
+  many small categories, most are new by chance, and a stale model is put down to the mix. When every
+  error tripled after 400 cases in 1,000 categories, 60% of the change was called mix. A new category
+  could instead be taken to have shifted as the others did, but then a new, hard zone could be blamed
+  on the model.
+- **Should hard cases that lose their outcomes be reported as an easier mix?** They are, since shares
+  are of scored cases, and the missing counts are beside it. Weighing each category by all its cases
+  would stop that, but the change would no longer be that of the known errors.
 - **Should a change that the mix hides be reported?** The spec speaks of changes in the stream of
   errors, so only the overall mean is tested. If predictions get worse just as the cases get easier,
   and the mean stays put, there's no notice. A detector for each category sees that.
 - **Should a burst's cases be left out of a notice?** They aren't, since the spec wants exact counts
-  for both sides. So a large burst near a change distorts the notice's size and date, and one that's
-  too short to be dropped can hide a small change. Bursts that keep recurring can count as a level.
+  for both sides. So a large burst near a change distorts the notice's size and date.
+- **Which is worse after bursts, a missed change or a false notice?** Rule 7 fails both ways. Two
+  bursts shortly before a change hid it in 1% of simulated streams, and six bursts with no change
+  gave a notice in 12% to 19%. Searching harder before the past is dropped lost almost none of the
+  first, but made the second a third more common, so it isn't done.
+- **Should the caller be told when the past is dropped with no notice?** They aren't, though
+  `summary()` shrinks. If a change is missed then, it's missed for good.
 - **Which error is meant?** It's the absolute error, so early and late count alike. Each error is
   capped at a value that the caller chooses, since one wild outcome would otherwise hide every later
   change. A notice says how many were capped.
@@ -33,8 +46,6 @@
 - A category that's new has no earlier errors to compare with, so its arrival counts as mix.
 - A category with no known outcome on the newer side is taken to have shifted as the newer cases did
   on average. Its absence counts as mix.
-- Shares are of scored cases. So if only the hard cases lose their outcomes, that can be reported as
-  an easier mix, with the missing counts beside it.
 - A notice can come only on every 16th known outcome, and each side has at least 64 of them,
   whatever the minimum.
 - A change of less than a thousandth isn't reported.

@@ -12,10 +12,10 @@ predictions and how much from a different mix of easy and hard cases.
 That builds the crate and runs [a small job](hosts/rust/src/main.rs) on made-up deliveries. First
 more orders come from the country, and then roadworks make the model stale. It prints, in part:
 
-    Mean error changed by 1.925 minutes, starting between cases 4832 and 5039
-      -0.133 within zones, and 2.058 from their mix
-    Mean error changed by 2.725 minutes, starting between cases 9952 and 10063
-      2.755 within zones, and -0.030 from their mix
+    Mean error changed by 1.823 minutes, starting between cases 4666 and 5036
+      -0.102 within zones, and 1.925 from their mix
+    Mean error changed by 2.686 minutes, starting between cases 9931 and 10099
+      2.703 within zones, and -0.017 from their mix
 
 ## Use it
 
@@ -42,6 +42,9 @@ fn main() -> Result<(), Box<dyn std::error::Error>> {
 Push each case once, in order. Cases are numbered from 0, and `case_count()` gives the next number,
 so that you can map them to dates. `summary()` describes the cases that are still in the window.
 
+Use a few broad categories, such as zones and not streets. One that the older side never saw counts
+as mix, so with many small ones a stale model can pass for harder cases.
+
 | Setting | Default | Meaning |
 |-|-|-|
 | `error_cap` | yours to choose | A larger error counts as this much, which limits what a wild outcome can hide. From 0.001 to 10¹². |
@@ -65,17 +68,22 @@ The older side is then dropped. The split is Kitagawa's: each cause is weighed a
 other's old and new values.
 
 Memory grows with the number of categories and the logarithm of the window's length. A hundred
-million steady cases in one category took 41 seconds and 3 MB, and gave no notice. After 5,000
-exponentially distributed errors, a doubling was typically reported in 215 cases, and a rise of a
-quarter in 800.
+million steady cases in one category took about 40 seconds and 3 MB. They gave no notice when the
+errors were exponentially distributed, and about 16 false ones when they were spread evenly. After
+5,000 exponentially distributed errors, a doubling was typically reported in 215 cases, and a rise
+of a quarter in 730.
 
 The test takes the cases to be independent, so a daily cycle that outlasts `min_cases` is reported as
 changes. So, now and then, are bursts that keep recurring, or a faint one amid heavy noise.
 
-If the older side holds a burst, the search is repeated without it before the past is dropped, so
-that a change behind it is still found. But a notice counts every case, so a large burst near a
-change can delay the notice, misdate it, distort its size or split it in two. Wild outcomes
-can still hide a small change from a short baseline. A lower cap makes that less likely.
+If the older side holds a burst or a wild error, the search is repeated without it, so that a change
+behind it is usually still found. But a notice counts every case, so a large burst near a change can
+delay the notice, misdate it, distort its size or split it in two.
+
+A change can be missed for good if its baseline is short, as at the start or soon after a notice,
+and is also noisy or holds wild outcomes. After 550 errors of 2 with one of 60 among them, a rise to
+3 is reported, but one to 2.5 may not be. A lower cap helps. Two bursts shortly before a change can
+hide it too.
 
 ## What's proved, and what's tested
 
@@ -108,7 +116,7 @@ zero before each notice is given.
 The proofs say what a notice holds, and not when one is given, so a detector that never gave one
 would meet them all. These are only tested:
 - Lasting changes are reported, after a burst too, while noise and short bursts aren't. The tests
-  also show each way in which a burst can spoil or hide a notice.
+  also have examples of how bursts can spoil, hide or cause a notice.
 - A stream gives the same changes with its missing outcomes left out.
 - The starting range holds the true start.
 - The sizes of the two contributions are right, when a category's mean has moved.

@@ -279,7 +279,7 @@ test "a halving is reported if a baseline of its own has followed an early burst
   expect not notices.is_empty() and notices.all(notice => notice.change < 0)
 }
 
-// The remaining tests record the limits that README.md warns of.
+// The remaining tests record the limits that README.md and NOTES.md warn of.
 test "a large burst can delay, misdate and overstate the rise that follows it" {
   calm: Run = (1000, 2.0)
   rise: Run = (5000, 4.0)
@@ -296,4 +296,43 @@ test "a burst can split the rise that follows it into two notices" {
   notices = notices_for([(1000, 2.0), (50, 10.0), (500, 2.0), (5000, 3.0)])
   expect notices.map(notice => notice.change > 0) == [true, true]
   expect notices[1].earliest_start <= 1550 <= notices[1].latest_start
+}
+
+test "a wild outcome can hide a small rise from a short baseline" {
+  rise: Run = (9000, 2.5)
+  expect notices_for([(549, 2.0), rise]).size == 1
+  expect notices_for([(404, 2.0), (1, 60.0), (144, 2.0), rise]) == []
+}
+
+test "two bursts can hide the fall that follows them" {
+  expect notices_for([(1710, 2.0), (48, 60.0), (367, 2.0), (82, 60.0), (8000, 1.0)]) == []
+}
+
+test "bursts that keep recurring can be reported as a rise, and then a fall" {
+  var runs: List<Run> = [(700, 2.0)]
+  for _ in 0..4 { runs.append([(300, 2.0), (50, 20.0)]) }
+  runs.push((5000, 2.0))
+  expect notices_for(runs).map(notice => notice.change > 0) == [true, false]
+}
+
+test "worse predictions aren't reported if an easier mix cancels them" {
+  var detector = new_detector()
+  expect detector.feed(4000, [("city", 2.0), ("rural", 10.0)]) == []
+  expect detector.feed(4000, [("city", 4.0), ("city", 4.0), ("city", 4.0), ("rural", 12.0)]) == []
+}
+
+test "hard cases that lose their outcomes are reported as an easier mix" {
+  var detector = new_detector()
+  expect detector.feed(4000, [("city", 2.0), ("rural", 10.0)]) == []
+  notices = detector.feed(4000, [("city", 2.0), ("rural", none)])
+  expect notices.map(notice => (notice.within, notice.mix)) == [(0, -4)]
+}
+
+test "worse predictions are put down to the mix if categories seldom recur" {
+  var detector = new_detector(), notices = List<Notice>()
+  for at in 0..1000 {
+    notices.append(detector.feed(1, [("street {at}", if at < 400 { 2.0 } else { 6.0 })]))
+  }
+
+  expect notices.map(notice => (notice.within, notice.mix)) == [(0, 4)]
 }
