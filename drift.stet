@@ -3,7 +3,7 @@
 
 import ./src/bucket { Bucket }
 import ./src/grouping { keeps_each_mean }
-import ./src/notice { Notice, Summary, notice_of, summary_of }
+import ./src/notice { Notice, Side, Summary, notice_of, summary_of }
 import ./src/scoring { BadCase, Case, ErrorCap, score }
 import ./src/search { MinCases, Significance, Verdict, search }
 import ./src/window { Window }
@@ -146,3 +146,6 @@ export fn Detector.summary(self) -> Summary {
 
   summary_of(@window.tally())
 }
+
+// Describes the latest unbroken stretch of cases that were dropped with no notice, if there's one.
+export fn Detector.last_silent_drop(self) -> Side? { none }

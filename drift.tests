@@ -162,6 +162,53 @@ test "an old burst is dropped from the window without a notice" {
   expect detector.summary().mean_error == 2 and detector.case_count() == 6100
 }
 
+test "cases that are dropped with no notice are described, as one stretch" {
+  var detector = new_detector()
+  for (count, error) in [(1710, 2.0), (48, 60.0), (367, 2.0), (82, 60.0), (8000, 1.0)] {
+    expect detector.feed(count, [("city", error)]) == []
+  }
+
+  city = Summary { scored: 2304, missing: 0, capped: 0, mean_error: 5.23 }
+  expect detector.last_silent_drop() == Side {
+    first_case: 0,
+    last_case: 2303,
+    scored: 2304,
+    missing: 0,
+    capped: 0,
+    mean_error: 5.23,
+    categories: Map.of_pairs([("city", city)]),
+  }
+
+  expect detector.summary().scored == detector.case_count() - 2304
+}
+
+test "there's no silent drop to describe until there has been one, even after a notice" {
+  var detector = new_detector()
+  expect detector.last_silent_drop() is none
+  expect detector.feed(5000, [("city", 4.0)]) == []
+  expect detector.last_silent_drop() is none
+  expect detector.feed(5000, [("city", 8.0)]).size == 1
+  expect detector.last_silent_drop() is none
+}
+
+test "a notice leaves the last silent drop as it was, and the next drop begins a new stretch" {
+  var detector = new_detector()
+  for (count, error) in [(1000, 2.0), (100, 50.0), (3000, 2.0)] {
+    expect detector.feed(count, [("city", error)]) == []
+  }
+
+  first = detector.last_silent_drop() else panic("the burst was dropped")
+  [notice] = detector.feed(1000, [("city", 6.0)]) else panic("one notice")
+  expect detector.last_silent_drop() == first
+  expect first.first_case == 0 and first.last_case + 1 == notice.before.first_case
+
+  expect detector.feed(100, [("isle", 50.0)]) == []
+  expect detector.feed(3000, [("city", 6.0)]) == []
+  second = detector.last_silent_drop() else panic("the burst was dropped")
+  expect second.first_case == notice.after.first_case
+  expect second.categories.get("isle")?.scored == 100
+}
+
 // A number of cases that all have the same error.
 type Run = (Size, F64)
 
