@@ -137,6 +137,41 @@ test "every notice agrees with a recount of the cases" (seed: Seed, min_cases: S
   }
 }
 
+fn window_start(detector: Detector) -> Int {
+  kept = detector.summary()
+  detector.case_count() - kept.scored - kept.missing
+}
+
+test "the last silent drop is exactly the latest cases to leave the window with no notice" (
+  seed: Seed,
+) {
+  var rng = random.new(seed), seasons = List<Season>()
+  for _ in 0..3 {
+    calm = Season { length: 400, scale: 0.05 * F64(1 + rng.below(3)) }
+    seasons.append([calm, Season { length: 10 + rng.below(23), scale: 100.0 }, calm, calm, calm])
+  }
+
+  cases = stream(seed, seasons)
+  var detector = Detector.new(Settings { error_cap: 60.0, min_cases: 64 })
+  var last_cut = 0, dropped: Side? = none
+  for case in cases {
+    was_first = window_start(detector)
+    if detector.push(0.0, case.error.map(error => F64(error) / 1000.0), case.category)
+        is some(notice) {
+      last_cut = notice.after.first_case
+    } else if window_start(detector) > was_first {
+      side = detector.last_silent_drop() else panic("cases were dropped")
+      expect side.first_case == last_cut and side.last_case + 1 == window_start(detector)
+      expect_exact(side, cases)
+      dropped = side
+    }
+
+    expect detector.last_silent_drop() == dropped
+  }
+
+  expect dropped is not none
+}
+
 // What a notice says of the known outcomes, which is all but its case numbers and missing counts.
 fn findings(notice: Notice) -> (Amount, Amount, Size, Size) {
   (notice.within, notice.mix, notice.before.scored, notice.after.scored)
