@@ -18,8 +18,6 @@
   bursts shortly before a change hid it in 1% of simulated streams, and six bursts with no change
   gave a notice in 12% to 19%. Searching harder before the past is dropped lost almost none of the
   first, but made the second a third more common, so it isn't done.
-- **Should the caller be told when the past is dropped with no notice?** They aren't, though
-  `summary()` shrinks. If a change is missed then, it's missed for good.
 - **Which error is meant?** It's the absolute error, so early and late count alike. Each error is
   capped at a value that the caller chooses, since one wild outcome would otherwise hide every later
   change. A notice says how many were capped.
@@ -38,6 +36,7 @@
 7. A clear and lasting change is reported, and noise or a short burst isn't.
 8. A notice's change isn't zero, and its starting range holds the boundary between its sides.
 9. A notice drops exactly its older side, and the summary is that of the cases that remain.
+10. What I'm told was dropped with no notice is exactly what was dropped.
 
 ## Other rules
 - Each error is rounded to a thousandth as it comes in. A mean's halves are rounded up.

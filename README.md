@@ -42,6 +42,11 @@ fn main() -> Result<(), Box<dyn std::error::Error>> {
 Push each case once, in order. Cases are numbered from 0, and `case_count()` gives the next number,
 so that you can map them to dates. `summary()` describes the cases that are still in the window.
 
+After a burst, old cases may be dropped with no notice. `last_silent_drop()` describes the latest
+unbroken stretch of those, just as a notice describes a side, and gives `None` until there has been
+one. Drops with no notice between them make one stretch. A notice leaves the answer as it was, and
+the next such drop begins a new stretch.
+
 Use a few broad categories, such as zones and not streets. One that the older side never saw counts
 as mix, so with many small ones a stale model can pass for harder cases.
 
@@ -106,6 +111,9 @@ These are proved, for every call that returns:
   are dropped with no notice, at least four times `min_cases` cases with known outcomes remain.
 - `case_count()` is the number of cases accepted, and `summary()` has the counts and mean of those
   that haven't been dropped.
+- `last_silent_drop()` covers exactly the latest unbroken stretch of cases that were dropped with no
+  notice, and has their counts, mean and categories, as a side does. Nothing but such a drop changes
+  it, and it gives nothing before the first.
 
 It's also proved that working out an error never panics, and that the search for a cut never reads
 outside its buckets.

@@ -3,7 +3,7 @@
 
 import ./src/bucket { Bucket }
 import ./src/grouping { keeps_each_mean }
-import ./src/notice { Notice, Side, Summary, notice_of, summary_of }
+import ./src/notice { Notice, Side, Summary, notice_of, side_of, summary_of }
 import ./src/scoring { BadCase, Case, ErrorCap, score }
 import ./src/search { MinCases, Significance, Verdict, search }
 import ./src/window { Window }
@@ -25,6 +25,7 @@ pub type Detector { settings: Settings, window: Window }
 export fn Detector.new(settings: Settings) -> Detector {
   claim identical(result.settings, settings)
   claim result.window.history.size == 0 and result.window.first_kept() == 0
+  claim result.window.silent_drop is none
 
   Detector { settings, window: Window.new() }
 }
@@ -97,13 +98,31 @@ export fn Detector.push(edit self, prediction: F64, actual: F64?, category: Str)
         >= 4 * @settings.min_cases
   }
 
+  // Those cases join the last silent drop if it ended just before them, and otherwise replace it.
+  // Nothing else changes it.
+  claim if succeeds and result is none and @window.first_kept() != (old @window).first_kept() {
+    @window.silent_drop is some(dropped)
+      and dropped.end() == @window.first_kept()
+      and dropped.first_case == match old @window.silent_drop {
+        some(earlier) if earlier.end() == (old @window).first_kept() => earlier.first_case
+        else => (old @window).first_kept()
+      }
+  } else {
+    identical(@window.silent_drop, old @window.silent_drop)
+  }
+
+  // A notice ends the stretch, so no case that it described is ever counted as dropped in silence.
+  claim if succeeds and result is some(notice) and @window.silent_drop is some(dropped) {
+    dropped.end() <= notice.before.first_case < @window.first_kept()
+  }
+
   has_filled_bucket = @window.add(score(prediction, actual, @settings.error_cap), category)
   if not has_filled_bucket { return none }
 
   match judge(@window.full, @settings) {
     :steady => none
     :unsettled_past(bucket_count) => {
-      @window.drop_oldest(bucket_count)
+      @window.drop_in_silence(bucket_count)
       none
     }
     :changed(found) => {
@@ -148,4 +167,15 @@ export fn Detector.summary(self) -> Summary {
 }
 
 // Describes the latest unbroken stretch of cases that were dropped with no notice, if there's one.
-export fn Detector.last_silent_drop(self) -> Side? { none }
+export fn Detector.last_silent_drop(self) -> Side? {
+  claim match @window.silent_drop {
+    some(dropped) => result is some(side)
+      and side.first_case == dropped.first_case
+      and side.last_case + 1 == dropped.end()
+    none => result is none
+  }
+
+  claim if result is some(side) { side.is_exact(@window.history) and side.adds_up() }
+
+  side_of(try @window.silent_drop, @window.history)
+}

@@ -26,7 +26,7 @@ pub data Notice {
   after: Side,
 }
 
-// The consecutive cases on one side of a change.
+// The consecutive cases on one side of a change, or those that were dropped with no notice.
 pub data Side {
   first_case: Size,
   last_case: Size,
@@ -143,7 +143,7 @@ pub fn notice_of(buckets: [Bucket], found: Change, history: History) -> Notice {
   }
 }
 
-fn side_of(bucket: Bucket, history: History) -> Side {
+pub fn side_of(bucket: Bucket, history: History) -> Side {
   proved require bucket.matches(history)
   claim result.is_exact(history) and result.adds_up() and result.scored == bucket.tally.scored
   claim result.first_case == bucket.first_case and result.last_case + 1 == bucket.end()
@@ -183,7 +183,7 @@ fn side_of(bucket: Bucket, history: History) -> Side {
     scored: bucket.tally.scored,
     missing: bucket.tally.missing,
     capped: bucket.tally.capped,
-    mean_error: bucket.tally.mean_error() else panic("each side of a change has scored cases"),
+    mean_error: bucket.tally.mean_error() else panic("every full bucket has scored cases"),
     categories,
   }
 }

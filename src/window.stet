@@ -1,6 +1,6 @@
 // Keeps the recent cases in buckets that double in size as they age.
 
-import ./bucket { Bucket, History, buckets_add_up, is_faithful }
+import ./bucket { Bucket, History, buckets_add_up, is_faithful, merged }
 import ./scoring { Case, Score }
 import ./tally { Tally }
 
@@ -15,18 +15,27 @@ const buckets_per_size = 16
 pub type Window {
   pub readonly full: List<Bucket> = [],  // The oldest is first.
   pub readonly filling: Bucket = Bucket.starting_at(0),
+  pub readonly silent_drop: Bucket? = none,  // The latest stretch that went with no notice.
   pub readonly history: History = proof_only([]),
 }
   claim is_faithful(@full, @history)
   claim if @full.last() is some(newest) { newest.leads_to(@filling) }
   claim @filling.matches(@history) and @filling.end() == @history.size
   claim @filling.tally.scored < smallest_bucket
+  claim if @silent_drop is some(dropped) {
+    dropped.matches(@history) and dropped.end() <= @first_kept()
+  }
 
 pub fn Window.new() -> Window { Window {} }
 
 // Returns the number of the oldest case that hasn't been dropped.
 pub spec fn Window.first_kept(self) -> Int {
   if @full.is_empty() { @filling.first_case } else { @full[0].first_case }
+}
+
+// Says that the latest cases to be dropped went with no notice.
+pub fn Window.follows_silent_drop(self) -> Bool {
+  @silent_drop is some(dropped) and dropped.end() == (@full.first() else @filling).first_case
 }
 
 // Returns the tally of the cases that haven't been dropped.
@@ -48,7 +57,7 @@ pub fn Window.tally(self) -> Tally {
 // Returns true if this case filled a bucket.
 pub fn Window.add(edit self, score: Score, category: Str) -> Bool {
   claim @history == old @history + [Case { score, category }]
-  claim @first_kept() == (old self).first_kept()
+  claim @first_kept() == (old self).first_kept() and identical(@silent_drop, old @silent_drop)
   claim if score is :missing { not result }
   claim if result {
     @full.last() is some(newest) and newest.end() == @history.size
@@ -84,7 +93,7 @@ fn Window.merge_with_next(edit self, at: Size) {
 
 pub fn Window.drop_oldest(edit self, bucket_count: Size) {
   require bucket_count <= @full.size
-  claim @history == old @history
+  claim @history == old @history and identical(@silent_drop, old @silent_drop)
   claim identical(@full, (old @full)[bucket_count..]) and identical(@filling, old @filling)
   claim if bucket_count > 0 { @first_kept() > (old self).first_kept() }
   claim @history[@first_kept()..].count(case => case.score is not :missing)
@@ -92,4 +101,18 @@ pub fn Window.drop_oldest(edit self, bucket_count: Size) {
 
   @full.remove_range(0, bucket_count)
   proof buckets_add_up(@full, @history)
+}
+
+// Drops the oldest buckets, and keeps a summary of them, since no notice will describe them.
+pub fn Window.drop_in_silence(edit self, bucket_count: Size) {
+  require 0 < bucket_count <= @full.size
+
+  is_unbroken = @follows_silent_drop()
+  oldest = merged(@full[..bucket_count], @history)
+  @drop_oldest(bucket_count)
+  if is_unbroken and edit @silent_drop is some(dropped) {
+    dropped.absorb(oldest, @history)
+  } else {
+    @silent_drop = oldest
+  }
 }

@@ -145,7 +145,13 @@ fn window_start(detector: Detector) -> Int {
 test "the last silent drop is exactly the latest cases to leave the window with no notice" (
   seed: Seed,
 ) {
-  var rng = random.new(seed), seasons = List<Season>()
+  // The first burst is large enough to be dropped, and the others may not be.
+  var rng = random.new(seed)
+  var seasons: List<Season> = [
+    Season { length: 100, scale: 0.1 },
+    Season { length: 32, scale: 10_000.0, missing_share: 0.0 },
+    Season { length: 800, scale: 0.1 },
+  ]
   for _ in 0..3 {
     calm = Season { length: 400, scale: 0.05 * F64(1 + rng.below(3)) }
     seasons.append([calm, Season { length: 10 + rng.below(23), scale: 100.0 }, calm, calm, calm])

@@ -43,6 +43,22 @@ fn a_refused_case_leaves_the_detector_usable() {
 }
 
 #[test]
+fn cases_dropped_with_no_notice_can_be_seen() {
+    let mut detector = Detector::new(&Settings::with_defaults(60.0)).unwrap();
+    assert!(detector.last_silent_drop().unwrap().is_none());
+    for (count, error) in [(1710, 2.0), (48, 60.0), (367, 2.0), (82, 60.0), (8000, 1.0)] {
+        for _ in 0..count {
+            assert!(detector.push(0.0, Some(error), "city").unwrap().is_none());
+        }
+    }
+
+    let dropped = detector.last_silent_drop().unwrap().unwrap();
+    assert_eq!((dropped.first_case, dropped.last_case), (0, 2303));
+    assert_eq!(dropped.mean_error.to_string(), "5.230");
+    assert_eq!(dropped.categories["city"].scored, 2304);
+}
+
+#[test]
 fn five_million_of_the_largest_errors_are_counted_exactly() {
     let mut detector = Detector::new(&Settings::with_defaults(1e12)).unwrap();
     let zones: Vec<String> = (0..1000).map(|zone| format!("zone {zone}")).collect();
