@@ -326,6 +326,24 @@ test "a halving is reported if a baseline of its own has followed an early burst
   expect not notices.is_empty() and notices.all(notice => notice.change < 0)
 }
 
+fn repeated(day: [Run], times: Size) -> List<Run> {
+  var runs = List<Run>()
+  for _ in 0..times { runs.extend(day) }
+  runs
+}
+
+test "the same rush every day is no change" {
+  (calm, rush) = each((450, (50, 16.0)), (900, (20, 32.0)), (900, (100, 16.0)), (200, (100, 16.0)))
+  expect notices_for(repeated([(calm, 4.0), rush], 30)) == []
+}
+
+test "a doubling amid daily rushes is reported once" {
+  before = repeated([(900, 4.0), (100, 16.0)], 20)
+  after = repeated([(900, 8.0), (100, 32.0)], 20)
+  [notice] = notices_for(before + after) else panic("one notice")
+  expect notice.change > 0 and notice.after.last_case > 20_000
+}
+
 // The remaining tests record the limits that README.md and NOTES.md warn of.
 test "a large burst can delay, misdate and overstate the rise that follows it" {
   calm: Run = (1000, 2.0)
