@@ -337,6 +337,26 @@ test "the same rush every day is no change" {
   expect notices_for(repeated([(calm, 4.0), rush], 30)) == []
 }
 
+type RushLength = Size where 1 <= it <= 150
+type Interval = Size where it <= 1500
+
+test "no day is a change if it's repeated, and its rush is at most half the minimum" (
+  length: RushLength,
+  rush: BurstError,
+  calm: BurstError,
+  morning: Interval,
+  evening: Interval,
+) {
+  day: List<Run> = [(morning, F64(calm)), (length, F64(rush)), (evening, F64(calm))]
+  expect notices_for(repeated(day, 12), min_cases: 2 * length) == []
+}
+
+test "the longest rush is no change, however soon it comes back and wherever the day starts" {
+  (calm, rush, quarters) = (each(0..40) * 13, each(0.0, 10.5, 60.0), each(0..=4))
+  morning = calm * quarters / 4
+  expect notices_for(repeated([(morning, 4.5), (100, rush), (calm - morning, 4.5)], 8)) == []
+}
+
 test "a doubling amid daily rushes is reported once" {
   before = repeated([(900, 4.0), (100, 16.0)], 20)
   after = repeated([(900, 8.0), (100, 32.0)], 20)
