@@ -14,10 +14,6 @@
   and the mean stays put, there's no notice. A detector for each category sees that.
 - **Should a burst's cases be left out of a notice?** They aren't, since the spec wants exact counts
   for both sides. So a large burst near a change distorts the notice's size and date.
-- **Which is worse after bursts, a missed change or a false notice?** Rule 7 fails both ways. Two
-  bursts shortly before a change hid it in 1% of simulated streams, and six bursts with no change
-  gave a notice in 12% to 19%. Searching harder before the past is dropped lost almost none of the
-  first, but made the second a third more common, so it isn't done.
 - **Which error is meant?** It's the absolute error, so early and late count alike. Each error is
   capped at a value that the caller chooses, since one wild outcome would otherwise hide every later
   change. A notice says how many were capped.
@@ -37,6 +33,7 @@
 8. A notice's change isn't zero, and its starting range holds the boundary between its sides.
 9. A notice drops exactly its older side, and the summary is that of the cases that remain.
 10. What I'm told was dropped with no notice is exactly what was dropped.
+11. The same day over and over, with only a short rush in it, gives no notice.
 
 ## Other rules
 - Each error is rounded to a thousandth as it comes in. A mean's halves are rounded up.
@@ -55,4 +52,7 @@
   if that's sooner.
 - If a change would be clear but for the errors' range, the search is repeated without the cases
   around the older side's highest error. A notice still counts them.
+- After bursts, a missed change is better than a false notice. So a change must still be clear with
+  the clearest burst left out. If there's another, the change must also be three times what that one
+  could do to the gap, unless every remaining bucket is nearer to its own side's mean.
 - A gradual drift is reported as a series of steps, and each starting range is that of a step.

@@ -69,7 +69,7 @@ as mix, so with many small ones a stale model can pass for harder cases.
 Cases go into buckets of 16 known outcomes, which merge and double in size as they age. Whenever one
 fills, the boundary that best divides the window is tested with ADWIN's bound. A clear difference is
 reported if both sides have the minimum, and each keeps its level through all four of its quarters.
-The older side is then dropped. The split is Kitagawa's: each cause is weighed at the average of the
+It also has to be more than bursts can account for. The older side is then dropped. The split is Kitagawa's: each cause is weighed at the average of the
 other's old and new values.
 
 Memory grows with the number of categories and the logarithm of the window's length. A hundred
@@ -79,7 +79,11 @@ errors were exponentially distributed, and about 16 false ones when they were sp
 of a quarter in 730.
 
 The test takes the cases to be independent, so a daily cycle that outlasts `min_cases` is reported as
-changes. So, now and then, are bursts that keep recurring, or a faint one amid heavy noise.
+changes. So, now and then, is a faint burst amid heavy noise.
+
+A rush of up to half of `min_cases` that comes every day from the first is no change, and a change
+amid such rushes is reported later than it would be without them. But if bursts begin to recur after
+a long calm, that may be reported as a rise, and their end as a fall.
 
 If the older side holds a burst or a wild error, the search is repeated without it, so that a change
 behind it is usually still found. But a notice counts every case, so a large burst near a change can

@@ -248,6 +248,11 @@ test "a halving or doubling after any burst is reported, and never the wrong way
   expect not notices.is_empty() and notices.all(notice => (notice.change > 0) == is_rise)
 }
 
+test "the calm between a burst and a rise isn't taken for a second burst" {
+  notices = notices_for([(800, 2.0), (23, 28.0), (399, 2.0), (5000, 4.0)])
+  expect not notices.is_empty() and notices.all(notice => notice.change > 0)
+}
+
 test "a burst with no change after it is never reported" (
   baseline: Baseline,
   length: BurstLength,
@@ -393,11 +398,12 @@ test "two bursts can hide the fall that follows them" {
   expect notices_for([(1710, 2.0), (48, 60.0), (367, 2.0), (82, 60.0), (8000, 1.0)]) == []
 }
 
-test "bursts that keep recurring can be reported as a rise, and then a fall" {
-  var runs: List<Run> = [(700, 2.0)]
-  for _ in 0..4 { runs.append([(300, 2.0), (50, 20.0)]) }
-  runs.push((5000, 2.0))
-  expect notices_for(runs).map(notice => notice.change > 0) == [true, false]
+test "bursts that begin to recur after a calm can be reported as a rise, and their end as a fall" {
+  day: List<Run> = [(300, 2.0), (50, 20.0)]
+  (short, long): (List<Run>, List<Run>) = ([(700, 2.0)], [(5000, 2.0)])
+  expect notices_for(long + repeated(day, 12) + long).map(notice => notice.change > 0)
+    == [true, false]
+  expect notices_for(short + repeated(day, 4) + long).map(notice => notice.change > 0) == [false]
 }
 
 test "worse predictions aren't reported if an easier mix cancels them" {

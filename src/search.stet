@@ -50,8 +50,10 @@ pub fn search(buckets: [Moments], min_cases: MinCases, significance: Significanc
   if not is_lasting(buckets, cuts, at, min_cases, significance) { return :steady }
 
   // An old burst lifts the older side's mean, and would be reported as a fall that never happened.
-  lapse_end =
-    last_lapse(buckets[..at], cut.older, cut.newer) else return :changed(plausible_cuts(cuts, at))
+  lapse_end = last_lapse(buckets[..at], cut.older, cut.newer) else {
+    if not outweighs_bursts(buckets, at, min_cases, significance) { return :steady }
+    return :changed(plausible_cuts(cuts, at))
+  }
 
   // Once the past is dropped, nothing shows that the errors used to have another level.
   if change_behind_burst(buckets, cuts, at, min_cases, significance) is some(change) {
@@ -147,6 +149,7 @@ fn change_in_calm(
   if calm[..found].count(bucket => bucket.count > 0) < parts_per_side { return none }
   step = calm_cuts[found]
   if last_lapse(calm[..found], step.older, step.newer) is not none { return none }
+  if not outweighs_bursts(calm, found, min_cases, significance) { return none }
 
   // A notice counts every case. The burst goes on its older side, unless that reverses the change.
   cut = try [max(found, end), min(found, start)].first_where(at => {
@@ -158,6 +161,93 @@ fn change_in_calm(
 
 fn Change.moved_to(self, cut: Size) -> Change {
   Change { cut, earliest_cut: min(@earliest_cut, cut), latest_cut: max(@latest_cut, cut) }
+}
+
+// Says that the gap at the cut `at` is more than bursts can account for. The bound doesn't show
+// that, since it takes the cases to be independent, and a burst's cases come together.
+fn outweighs_bursts(
+  buckets: [Moments],
+  at: Size,
+  min_cases: MinCases,
+  significance: Significance,
+) -> Bool {
+  require at <= buckets.size
+
+  clearest = clearest_burst(buckets, at, min_cases, significance) else return true
+
+  // The bucket on either side goes too, since it may hold the first or the last of the burst.
+  var calm = copy buckets
+  for near in max(clearest.start - 1, 0)..min(clearest.end + 1, calm.size) {
+    calm[near] = Moments.empty()
+  }
+
+  calm_cuts = all_cuts(calm)
+  cut = calm_cuts[at]
+  if cut.direction() != all_cuts(buckets)[at].direction() { return false }
+  if not cut.is_clear(significance) { return false }
+
+  // If there's another, bursts may recur, and the older buckets may be too coarse to show them all.
+  // The first may have drawn the cut off a step, and what lies between the two isn't another.
+  step = strongest_cut(calm_cuts, min_cases) else at
+  next = clearest_burst(calm, step, min_cases, significance) else return true
+  if cut.gap() * cut.effective_count() > bursts_to_outweigh * next.excess() { return true }
+
+  // A short side may never outweigh them. But a gap that they opened would leave some bucket at
+  // the other side's level.
+  calm[..at].all(bucket => keeps_level(bucket, cut.older, cut.newer))
+    and calm[at..].all(bucket => keeps_level(bucket, cut.newer, cut.older))
+}
+
+// If a day repeats, then wherever it's cut, neither side is more than one burst from its fair
+// share. Each burst that's left out adds one, and the search may already have left out another.
+const bursts_to_outweigh = 3.0
+
+// The buckets from `start` up to `end`. `contrast` has them as newer, and the rest of their side as
+// older.
+data Burst { start: Size, end: Size, contrast: Cut }
+
+// Returns how much the burst adds to its side's total error, or takes from it.
+fn Burst.excess(self) -> F64 { @contrast.gap() * F64(@contrast.newer.count) }
+
+// Finds the short run of buckets that stands out most from the rest of its side of the cut `at`.
+fn clearest_burst(
+  buckets: [Moments],
+  at: Size,
+  min_cases: MinCases,
+  significance: Significance,
+) -> Burst? {
+  require at <= buckets.size
+
+  [strongest_run(buckets[..at], 0, min_cases), strongest_run(buckets, at, min_cases)]
+    .filter_map(run => run)
+    .filter(run => run.contrast.stands_out(significance))
+    .max_by(run => run.contrast.strength())
+}
+
+// Tries each run that a burst of half the minimum could reach, among the buckets from `first` on.
+fn strongest_run(buckets: [Moments], first: Size, min_cases: MinCases) -> Burst? {
+  require first <= buckets.size
+
+  cuts = all_cuts(buckets[first..])
+  var strongest: Burst? = none
+  for start in first..buckets.size {
+    if buckets[start].count == 0 { continue }
+
+    var run = Moments.empty()
+    for end in start + 1..=buckets.size {
+      if run.count - buckets[start].count > min_cases / 2 { break }
+      run = run.plus(buckets[end - 1])
+      rest = cuts[start - first].older.plus(cuts[end - first].newer)
+
+      // A run that's most of its side is the level, and it's the rest that stands out.
+      if run.count > rest.count { break }
+      contrast = Cut { older: rest, newer: run }
+      if strongest is some(best) and best.contrast.strength() >= contrast.strength() { continue }
+      strongest = Burst { start, end, contrast }
+    }
+  }
+
+  strongest
 }
 
 data Cut { older: Moments, newer: Moments }
@@ -201,11 +291,14 @@ fn Cut.direction(self) -> Direction {
   if @gap() < 1.0 { :level } else if @newer.mean > @older.mean { :rise } else { :fall }
 }
 
-// Returns how much of the squared deviation is explained by giving each side its own mean.
-fn Cut.strength(self) -> F64 {
+// A gap is as well known as the mean of this many cases would be.
+fn Cut.effective_count(self) -> F64 {
   (older, newer) = (F64(@older.count), F64(@newer.count))
-  @gap() * @gap() * older * newer / (older + newer)
+  older * newer / (older + newer)
 }
+
+// Returns how much of the squared deviation is explained by giving each side its own mean.
+fn Cut.strength(self) -> F64 { @gap() * @gap() * @effective_count() }
 
 // This is the bound of ADWIN (Bifet and Gavaldà, 2007). The paper's values lie between 0 and 1, so
 // here its second term is scaled by the errors' range, as far as that could have opened the gap.
@@ -230,6 +323,11 @@ fn Cut.is_clear(self, significance: Significance) -> Bool {
 // Says that the gap would be clear, but for the bound's second term.
 fn Cut.is_hidden_by_range(self, significance: Significance) -> Bool {
   @gap() > @spread_allowance(significance) and not @is_clear(significance)
+}
+
+// A burst needs less evidence than a change, since taking noise for one only puts a notice off.
+fn Cut.stands_out(self, significance: Significance) -> Bool {
+  @gap() > 0.8 * @spread_allowance(significance) and @direction() is not :level
 }
 
 // Returns the bound's first term, which comes from the errors' variance.
@@ -259,12 +357,17 @@ fn last_lapse(buckets: [Moments], own: Moments, other: Moments) -> Size? {
     is_full = halfway_to_next * parts_per_side >= own.count * (parts_done + 1)
     if part.count == 0 or not is_full { continue }
 
-    if (part.mean - own.mean).abs() >= (part.mean - other.mean).abs() { lapse = at + 1 }
+    if not keeps_level(part, own, other) { lapse = at + 1 }
     part = Moments.empty()
     parts_done += 1
   }
 
   lapse
+}
+
+// Says that a part's mean is nearer to its own side's than to the other's, or that it has none.
+fn keeps_level(part: Moments, own: Moments, other: Moments) -> Bool {
+  part.count == 0 or (part.mean - own.mean).abs() < (part.mean - other.mean).abs()
 }
 
 // Twice the log-likelihood ratio that bounds a 99% confidence set for a step's position (Siegmund,
