@@ -369,6 +369,23 @@ test "a doubling amid daily rushes is reported once" {
   expect notice.change > 0 and notice.after.last_case > 20_000
 }
 
+// Returns `times` days, in which every error from case number `start` on is multiplied by `factor`.
+fn scaled_days(day: [Run], times: Size, start: Size, factor: F64) -> List<Run> {
+  errors = repeated(day, times).flat_map(((count, error)) => List.filled(count, error))
+  List.filled_by(errors.size, at => (Size(1), errors[at] * if at < start { 1.0 } else { factor }))
+}
+
+test "a change in the middle of a long day with a heavy rush isn't lost" {
+  (calm, rush, start, factor) = each(
+    (877, (72, 57.0), 19_744, 2.0),
+    (1521, (47, 57.6), 24_087, 2.0),
+    (846, (95, 46.2), 13_055, 0.5),
+  )
+
+  notices = notices_for(scaled_days([(calm, 4.0), rush], 30, start, factor))
+  expect not notices.is_empty() and notices.all(notice => (notice.change > 0) == (factor > 1.0))
+}
+
 // The remaining tests record the limits that README.md and NOTES.md warn of.
 test "a large burst can delay, misdate and overstate the rise that follows it" {
   calm: Run = (1000, 2.0)
