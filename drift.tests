@@ -386,6 +386,23 @@ test "a change in the middle of a long day with a heavy rush isn't lost" {
   expect not notices.is_empty() and notices.all(notice => (notice.change > 0) == (factor > 1.0))
 }
 
+type DailyCalm = Size where 700 <= it <= 1500
+
+test "a halving or doubling is reported at any time of day, and the days before it are kept" (
+  calm: DailyCalm,
+  length: BurstLength,
+  rush: BurstError,
+  hour: Interval,
+  is_rise: Bool,
+) {
+  day = calm + length
+  start = 15 * day + hour
+  factor = if is_rise { 2.0 } else { 0.5 }
+  notices = notices_for(scaled_days([(calm, 4.0), (length, F64(rush))], 28, start, factor))
+  expect not notices.is_empty() and notices[0].before.first_case < 3 * day
+  expect notices.all(notice => notice.after.last_case >= start and (notice.change > 0) == is_rise)
+}
+
 // The remaining tests record the limits that README.md and NOTES.md warn of.
 test "a large burst can delay, misdate and overstate the rise that follows it" {
   calm: Run = (1000, 2.0)
