@@ -49,7 +49,9 @@
   repeated without the burst. A change that this finds is reported, with the burst counted on a side
   where it doesn't reverse the change. If there's none, the older side is dropped with no notice, once
   four times the minimum has followed it. That goes up to its last lapse, or to just after the burst
-  if that's sooner.
+  if that's sooner. If bursts seem to recur, the drop also waits for twice as many known outcomes as
+  the older side has, so that a daily rush doesn't cost the baseline. They seem to if the newer side
+  has one, or if there has been a silent drop since the last notice.
 - If a change would be clear but for the errors' range, the search is repeated without the cases
   around the older side's highest error. A notice still counts them.
 - After bursts, a missed change is better than a false notice. So a change must still be clear with

@@ -119,7 +119,7 @@ export fn Detector.push(edit self, prediction: F64, actual: F64?, category: Str)
   has_filled_bucket = @window.add(score(prediction, actual, @settings.error_cap), category)
   if not has_filled_bucket { return none }
 
-  match judge(@window.full, @settings) {
+  match judge(@window.full, @settings, @window.follows_silent_drop()) {
     :steady => none
     :unsettled_past(bucket_count) => {
       @window.drop_in_silence(bucket_count)
@@ -136,7 +136,7 @@ export fn Detector.push(edit self, prediction: F64, actual: F64?, category: Str)
   }
 }
 
-fn judge(buckets: [Bucket], settings: Settings) -> Verdict {
+fn judge(buckets: [Bucket], settings: Settings, follows_burst: Bool) -> Verdict {
   proved require every bucket in buckets { bucket.moments.count == bucket.tally.scored }
   claim if result is :changed(found) {
     found.is_inside(buckets.size)
@@ -149,7 +149,8 @@ fn judge(buckets: [Bucket], settings: Settings) -> Verdict {
       and buckets[end..].sum(bucket => bucket.tally.scored) >= 4 * settings.min_cases
   }
 
-  search(buckets.map(bucket => bucket.moments), settings.min_cases, settings.significance)
+  moments = buckets.map(bucket => bucket.moments)
+  search(moments, settings.min_cases, settings.significance, follows_burst)
 }
 
 // Returns how many cases have been accepted, which is also the number that the next one will get.

@@ -386,9 +386,15 @@ test "a change in the middle of a long day with a heavy rush isn't lost" {
   expect not notices.is_empty() and notices.all(notice => (notice.change > 0) == (factor > 1.0))
 }
 
+test "an extra rush in one quarter of a long baseline doesn't cost that baseline" {
+  [notice] =
+    notices_for(scaled_days([(700, 4.0), (96, 58.0)], 28, 11_940, 2.0)) else panic("one notice")
+  expect notice.change > 0 and notice.before.first_case == 0
+}
+
 type DailyCalm = Size where 700 <= it <= 1500
 
-test "a halving or doubling is reported at any time of day, and the days before it are kept" (
+test "a halving or doubling is reported at any time of day, against a baseline of many days" (
   calm: DailyCalm,
   length: BurstLength,
   rush: BurstError,
@@ -399,7 +405,10 @@ test "a halving or doubling is reported at any time of day, and the days before 
   start = 15 * day + hour
   factor = if is_rise { 2.0 } else { 0.5 }
   notices = notices_for(scaled_days([(calm, 4.0), (length, F64(rush))], 28, start, factor))
-  expect not notices.is_empty() and notices[0].before.first_case < 3 * day
+
+  // One drop may come before the rush is seen to recur. After eight days each quarter has its share
+  // of rushes, and the past no longer looks unsettled.
+  expect not notices.is_empty() and notices[0].before.first_case < 8 * day
   expect notices.all(notice => notice.after.last_case >= start and (notice.change > 0) == is_rise)
 }
 

@@ -22,8 +22,14 @@ pub type Verdict =
   | changed(Change)
   | unsettled_past(Size)  // This many of the oldest buckets are no baseline for what followed.
 
-// `buckets` has the moments of each bucket, oldest first.
-pub fn search(buckets: [Moments], min_cases: MinCases, significance: Significance) -> Verdict {
+// `buckets` has the moments of each bucket, oldest first. `follows_burst` says that the cases just
+// before them were dropped as an unsettled past.
+pub fn search(
+  buckets: [Moments],
+  min_cases: MinCases,
+  significance: Significance,
+  follows_burst: Bool = false,
+) -> Verdict {
   claim if result is :changed(change) {
     change.is_inside(buckets.size)
       and buckets[..change.cut].sum(bucket => bucket.count) >= min_cases
@@ -61,6 +67,14 @@ pub fn search(buckets: [Moments], min_cases: MinCases, significance: Significanc
   }
 
   if cut.newer.count < minimums_to_keep * min_cases { return :steady }
+
+  // A second burst may be a daily rush, and dropping each would leave no baseline for a change. So
+  // wait until the newer side is much longer than the older.
+  if cut.newer.count < 2 * cut.older.count {
+    if follows_burst or burst_from(buckets, at, min_cases, significance) is not none {
+      return :steady
+    }
+  }
 
   // The minimum may have pushed the cut well past an early burst, and the calm between the two is
   // the next baseline. The bucket after the burst goes too, since it may hold the last of it.
@@ -209,7 +223,7 @@ data Burst { start: Size, end: Size, contrast: Cut }
 // Returns how much the burst adds to its side's total error, or takes from it.
 fn Burst.excess(self) -> F64 { @contrast.gap() * F64(@contrast.newer.count) }
 
-// Finds the short run of buckets that stands out most from the rest of its side of the cut `at`.
+// Finds the burst that stands out most from the rest of its side of the cut `at`.
 fn clearest_burst(
   buckets: [Moments],
   at: Size,
@@ -218,14 +232,19 @@ fn clearest_burst(
 ) -> Burst? {
   require at <= buckets.size
 
-  [strongest_run(buckets[..at], 0, min_cases), strongest_run(buckets, at, min_cases)]
-    .filter_map(run => run)
-    .filter(run => run.contrast.stands_out(significance))
-    .max_by(run => run.contrast.strength())
+  older = burst_from(buckets[..at], 0, min_cases, significance)
+  newer = burst_from(buckets, at, min_cases, significance)
+  [older, newer].filter_map(burst => burst).max_by(burst => burst.contrast.strength())
 }
 
-// Tries each run that a burst of half the minimum could reach, among the buckets from `first` on.
-fn strongest_run(buckets: [Moments], first: Size, min_cases: MinCases) -> Burst? {
+// Finds the clearest burst among the buckets from `first` on. It tries each run of them that a
+// burst of half the minimum could reach.
+fn burst_from(
+  buckets: [Moments],
+  first: Size,
+  min_cases: MinCases,
+  significance: Significance,
+) -> Burst? {
   require first <= buckets.size
 
   cuts = all_cuts(buckets[first..])
@@ -247,7 +266,8 @@ fn strongest_run(buckets: [Moments], first: Size, min_cases: MinCases) -> Burst?
     }
   }
 
-  strongest
+  burst = try strongest
+  if burst.contrast.stands_out(significance) { burst } else { none }
 }
 
 data Cut { older: Moments, newer: Moments }

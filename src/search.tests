@@ -58,6 +58,12 @@ test "an old burst stays until four times the minimum has followed it" {
   expect search(past + level(32, 1000.0), 128, 0.01) == :unsettled_past(12)
 }
 
+test "a second burst stays until the calm after it is twice as long as the past" {
+  past = level(36, 1000.0) + level(4, 9000.0)
+  expect search(past + level(79, 1000.0), 128, 0.01, follows_burst: true) == :steady
+  expect search(past + level(80, 1000.0), 128, 0.01, follows_burst: true) is :unsettled_past(_)
+}
+
 test "no more than one bucket is dropped after a burst's end, however early that is" {
   (lead, length) = (each(0..20), each(1..=8))
   buckets = level(lead, 1000.0) + level(length, 9000.0) + level(100, 1000.0)
