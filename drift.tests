@@ -1,4 +1,5 @@
 import ./src/notice { Side }
+import ./src/scoring { Amount }
 
 fn new_detector(min_cases: MinCases = 200) -> Detector {
   Detector.new(Settings { error_cap: 60.0, min_cases })
@@ -152,6 +153,39 @@ test "categories that come and go are in the split" {
 
   // The city's rise of 4 has half the weight. The isle's supposed rise of 2 has a quarter.
   expect notices.map(notice => (notice.within, notice.mix)) == [(2.5, 3.5)]
+}
+
+// Pushes 1,024 errors of 2, each in its own street, and then 1,000 of 6. Those that `is_old` picks
+// are in different ones of the same streets, and the rest are in new ones.
+fn notices_for_streets(is_old: fn(Int) -> Bool) -> List<Notice> {
+  var detector = new_detector(), notices = List<Notice>()
+  for at in 0..1024 { notices.append(detector.feed(1, [("street {at}", 2.0)])) }
+  for at in 0..1000 {
+    street = if is_old(at) { "street {at}" } else { "new street {at}" }
+    notices.append(detector.feed(1, [(street, 6.0)]))
+  }
+
+  notices
+}
+
+fn parts(notice: Notice) -> (Amount, Amount, Amount) { (notice.change, notice.within, notice.mix) }
+
+test "a stale model is all within, though most streets are new" {
+  expect notices_for_streets(at => at % 4 == 0).map(parts) == [(4, 4, 0)]
+}
+
+test "it takes 32 outcomes in old streets to speak for the new ones" {
+  expect notices_for_streets(at => at < 32).map(parts) == [(4, 4, 0)]
+  [notice] = notices_for_streets(at => at < 31) else panic("one notice")
+  expect notice.change == 4 and notice.within < 1
+}
+
+test "a new, hard zone is mix, apart from the shift that the old one shows" {
+  shift = each(0, 1)
+  var detector = new_detector()
+  expect detector.feed(1024, [("city", 2.0)]) == []
+  notices = detector.feed(1000, [("city", F64(2 + shift)), ("isle", F64(10 + shift))])
+  expect notices.map(parts) == [if shift == 0 { (4, 0, 4) } else { (5, 1, 4) }]
 }
 
 test "an old burst is dropped from the window without a notice" {
