@@ -58,6 +58,30 @@ test "a quadrillion of the largest errors fit" {
   expect split(1_000_000_000_000, [only]) == Contributions { within: 1_000_000_000_000, mix: 0 }
 }
 
+data Street { difficulty: u8, old_count: u8, new_count: u8 }
+
+test "if every error grows by the same amount, that's what's within, whichever streets are seen" (
+  streets: List<Street>,
+  growth: u8,
+) {
+  // One street has the 32 outcomes that it takes to speak for the others.
+  all = streets + [Street { difficulty: 1, old_count: 1, new_count: 32 }]
+  categories = all.map(street => Category {
+    before: cases(street.old_count, street.difficulty),
+    after: cases(street.new_count, Int(street.difficulty) + growth),
+  })
+
+  var before = Tally {}, after = Tally {}
+  for category in categories {
+    before = before.plus(category.before)
+    after = after.plus(category.after)
+  }
+
+  (some(old_mean), some(new_mean)) =
+    (before.mean_error(), after.mean_error()) else panic("each side has outcomes")
+  expect (split(new_mean - old_mean, categories).within.units - Int(growth) * 1000).abs() <= 1
+}
+
 data Sample { count: u8, total: u32 }
 
 fn Sample.tally(self) -> Tally {
@@ -70,7 +94,7 @@ test "each contribution is close to the textbook's" (samples: List<(Sample, Samp
   new_count = F64(categories.sum(category => category.after.scored))
   if old_count == 0.0 or new_count == 0.0 { return }
 
-  var within = 0.0, mix = 0.0, newer_shift = 0.0, unseen_share = 0.0
+  var within = 0.0, mix = 0.0, newer_shift = 0.0, gone_share = 0.0, arrived_share = 0.0, matched = 0
   for (a, b) in samples {
     (old_share, new_share) = (F64(a.count) / old_count, F64(b.count) / new_count)
     (old_mean, new_mean) = (F64(a.total) / F64(a.count), F64(b.total) / F64(b.count))
@@ -78,16 +102,24 @@ test "each contribution is close to the textbook's" (samples: List<(Sample, Samp
       within += (new_mean - old_mean) * (old_share + new_share) / 2.0
       mix += (new_share - old_share) * (old_mean + new_mean) / 2.0
       newer_shift += (new_mean - old_mean) * new_share
+      matched += b.count
     } else if a.count > 0 {
-      unseen_share += old_share
+      gone_share += old_share
       mix -= old_share * old_mean
     } else if b.count > 0 {
+      arrived_share += new_share
       mix += new_share * new_mean
     }
   }
 
-  within += newer_shift * unseen_share / 2.0
-  mix -= newer_shift * unseen_share / 2.0
+  supposed = if matched >= 32 {
+    newer_shift * new_count / F64(matched) * (gone_share + arrived_share) / 2.0
+  } else {
+    newer_shift * gone_share / 2.0
+  }
+
+  within += supposed
+  mix -= supposed
 
   before = F64(categories.sum(category => Int(category.before.total))) / old_count
   after = F64(categories.sum(category => Int(category.after.total))) / new_count

@@ -70,21 +70,25 @@ fn expect_exact(side: Side, all_cases: [Case]) {
   for name, group in groups { expect side.categories.get(name) == recount(group) }
 }
 
-// Works out the part of a change that's within categories, in thousandths, as NOTES.md describes.
+// Works out the part of a change that's within categories, in thousandths, as README.md describes.
 fn plain_within(older: [Case], newer: [Case]) -> F64 {
-  var within = 0.0, newer_shift = 0.0, unseen_share = 0.0
+  var within = 0.0, newer_shift = 0.0, gone_share = 0.0, arrived_share = 0.0, matched = 0
   for name in ["easy", "hard"] {
     (old_share, old_mean) = share_and_mean(older, name)
     (new_share, new_mean) = share_and_mean(newer, name)
     if new_share == 0.0 {
-      unseen_share += old_share
-    } else if old_share > 0.0 {
+      gone_share += old_share
+    } else if old_share == 0.0 {
+      arrived_share += new_share
+    } else {
       within += (new_mean - old_mean) * (old_share + new_share) / 2.0
       newer_shift += (new_mean - old_mean) * new_share
+      matched += newer.count(case => case.category == name and case.error is not none)
     }
   }
 
-  within + newer_shift * unseen_share / 2.0
+  if matched < 32 { return within + newer_shift * gone_share / 2.0 }
+  within + newer_shift / (1.0 - arrived_share) * (gone_share + arrived_share) / 2.0
 }
 
 fn share_and_mean(cases: [Case], name: Str) -> (F64, F64) {
