@@ -1,11 +1,6 @@
 # Notes
 
 ## Open questions about the spec
-- **Should a category that's new count as mix?** It does, since it has no earlier errors. But with
-  many small categories, most are new by chance, and a stale model is put down to the mix. When every
-  error tripled after 400 cases in 1,000 categories, 60% of the change was called mix. A new category
-  could instead be taken to have shifted as the others did, but then a new, hard zone could be blamed
-  on the model.
 - **Should hard cases that lose their outcomes be reported as an easier mix?** They are, since shares
   are of scored cases, and the missing counts are beside it. Weighing each category by all its cases
   would stop that, but the change would no longer be that of the known errors.
@@ -39,9 +34,8 @@
 - Each error is rounded to a thousandth as it comes in. A mean's halves are rounded up.
 - The smaller contribution is rounded and the larger takes the rest, so the larger may be up to
   0.0015 from its exact value.
-- A category that's new has no earlier errors to compare with, so its arrival counts as mix.
-- A category with no known outcome on the newer side is taken to have shifted as the newer cases did
-  on average. Its absence counts as mix.
+- With fewer than 32 newer outcomes in matched categories, one that has no known outcome on the newer
+  side is taken to have shifted as all the newer cases did on average, with the new ones unshifted.
 - A notice can come only on every 16th known outcome, and each side has at least 64 of them,
   whatever the minimum.
 - A change of less than a thousandth isn't reported.

@@ -47,8 +47,11 @@ unbroken stretch of those, just as a notice describes a side, and gives `None` u
 one. Drops with no notice between them make one stretch. A notice leaves the answer as it was, and
 the next such drop begins a new stretch.
 
-Use a few broad categories, such as zones and not streets. One that the older side never saw counts
-as mix, so with many small ones a stale model can pass for harder cases.
+A category is *matched* if it has a known outcome on both sides of a notice. If at least 32 of the
+newer side's known outcomes are in matched categories, each unmatched category is taken to have
+shifted as those outcomes did on average, and the rest of its effect is mix. With fewer than 32, a
+new category counts wholly as mix, so if categories hardly ever recur, a stale model can pass for
+harder cases.
 
 | Setting | Default | Meaning |
 |-|-|-|

@@ -151,8 +151,8 @@ test "categories that come and go are in the split" {
   expect detector.feed(1600, [("city", 2.0), ("isle", 4.0)]) == []
   notices = detector.feed(1600, [("rural", 12.0), ("city", 6.0)])
 
-  // The city's rise of 4 has half the weight. The isle's supposed rise of 2 has a quarter.
-  expect notices.map(notice => (notice.within, notice.mix)) == [(2.5, 3.5)]
+  // The isle and the country are taken to have risen by 4, as the city did.
+  expect notices.map(notice => (notice.within, notice.mix)) == [(4, 2)]
 }
 
 // Pushes 1,024 errors of 2, each in its own street, and then 1,000 of 6. Those that `is_old` picks
@@ -496,7 +496,7 @@ test "hard cases that lose their outcomes are reported as an easier mix" {
   expect notices.map(notice => (notice.within, notice.mix)) == [(0, -4)]
 }
 
-test "worse predictions are put down to the mix if categories seldom recur" {
+test "worse predictions are put down to the mix if categories never recur" {
   var detector = new_detector(), notices = List<Notice>()
   for at in 0..1000 {
     notices.append(detector.feed(1, [("street {at}", if at < 400 { 2.0 } else { 6.0 })]))

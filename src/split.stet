@@ -19,6 +19,10 @@ pub data Contributions { within: Amount, mix: Amount }
 // The working is in millionths of a thousandth, so that only the last rounding shows.
 const fine_per_thousandth = 1_000_000
 
+// It takes this many newer outcomes in matched categories to say how a new category has shifted. A
+// category is matched if it has a known outcome on both sides.
+const fewest_matched = 32
+
 // `change` is the difference between the two sides' rounded means. Each side needs a scored case.
 pub fn split(change: Amount, categories: [Category]) -> Contributions {
   claim result.within + result.mix == change
@@ -35,8 +39,18 @@ pub fn split(change: Amount, categories: [Category]) -> Contributions {
   old_count = shifts.sum(shift => shift.old_count)
   new_count = shifts.sum(shift => shift.new_count)
   before = shifts.sum(shift => shift.old_count * shift.old_mean) / old_count
-  only_mix_changed = shifts.sum(shift => shift.new_count * shift.old_mean) / new_count
   after = shifts.sum(shift => shift.new_count * shift.new_mean) / new_count
+
+  // With many small categories, most are new by chance. Each is taken to have shifted as the
+  // matched outcomes did on average, if there are enough of those to tell.
+  matched = shifts.sum(shift => if shift.old_count > 0 { shift.new_count } else { 0 })
+  matched_growth = shifts.sum(shift => shift.new_count * (shift.new_mean - shift.old_mean))
+  arrival_shift = if matched >= fewest_matched { matched_growth / matched } else { 0 }
+  prove if is_all_mix { arrival_shift == 0 }
+  only_mix_changed = shifts.sum(shift => {
+    shift.new_count
+      * if shift.old_count > 0 { shift.old_mean } else { shift.old_mean - arrival_shift }
+  }) / new_count
 
   // The newer side is short, so it may lack many categories by chance. Each of those is taken to
   // have shifted as the newer cases did on average, or a stale model would pass for a changed mix.
@@ -65,8 +79,8 @@ pub fn split(change: Amount, categories: [Category]) -> Contributions {
 
 data Shift { old_count: Size, old_mean: i128, new_count: Size, new_mean: i128 }
 
-// A new category gives no sign that its predictions changed. So it has the same mean on both sides,
-// and its arrival counts as mix. Where a mean defaults to 0, it has no weight.
+// An unmatched category gives no sign of its own that its predictions changed, so here it has the
+// same mean on both sides. Where a mean defaults to 0, it has no weight.
 fn shift_of(category: Category) -> Shift {
   claim if category.is_unchanged() { result.old_mean == result.new_mean } by {
     equal_quotients(
