@@ -213,20 +213,29 @@ test "short bursts aren't reported, then or later" {
 }
 
 test "a step is reported once and soon, with its start and its cause" {
-  (next, is_within) = each(
+  steps = [
     (Season { length: 3000, scale: 4.0 }, true),
     (Season { length: 3000, scale: 0.5 }, true),
     (Season { length: 3000, hard_share: 0.9 }, false),
-  )
+  ]
 
-  cases = stream(each(0..10), [Season { length: 3000 }, next])
-  notices = watch(cases)
-  expect notices.size == 1
-  notice = notices[0]
-  expect notice.earliest_start <= 3000 <= notice.latest_start
-  expect recount(cases[notice.earliest_start..notice.latest_start + 1]).scored <= 47 * 16
-  expect notice.after.last_case < 4000
-  expect (notice.within.abs() > notice.mix.abs()) == is_within
+  var widths = List<Int>()
+  for (next, is_within) in steps {
+    for seed in 0..10 {
+      cases = stream(seed, [Season { length: 3000 }, next])
+      [notice] = watch(cases) else panic("one notice")
+      expect notice.earliest_start <= 3000 <= notice.latest_start
+      expect recount(cases[notice.earliest_start..notice.latest_start + 1]).scored <= 47 * 16
+      expect notice.after.last_case < 4000
+      expect (notice.within.abs() > notice.mix.abs()) == is_within
+      widths.push(notice.latest_start - notice.earliest_start)
+    }
+  }
+
+  // A range's ends are fewer than 800 cases apart, but for one, whose buckets' edges make it 831.
+  // So the next widest and the typical one are held to tighter limits.
+  widths.sort()
+  expect widths[29] < 832 and widths[28] < 544 and widths[15] < 208
 }
 
 test "a step that follows a burst is reported, and never the wrong way" {
