@@ -1,20 +1,9 @@
 # Notes
 
 ## Open questions about the spec
-- **Should hard cases that lose their outcomes be reported as an easier mix?** They are, since shares
-  are of scored cases, and the missing counts are beside it. Weighing each category by all its cases
-  would stop that, but the change would no longer be that of the known errors.
-- **Should a change that the mix hides be reported?** The spec speaks of changes in the stream of
-  errors, so only the overall mean is tested. If predictions get worse just as the cases get easier,
-  and the mean stays put, there's no notice. A detector for each category sees that.
-- **Should a burst's cases be left out of a notice?** They aren't, since the spec wants exact counts
-  for both sides. So a large burst near a change distorts the notice's size and date.
-- **Which error is meant?** It's the absolute error, so early and late count alike. Each error is
-  capped at a value that the caller chooses, since one wild outcome would otherwise hide every later
-  change. A notice says how many were capped.
-- **Can a missing outcome arrive later?** Not here. A case is pushed once, when its outcome is known
-  or has been given up on.
-- **Must the window outlive the Rust job?** Not here. Pushing the same cases rebuilds it exactly.
+- **How clear must a change amid daily rushes be?** A halving or doubling of every error is found
+  after a week or two of such days. One that comes in the first few days, or that's small beside the
+  rush, can be missed, since a miss is better there than a false notice. README.md has the figures.
 
 ## Rules that must always hold
 1. The two contributions add up to the reported change, to the last stated digit.
@@ -31,11 +20,14 @@
 11. The same day over and over, with only a short rush in it, gives no notice.
 
 ## Other rules
+- The error is absolute, so early and late count alike.
+- A case is pushed once, when its outcome is known or has been given up on.
+- The window isn't saved. Pushing the same cases rebuilds it exactly.
 - Each error is rounded to a thousandth as it comes in. A mean's halves are rounded up.
 - The smaller contribution is rounded and the larger takes the rest, so the larger may be up to
   0.0015 from its exact value.
-- With fewer than 32 newer outcomes in matched categories, one that has no known outcome on the newer
-  side is taken to have shifted as all the newer cases did on average, with the new ones unshifted.
+- With fewer than 32 newer outcomes in matched categories, a category with no known outcome on the
+  newer side is taken to have shifted as the newer cases did on average, and a new one not at all.
 - A notice can come only on every 16th known outcome, and each side has at least 64 of them,
   whatever the minimum.
 - A change of less than a thousandth isn't reported.

@@ -53,6 +53,10 @@ shifted as those outcomes did on average, and the rest of its effect is mix. Wit
 new category counts wholly as mix, so if categories hardly ever recur, a stale model can pass for
 harder cases.
 
+Shares are of scored cases, so hard cases that lose their outcomes look like an easier mix. Look at
+each category's `missing` count before you trust such a fall. Only the overall mean is watched, so
+worse predictions that an easier mix cancels give no notice.
+
 | Setting | Default | Meaning |
 |-|-|-|
 | `error_cap` | yours to choose | A larger error counts as this much, which limits what a wild outcome can hide. From 0.001 to 10¹². |
@@ -71,22 +75,27 @@ harder cases.
 
 Cases go into buckets of 16 known outcomes, which merge and double in size as they age. Whenever one
 fills, the boundary that best divides the window is tested with ADWIN's bound. A clear difference is
-reported if both sides have the minimum, and each keeps its level through all four of its quarters.
-It also has to be more than bursts can account for. The older side is then dropped. The split is Kitagawa's: each cause is weighed at the average of the
-other's old and new values.
+reported if both sides have the minimum, each keeps its level through all four of its quarters, and
+it's more than their bursts can account for. The older side is then dropped. The split is
+Kitagawa's: each cause is weighed at the average of the other's old and new values.
 
-Memory grows with the number of categories and the logarithm of the window's length. A hundred
-million steady cases in one category took about 40 seconds and 3 MB. They gave no notice when the
-errors were exponentially distributed, and about 16 false ones when they were spread evenly. After
-5,000 exponentially distributed errors, a doubling was typically reported in 215 cases, and a rise
-of a quarter in 730.
+Memory grows with the logarithm of the window's length, and with the number of categories in it and
+in the last silent drop. A hundred million steady cases in one category took about 45 seconds and
+3 MB. They gave 4 false notices when the errors were exponentially distributed, and 11 when they
+were spread evenly. A daily rush can make each case three times as slow, or more under a very large
+`min_cases`. After 5,000 exponentially distributed errors, a doubling was typically reported in 215
+cases, and a rise of a quarter in 740.
 
 The test takes the cases to be independent, so a daily cycle that outlasts `min_cases` is reported as
 changes. So, now and then, is a faint burst amid heavy noise.
 
-A rush of up to half of `min_cases` that comes every day from the first is no change, and a change
-amid such rushes is reported later than it would be without them. But if bursts begin to recur after
-a long calm, that may be reported as a rise, and their end as a fall.
+A rush of up to half of `min_cases` that comes every day from the first is no change. But if bursts
+begin to recur after a long calm, that may be reported as a rise, and their end as a fall.
+
+A change amid daily rushes is reported later than it would be without them, often by a day or two,
+and sometimes as two notices. In simulated streams, a halving or doubling after twenty days was
+always reported if there was no noise. After only two to five days, 5% to 7% were missed. So were 7%
+of halvings that left the rush as it was, after twenty days.
 
 If the older side holds a burst or a wild error, the search is repeated without it, so that a change
 behind it is usually still found. But a notice counts every case, so a large burst near a change can
@@ -94,8 +103,8 @@ delay the notice, misdate it, distort its size or split it in two.
 
 A change can be missed for good if its baseline is short, as at the start or soon after a notice,
 and is also noisy or holds wild outcomes. After 550 errors of 2 with one of 60 among them, a rise to
-3 is reported, but one to 2.5 may not be. A lower cap helps. Two bursts shortly before a change can
-hide it too.
+3 is reported, but one to 2.5 may not be. A lower cap helps. Two bursts shortly before a change hid
+it in 5% of simulated streams, and `last_silent_drop()` shows any cases that went with them.
 
 ## What's proved, and what's tested
 
@@ -130,9 +139,11 @@ zero before each notice is given.
 
 The proofs say what a notice holds, and not when one is given, so a detector that never gave one
 would meet them all. These are only tested:
-- Lasting changes are reported, after a burst too, while noise and short bursts aren't. The tests
-  also have examples of how bursts can spoil, hide or cause a notice.
+- Lasting changes are reported, after a burst or amid daily rushes too, while noise, short bursts
+  and a repeated day aren't. The tests also have examples of how bursts can spoil, hide or cause a
+  notice.
 - A stream gives the same changes with its missing outcomes left out.
-- The starting range holds the true start.
-- The sizes of the two contributions are right, when a category's mean has moved.
+- The starting range holds the true start, and is narrow.
+- The sizes of the two contributions are right, when a category's mean has moved. That includes
+  the rule for unmatched categories.
 - No call panics, the window takes few buckets, and the Rust caller works.

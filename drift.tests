@@ -475,6 +475,10 @@ test "two bursts can hide the fall that follows them" {
   expect notices_for([(1710, 2.0), (48, 60.0), (367, 2.0), (82, 60.0), (8000, 1.0)]) == []
 }
 
+test "a halving can be missed if only two days with a rush came before it" {
+  expect notices_for(scaled_days([(314, 4.0), (84, 27.6)], 17, 796, 0.5)) == []
+}
+
 test "bursts that begin to recur after a calm can be reported as a rise, and their end as a fall" {
   day: List<Run> = [(300, 2.0), (50, 20.0)]
   (short, long): (List<Run>, List<Run>) = ([(700, 2.0)], [(5000, 2.0)])
