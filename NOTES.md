@@ -1,9 +1,7 @@
 # Notes
 
 ## Open questions about the spec
-- **How clear must a change amid daily rushes be?** A halving or doubling of every error is found
-  after a week or two of such days. One that comes in the first few days, or that's small beside the
-  rush, can be missed, since a miss is better there than a false notice. README.md has the figures.
+None.
 
 ## Rules that must always hold
 1. The two contributions add up to the reported change, to the last stated digit.
@@ -18,6 +16,15 @@
 9. A notice drops exactly its older side, and the summary is that of the cases that remain.
 10. What I'm told was dropped with no notice is exactly what was dropped.
 11. The same day over and over, with only a short rush in it, gives no notice.
+12. A category's notices depend on its own watched cases alone, so a change in the mix never causes
+    or hides one. They're exactly those of a separate detector, with the whole stream's case numbers.
+13. In a category's notice, the counts are exactly those of its cases in each side's range, and each
+    side meets my minimum.
+14. The categories' parts add up to `within`, and a category whose mean didn't move is never blamed.
+15. Watching and releasing have no effect on overall notices, the summary or silent drops.
+16. A category keeps its place until I release it, and asking changes nothing.
+17. A push doesn't visit every watched category, and a watch's memory grows only with the logarithm
+    of its length.
 
 ## Other rules
 - The error is absolute, so early and late count alike.
@@ -28,6 +35,10 @@
   0.0015 from its exact value.
 - With fewer than 32 newer outcomes in matched categories, a category with no known outcome on the
   newer side is taken to have shifted as the newer cases did on average, and a new one not at all.
+- The categories' parts of `within` are each rounded. What that leaves over is shared among those
+  that shifted, starting with the ones that rounding took furthest the other way. So equal categories
+  may differ by a thousandth.
+- Names are ordered by their UTF-8 bytes, so "Zoo" comes before "city".
 - A notice can come only on every 16th known outcome, and each side has at least 64 of them,
   whatever the minimum.
 - A change of less than a thousandth isn't reported.
@@ -43,4 +54,7 @@
 - After bursts, a missed change is better than a false notice. So a change must still be clear with
   the clearest burst left out. If there's another, the change must also be three times what that one
   could do to the gap, unless every remaining bucket is nearer to its own side's mean.
+- Amid daily rushes too, a miss is better than a false notice. A halving or doubling of every error
+  is found after a week or two of such days, but one that comes in the first few, or that's small
+  beside the rush, can be missed.
 - A gradual drift is reported as a series of steps, and each starting range is that of a step.
