@@ -67,6 +67,7 @@ worse predictions that an easier mix cancels give no notice.
 |-|-|
 | `change` | The change in mean absolute error, in your predictions' unit. Amounts are exact decimals with **three places**. |
 | `within` | The part from errors changing within categories. Above 0, the model got worse. |
+| `within_parts` | Each category's part of `within`: the change in its exact mean, times the average of its two shares of scored cases. An unmatched one has the shift that it's taken to have. The parts add up to `within`, and each is at most 0.002 from its exact value. |
 | `mix` | The part from the categories' shares changing. Above 0, the cases got harder. |
 | `earliest_start`, `latest_start` | The estimated range of cases in which the change began, with both ends included. |
 | `before`, `after` | Each side's first and last case, its counts of scored, missing and capped cases, its mean error, and the counts and mean of each category. |

@@ -54,6 +54,7 @@ test "a notice describes both sides, and the past is then dropped" {
     Notice {
       change: 40,
       within: 36,
+      within_parts: Map.of_pairs([("city", 15), ("rural", 21), ("isle", 0)]),
       mix: 4,
       earliest_start: 363,
       latest_start: 405,
@@ -186,6 +187,32 @@ test "a new, hard zone is mix, apart from the shift that the old one shows" {
   expect detector.feed(1024, [("city", 2.0)]) == []
   notices = detector.feed(1000, [("city", F64(2 + shift)), ("isle", F64(10 + shift))])
   expect notices.map(parts) == [if shift == 0 { (4, 0, 4) } else { (5, 1, 4) }]
+}
+
+test "a new category's part is the shift that it's taken to have, times half its share" {
+  var detector = new_detector()
+  expect detector.feed(1024, [("city", 2.0)]) == []
+  [notice] = detector.feed(1000, [("city", 3.0), ("isle", 11.0)]) else panic("one notice")
+  expect notice.within == 1
+  expect notice.within_parts == Map.of_pairs([("city", 0.75), ("isle", 0.25)])
+}
+
+test "a category whose mean didn't move has no part" {
+  var detector = new_detector()
+  expect detector.feed(2048, [("city", 2.0), ("rural", 8.0)]) == []
+  [notice] = detector.feed(2000, [("city", 8.0), ("rural", 8.0)]) else panic("one notice")
+  expect notice.within_parts == Map.of_pairs([("city", 3), ("rural", 0)])
+}
+
+test "the parts add up, though each of them rounds up" {
+  var detector = new_detector()
+  expect detector.feed(3072, [("a", 2.0), ("b", 2.0), ("c", 2.0)]) == []
+  [notice] = detector.feed(3000, [("a", 3.0), ("b", 3.0), ("c", 3.0)]) else panic("one notice")
+  expect notice.within == 1
+  expect notice.after.categories.map((_, summary) => summary.scored) == [70, 69, 69]
+
+  // The exact parts are about 0.33494, 0.33253 and 0.33253.
+  expect notice.within_parts == Map.of_pairs([("a", 0.335), ("b", 0.333), ("c", 0.332)])
 }
 
 test "an old burst is dropped from the window without a notice" {

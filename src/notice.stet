@@ -4,7 +4,7 @@ import ./bucket { Bucket, History, buckets_are_in_order, is_faithful, merged }
 import ./grouping { in_category, is_grouping, keeps_each_mean, tally_for }
 import ./scoring { Amount, Case }
 import ./search { Change }
-import ./split { Category, split }
+import ./split { Category, parts_of, split }
 import ./tally { Tally, total_error }
 
 // A lasting change in the mean absolute error. Cases are numbered from 0 as they're accepted,
@@ -14,6 +14,8 @@ pub data Notice {
   change: Amount,
   // The part that comes from errors changing within categories. Above 0, predictions got worse.
   within: Amount,
+  // The part of `within` that comes from each category on either side. They add up to it exactly.
+  within_parts: Map<Text, Amount>,
   // The part that comes from the categories' shares changing. Above 0, the cases got harder.
   mix: Amount,
   // The earliest case at which the change is likely to have begun.
@@ -127,7 +129,8 @@ pub fn notice_of(buckets: [Bucket], found: Change, history: History) -> Notice {
     newer.categories,
     after.cases(history),
   )
-  contributions = split(change, paired_categories(older, newer))
+  categories = paired_categories(older, newer)
+  contributions = split(change, categories.values())
 
   proof buckets_are_in_order(buckets, history)
 
@@ -135,6 +138,7 @@ pub fn notice_of(buckets: [Bucket], found: Change, history: History) -> Notice {
   Notice {
     change,
     within: contributions.within,
+    within_parts: parts_of(contributions.within, categories),
     mix: contributions.mix,
     earliest_start: buckets[found.earliest_cut - 1].first_case,
     latest_start: buckets[found.latest_cut].end() - 1,
@@ -188,19 +192,22 @@ pub fn side_of(bucket: Bucket, history: History) -> Side {
   }
 }
 
-fn paired_categories(older: Bucket, newer: Bucket) -> List<Category> {
-  claim if every name: Text {
-    pair_for(older.categories, newer.categories, name).is_unchanged()
-  } {
-    every category in result { category.is_unchanged() }
+fn paired_categories(older: Bucket, newer: Bucket) -> Map<Text, Category> {
+  claim every name: Text {
+    result.has(name) == (older.categories.has(name) or newer.categories.has(name))
   }
 
-  var categories = older.categories.map((name, before) => {
-    Category { before, after: newer.categories.get(name) else Tally {} }
-  })
+  claim every name, category in result {
+    category == pair_for(older.categories, newer.categories, name)
+  }
+
+  var categories = Map<Text, Category>()
+  for name, before in older.categories {
+    categories[name] = Category { before, after: newer.categories.get(name) else Tally {} }
+  }
 
   for name, after in newer.categories {
-    if not older.categories.has(name) { categories.push(Category { before: Tally {}, after }) }
+    if not older.categories.has(name) { categories[name] = Category { before: Tally {}, after } }
   }
 
   categories

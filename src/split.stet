@@ -43,9 +43,7 @@ pub fn split(change: Amount, categories: [Category]) -> Contributions {
 
   // With many small categories, most are new by chance. Each is taken to have shifted as the
   // matched outcomes did on average, if there are enough of those to tell.
-  matched = shifts.sum(shift => if shift.old_count > 0 { shift.new_count } else { 0 })
-  matched_growth = shifts.sum(shift => shift.new_count * (shift.new_mean - shift.old_mean))
-  arrival_shift = if matched >= fewest_matched { matched_growth / matched } else { 0 }
+  arrival_shift = matched_shift(shifts) else 0
   prove if is_all_mix { arrival_shift == 0 }
   only_mix_changed = shifts.sum(shift => {
     shift.new_count
@@ -75,6 +73,61 @@ pub fn split(change: Amount, categories: [Category]) -> Contributions {
     mix = rounded_half(twice_mix)
     Contributions { within: change - mix, mix }
   }
+}
+
+// Divides the `within` of these categories' split among them.
+pub fn parts_of(within: Amount, categories: Map<Text, Category>) -> Map<Text, Amount> {
+  shifts = categories.values().map(shift_of)
+  old_count = shifts.sum(shift => shift.old_count)
+  new_count = shifts.sum(shift => shift.new_count)
+
+  // These are the shifts that `split` supposes. Rounding toward 0 keeps them at 0 where the exact
+  // means' changes cancel.
+  arrival_shift = matched_shift(shifts) else 0
+  unseen_shift = matched_shift(shifts) else matched_growth(shifts) / new_count
+
+  var parts = Map<Text, Amount>(), shifted = List<Rounding>()
+  for name, category in categories {
+    shift = shift_of(category)
+    growth = match (shift.old_count > 0, shift.new_count > 0) {
+      (true, true) => shift.new_mean - shift.old_mean
+      (false, true) => arrival_shift
+      (true, false) => unseen_shift
+      (false, false) => 0
+    }
+
+    twice = growth * shift.old_count / old_count + growth * shift.new_count / new_count
+    part = rounded_half(twice)
+    parts[name] = part
+    if growth != 0 {
+      shifted.push(Rounding { name, gain: i128(part.units) * 2 * fine_per_thousandth - twice })
+    }
+  }
+
+  // What's left over is at most 1.5 thousandths, and a half for each of these. It's shared evenly,
+  // and those that gained least by rounding are the first to get more and the last to get less.
+  shifted.sort_by(rounding => rounding.gain)
+  var left = within.units - parts.values().sum(part => part.units)
+  for at, rounding in shifted {
+    share = left.ceil_div(shifted.size - at)
+    parts[rounding.name] += Amount.units(share)
+    left -= share
+  }
+
+  parts
+}
+
+// How much a category's part gained by being rounded.
+data Rounding { name: Text, gain: i128 }
+
+// Returns the average shift of the newer outcomes in matched categories, if there are enough.
+fn matched_shift(shifts: [Shift]) -> i128? {
+  matched = shifts.sum(shift => if shift.old_count > 0 { shift.new_count } else { 0 })
+  if matched >= fewest_matched { matched_growth(shifts) / matched } else { none }
+}
+
+fn matched_growth(shifts: [Shift]) -> i128 {
+  shifts.sum(shift => shift.new_count * (shift.new_mean - shift.old_mean))
 }
 
 data Shift { old_count: Size, old_mean: i128, new_count: Size, new_mean: i128 }

@@ -56,6 +56,7 @@ test "a quadrillion of the largest errors fit" {
   (count, error) = (1_000_000_000_000_000, 1_000_000_000_000)
   only = Category { before: cases(count, 0), after: cases(count, error) }
   expect split(1_000_000_000_000, [only]) == Contributions { within: 1_000_000_000_000, mix: 0 }
+  expect parts([only]) == [1_000_000_000_000]
 }
 
 data Street { difficulty: u8, old_count: u8, new_count: u8 }
@@ -129,4 +130,100 @@ test "each contribution is close to the textbook's" (samples: List<(Sample, Samp
   // Three roundings, of the two means and of one contribution, are each within half a thousandth.
   expect (F64(found.within.units) - within).abs() <= 1.501
   expect (F64(found.mix.units) - mix).abs() <= 1.501
+}
+
+// Returns each category's part, in order, having checked that they add up.
+fn parts(categories: [Category]) -> List<Amount> {
+  var before = Tally {}, after = Tally {}, named = Map<Text, Category>()
+  for at, category in categories {
+    before = before.plus(category.before)
+    after = after.plus(category.after)
+    named["{at}"] = category
+  }
+
+  (some(old_mean), some(new_mean)) =
+    (before.mean_error(), after.mean_error()) else panic("each side has outcomes")
+  within = split(new_mean - old_mean, categories).within
+  found = parts_of(within, named)
+  expect found.size == named.size and found.values().sum(part => part.units) == within.units
+  named.map((name, _) => found[name])
+}
+
+test "with few matched outcomes, only a category that has gone is taken to have shifted" {
+  gone = Category { before: cases(99, 2), after: Tally {} }
+  rare = Category { before: cases(1, 2), after: cases(1, 22) }
+  new = Category { before: Tally {}, after: cases(99, 12) }
+  unknown = Category { before: Tally { missing: 9 }, after: Tally { missing: 90 } }
+  expect parts([gone, rare, new, unknown]) == [0.099, 0.2, 0, 0]
+}
+
+test "what rounding leaves over doesn't go to a category that stayed as it was" {
+  // The first category's mean goes from 0.0004 to 0.0006, and the reported mean by 0.001.
+  moved = Category { before: Tally { scored: 10, total: 4 }, after: Tally { scored: 10, total: 6 } }
+  still = Category { before: Tally { scored: 2, total: 1 }, after: Tally { scored: 2, total: 1 } }
+  expect parts([still, moved, still]) == [0, 0.001, 0]
+}
+
+test "an unmatched category has no part if the others' shifts cancel exactly" {
+  // A rise of two thirds of a thousandth has half the newer outcomes of a fall of one third.
+  (times, old_count) = (each(1, 20), each(1..=30) * 3)
+  rise = Category {
+    before: Tally { scored: old_count, total: old_count / 3 },
+    after: Tally { scored: times, total: times },
+  }
+
+  fall = Category { before: Tally { scored: 3, total: 1 }, after: Tally { scored: 2 * times } }
+  gone = Category { before: Tally { scored: 3, total: each(0..6) }, after: Tally {} }
+  new = Category { before: Tally {}, after: Tally { scored: 3, total: each(0..6) } }
+  expect parts([gone, new, rise, fall])[..2] == [0, 0]
+}
+
+test "many parts that each round to nothing still add up, and none takes it all" {
+  seen = Category { before: cases(1, 2), after: cases(1, 3) }
+  unseen = Category { before: cases(1, 2), after: Tally {} }
+  found = parts(List.filled(2500, seen) + List.filled(2500, unseen))
+
+  // The exact parts are 0.0003 and 0.0001.
+  expect found[..2500].count(part => part == 0.001) == 1000
+  expect found.count(part => part == 0) == 4000
+}
+
+test "each category's part is close to its shift times its average share" (
+  samples: List<(Sample, Sample)>,
+) {
+  // Small totals make rounding matter, and small counts leave more categories unmatched.
+  (counts, totals) = each((256, 1 << 32), (256, 300), (4, 8))
+  categories = samples.map(((a, b)) => Category {
+    before: Sample { count: u8(Int(a.count) % counts), total: u32(Int(a.total) % totals) }.tally(),
+    after: Sample { count: u8(Int(b.count) % counts), total: u32(Int(b.total) % totals) }.tally(),
+  })
+
+  old_count = categories.sum(category => category.before.scored)
+  new_count = categories.sum(category => category.after.scored)
+  if old_count == 0 or new_count == 0 { return }
+
+  matched = categories.filter(category => own_shift(category) is not none)
+  outcomes = matched.sum(category => category.after.scored)
+  growth = matched.sum(category => F64(category.after.scored) * (own_shift(category) else 0.0))
+  for at, part in parts(categories) {
+    (before, after) = (categories[at].before.scored, categories[at].after.scored)
+    supposed = if outcomes >= 32 {
+      growth / F64(outcomes)
+    } else if before > 0 {
+      growth / F64(new_count)
+    } else {
+      0.0
+    }
+
+    share = (F64(before) / F64(old_count) + F64(after) / F64(new_count)) / 2.0
+    exact = (own_shift(categories[at]) else supposed) * share
+    expect (F64(part.units) - exact).abs() <= 1.501
+    if exact == 0.0 { expect part == 0 }
+  }
+}
+
+fn own_shift(category: Category) -> F64? {
+  Category { before, after } = category
+  if before.scored == 0 or after.scored == 0 { return none }
+  F64(Int(after.total)) / F64(after.scored) - F64(Int(before.total)) / F64(before.scored)
 }
