@@ -21,6 +21,7 @@ pub data Settings {
 
 // Watches the errors of one model.
 pub type Detector { settings: Settings, window: Window }
+  claim every at, case in @window.history { case.number == at }
 
 export fn Detector.new(settings: Settings) -> Detector {
   claim identical(result.settings, settings)
@@ -41,8 +42,13 @@ export fn Detector.push(edit self, prediction: F64, actual: F64?, category: Str)
   // The case is recorded once, and as missing exactly when it has no outcome.
   claim if succeeds {
     @window.history
-        == old @window.history
-          + [Case { score: score(prediction, actual, @settings.error_cap), category }]
+        == old @window.history + [
+          Case {
+            number: (old self).case_count(),
+            score: score(prediction, actual, @settings.error_cap),
+            category,
+          },
+        ]
       and (@window.history.last()?.score is some(:missing)) == (actual is none)
   }
 
@@ -103,8 +109,8 @@ export fn Detector.push(edit self, prediction: F64, actual: F64?, category: Str)
   claim if succeeds and result is none and @window.first_kept() != (old @window).first_kept() {
     @window.silent_drop is some(dropped)
       and dropped.end() == @window.first_kept()
-      and dropped.first_case == match old @window.silent_drop {
-        some(earlier) if earlier.end() == (old @window).first_kept() => earlier.first_case
+      and dropped.start == match old @window.silent_drop {
+        some(earlier) if earlier.end() == (old @window).first_kept() => earlier.start
         else => (old @window).first_kept()
       }
   } else {
@@ -116,7 +122,8 @@ export fn Detector.push(edit self, prediction: F64, actual: F64?, category: Str)
     dropped.end() <= notice.before.first_case < @window.first_kept()
   }
 
-  has_filled_bucket = @window.add(score(prediction, actual, @settings.error_cap), category)
+  has_filled_bucket =
+    @window.add(@case_count(), score(prediction, actual, @settings.error_cap), category)
   if not has_filled_bucket { return none }
 
   match judge(@window.full, @settings, @window.follows_silent_drop()) {
@@ -171,7 +178,7 @@ export fn Detector.summary(self) -> Summary {
 export fn Detector.last_silent_drop(self) -> Side? {
   claim match @window.silent_drop {
     some(dropped) => result is some(side)
-      and side.first_case == dropped.first_case
+      and side.first_case == dropped.start
       and side.last_case + 1 == dropped.end()
     none => result is none
   }

@@ -5,8 +5,12 @@ import ./moments { Moments }
 import ./scoring { Case, Score }
 import ./tally { Tally }
 
+// A window may be given only some of a stream's cases. So a case has both a position among those
+// that its window was given, and a number in the whole stream.
 pub type Bucket {
-  pub readonly first_case: Size,
+  pub readonly start: Size,           // The position of its first case.
+  pub readonly first_case: Size = 0,  // The numbers of its first and last cases, once it has any.
+  pub readonly last_case: Size = 0,
   pub readonly tally: Tally = Tally {},
   pub readonly categories: Map<Text, Tally> = Map(),
   pub readonly moments: Moments = Moments.empty(),
@@ -16,27 +20,36 @@ pub type Bucket {
   claim @categories.values().sum(part => part.capped) == @tally.capped
   claim every _, part in @categories { part.scored + part.missing > 0 }
 
-pub fn Bucket.starting_at(first_case: Size) -> Bucket { Bucket { first_case } }
+pub fn Bucket.starting_at(start: Size) -> Bucket { Bucket { start } }
 
 pub fn Bucket.case_count(self) -> Int { @tally.scored + @tally.missing }
 
-// Returns the number of the case that comes after this bucket.
-pub fn Bucket.end(self) -> Int { @first_case + @case_count() }
+// Returns the position of the case that comes after this bucket.
+pub fn Bucket.end(self) -> Int { @start + @case_count() }
 
 // Every case that was ever added, for claims to speak of. It takes no memory.
 pub type History = ProofOnly<List<Case>>
 
+pub spec fn is_in_order(history: [Case]) -> Bool {
+  every later in 0..history.size {
+    every earlier in 0..later { history[earlier].number < history[later].number }
+  }
+}
+
 // Says that the bucket's tallies are right for its own stretch of all the cases so far.
 pub spec fn Bucket.matches(self, history: [Case]) -> Bool {
-  end = @first_case + @tally.scored + @tally.missing
+  end = @start + @tally.scored + @tally.missing
   end <= history.size
-    and @tally.describes(history[@first_case..end])
+    and @tally.describes(history[@start..end])
     and @moments.count == @tally.scored
-    and is_grouping(@categories, history[@first_case..end])
+    and is_grouping(@categories, history[@start..end])
+    and if end > @start {
+      @first_case == history[@start].number and @last_case == history[end - 1].number
+    }
 }
 
 pub spec fn Bucket.leads_to(self, next: Bucket) -> Bool {
-  @first_case + @tally.scored + @tally.missing == next.first_case
+  @start + @tally.scored + @tally.missing == next.start
 }
 
 // Says that each bucket is right, and that no case between them is left out or counted twice.
@@ -45,21 +58,23 @@ pub spec fn is_faithful(buckets: [Bucket], history: [Case]) -> Bool {
     and (every at in 1..buckets.size { buckets[at - 1].leads_to(buckets[at]) })
 }
 
-pub fn Bucket.add(edit self, score: Score, category: Str, history: History) {
-  proved require @matches(history) and history.get(@end()) == Case { score, category }
+pub fn Bucket.add(edit self, number: Size, score: Score, category: Str, history: History) {
+  proved require @matches(history) and history.get(@end()) == Case { number, score, category }
   claim @matches(history)
-  claim @first_case == old @first_case and @case_count() == (old self).case_count() + 1
+  claim @start == old @start and @case_count() == (old self).case_count() + 1
   claim if score is :missing { @tally.scored == old @tally.scored }
 
+  if @case_count() == 0 { @first_case = number }
+  @last_case = number
   @tally.add(score)
   @categories.get_or_insert(category, Tally {}).add(score)
   if score is :exact(error) | :capped(error) {
     @moments = @moments.plus(Moments.single(F64(error)))
   }
 
-  spec older = history[@first_case..@end() - 1]
-  spec all = older + [Case { score, category }]
-  prove history[@first_case..@end()] == all
+  spec older = history[@start..@end() - 1]
+  spec all = older + [Case { number, score, category }]
+  prove history[@start..@end()] == all
   prove every name: Text {
     tally_for(@categories, name).describes(in_category(all, name))
   } by {
@@ -71,8 +86,10 @@ pub fn Bucket.add(edit self, score: Score, category: Str, history: History) {
 pub fn Bucket.absorb(edit self, next: Bucket, history: History) {
   proved require @matches(history) and next.matches(history) and @leads_to(next)
   claim @matches(history)
-  claim @first_case == old @first_case and @tally.is_sum_of(old @tally, next.tally)
+  claim @start == old @start and @tally.is_sum_of(old @tally, next.tally)
 
+  if @case_count() == 0 { @first_case = next.first_case }
+  if next.case_count() > 0 { @last_case = next.last_case }
   @tally = @tally.plus(next.tally)
   @moments = @moments.plus(next.moments)
   for name, tally in next.categories {
@@ -98,23 +115,23 @@ pub fn Bucket.absorb(edit self, next: Bucket, history: History) {
     own = own.plus(tally)
   }
 
-  spec older = history[@first_case..next.first_case]
-  spec newer = history[next.first_case..next.end()]
+  spec older = history[@start..next.start]
+  spec newer = history[next.start..next.end()]
   proof joined_groupings(old @categories, older, next.categories, newer, @categories)
-  prove history[@first_case..next.end()] == older + newer
+  prove history[@start..next.end()] == older + newer
 }
 
 // Returns one bucket with all the cases of some consecutive ones.
 pub fn merged(buckets: [Bucket], history: History) -> Bucket {
   proved require not buckets.is_empty() and is_faithful(buckets, history)
   claim result.matches(history)
-  claim result.first_case == buckets[0].first_case
+  claim result.start == buckets[0].start
   claim result.end() == buckets[buckets.size - 1].end()
   claim result.tally.scored == buckets.sum(bucket => bucket.tally.scored)
 
-  var all = Bucket { first_case: buckets[0].first_case }
+  var all = Bucket { start: buckets[0].start }
   for at, bucket in buckets {
-    invariant all.end() == if at == 0 { all.first_case } else { buckets[at - 1].end() }
+    invariant all.end() == if at == 0 { all.start } else { buckets[at - 1].end() }
     invariant all.matches(history)
 
     all.absorb(bucket, history)
@@ -126,9 +143,9 @@ pub fn merged(buckets: [Bucket], history: History) -> Bucket {
 pub proof fn buckets_add_up(buckets: [Bucket], history: [Case]) {
   require is_faithful(buckets, history)
   claim if buckets.last() is some(newest) {
-    buckets[0].first_case <= newest.first_case
+    buckets[0].start <= newest.start
       and buckets.sum(bucket => bucket.tally.scored)
-        == history[buckets[0].first_case..newest.end()].count(case => case.score is not :missing)
+        == history[buckets[0].start..newest.end()].count(case => case.score is not :missing)
   }
 
   if buckets.size > 1 { buckets_add_up(buckets[..buckets.size - 1], history) }
@@ -137,7 +154,7 @@ pub proof fn buckets_add_up(buckets: [Bucket], history: [Case]) {
 pub proof fn buckets_are_in_order(buckets: [Bucket], history: [Case]) {
   require is_faithful(buckets, history)
   claim every later in 0..buckets.size {
-    every earlier in 0..later { buckets[earlier].end() <= buckets[later].first_case }
+    every earlier in 0..later { buckets[earlier].end() <= buckets[later].start }
   }
 
   if buckets.size > 1 { buckets_are_in_order(buckets[..buckets.size - 1], history) }

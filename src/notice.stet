@@ -1,6 +1,6 @@
 // What the caller is told about a change.
 
-import ./bucket { Bucket, History, buckets_are_in_order, is_faithful, merged }
+import ./bucket { Bucket, History, buckets_are_in_order, is_faithful, is_in_order, merged }
 import ./grouping { in_category, is_grouping, keeps_each_mean, tally_for }
 import ./scoring { Amount, Case }
 import ./search { Change }
@@ -43,14 +43,19 @@ pub data Side {
   categories: Map<Text, Summary>,
 }
 
+// Returns the cases in the side's range, given all those in the stream.
 pub spec fn Side.cases(self, history: [Case]) -> [Case] {
   if @first_case <= @last_case < history.size { history[@first_case..@last_case + 1] } else { [] }
 }
 
 // Says that the side's counts and mean are right for its own stretch of all the cases so far.
-pub spec fn Side.is_exact(self, history: [Case]) -> Bool {
-  cases = @cases(history)
-  @first_case <= @last_case < history.size
+pub spec fn Side.is_exact(self, history: [Case]) -> Bool { @describes(@cases(history)) }
+
+// Says that the side has the range, counts and mean of exactly those cases.
+pub spec fn Side.describes(self, cases: [Case]) -> Bool {
+  cases.size > 0
+    and @first_case == cases[0].number
+    and @last_case == cases[cases.size - 1].number
     and @scored == cases.count(case => case.score is not :missing)
     and @missing == cases.count(case => case.score is :missing)
     and @capped == cases.count(case => case.score is :capped(_))
@@ -106,29 +111,25 @@ pub fn summary_of(tally: Tally) -> Summary {
 
 pub fn notice_of(buckets: [Bucket], found: Change, history: History) -> Notice {
   proved require found.is_inside(buckets.size) and is_faithful(buckets, history)
-  claim result.before.is_exact(history) and result.after.is_exact(history)
+  spec older_cases = history[buckets[0].start..buckets[found.cut].start]
+  spec newer_cases = history[buckets[found.cut].start..buckets[buckets.size - 1].end()]
+
+  claim result.before.describes(older_cases) and result.after.describes(newer_cases)
   claim result.before.adds_up() and result.after.adds_up()
   claim result.before.scored == buckets[..found.cut].sum(bucket => bucket.tally.scored)
   claim result.after.scored == buckets[found.cut..].sum(bucket => bucket.tally.scored)
-  claim result.before.first_case == buckets[0].first_case
-  claim result.before.last_case + 1 == result.after.first_case == buckets[found.cut].first_case
-  claim result.after.last_case + 1 == buckets[buckets.size - 1].end()
-  claim result.before.first_case <= result.earliest_start <= result.before.last_case
-  claim result.after.first_case <= result.latest_start <= result.after.last_case
-  claim if keeps_each_mean(result.before.cases(history), result.after.cases(history)) {
-    result.within == 0
+  claim if is_in_order(history) {
+    result.before.first_case <= result.earliest_start <= result.before.last_case
+      and result.after.first_case <= result.latest_start <= result.after.last_case
   }
+
+  claim if keeps_each_mean(older_cases, newer_cases) { result.within == 0 }
 
   older = merged(buckets[..found.cut], history)
   newer = merged(buckets[found.cut..], history)
   (before, after) = (side_of(older, history), side_of(newer, history))
   change = after.mean_error - before.mean_error
-  proof unchanged_tallies(
-    older.categories,
-    before.cases(history),
-    newer.categories,
-    after.cases(history),
-  )
+  proof unchanged_tallies(older.categories, older_cases, newer.categories, newer_cases)
   categories = paired_categories(older, newer)
   contributions = split(change, categories.values())
 
@@ -141,7 +142,7 @@ pub fn notice_of(buckets: [Bucket], found: Change, history: History) -> Notice {
     within_parts: parts_of(contributions.within, categories),
     mix: contributions.mix,
     earliest_start: buckets[found.earliest_cut - 1].first_case,
-    latest_start: buckets[found.latest_cut].end() - 1,
+    latest_start: buckets[found.latest_cut].last_case,
     before,
     after,
   }
@@ -149,10 +150,10 @@ pub fn notice_of(buckets: [Bucket], found: Change, history: History) -> Notice {
 
 pub fn side_of(bucket: Bucket, history: History) -> Side {
   proved require bucket.matches(history)
-  claim result.is_exact(history) and result.adds_up() and result.scored == bucket.tally.scored
-  claim result.first_case == bucket.first_case and result.last_case + 1 == bucket.end()
+  spec cases = history[bucket.start..bucket.end()]
 
-  spec cases = history[bucket.first_case..bucket.end()]
+  claim result.describes(cases) and result.adds_up() and result.scored == bucket.tally.scored
+
   prove every key: Text {
     tally_for(bucket.categories, key).describes(in_category(cases, key))
   }
@@ -183,7 +184,7 @@ pub fn side_of(bucket: Bucket, history: History) -> Side {
 
   Side {
     first_case: bucket.first_case,
-    last_case: bucket.end() - 1,
+    last_case: bucket.last_case,
     scored: bucket.tally.scored,
     missing: bucket.tally.missing,
     capped: bucket.tally.capped,

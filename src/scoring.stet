@@ -13,7 +13,7 @@ pub type ErrorCap = F64 where 0.001 <= it <= 1.0e12
 pub type Score = missing | exact(Thousandths) | capped(Thousandths)
 
 // A case as the claims know it. The code only keeps tallies.
-pub data Case { score: Score, category: Text }
+pub data Case { number: Size, score: Score, category: Text }
 
 // Why a case was refused.
 pub type BadCase = prediction_not_finite | actual_not_finite

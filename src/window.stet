@@ -28,14 +28,14 @@ pub type Window {
 
 pub fn Window.new() -> Window { Window {} }
 
-// Returns the number of the oldest case that hasn't been dropped.
+// Returns the position of the oldest case that hasn't been dropped.
 pub spec fn Window.first_kept(self) -> Int {
-  if @full.is_empty() { @filling.first_case } else { @full[0].first_case }
+  if @full.is_empty() { @filling.start } else { @full[0].start }
 }
 
 // Says that the latest cases to be dropped went with no notice.
 pub fn Window.follows_silent_drop(self) -> Bool {
-  @silent_drop is some(dropped) and dropped.end() == (@full.first() else @filling).first_case
+  @silent_drop is some(dropped) and dropped.end() == (@full.first() else @filling).start
 }
 
 // Returns the tally of the cases that haven't been dropped.
@@ -45,7 +45,7 @@ pub fn Window.tally(self) -> Tally {
   var tally = @filling.tally
   for at, bucket in reverse @full {
     invariant tally.describes(
-      @history[if at < @full.size { @full[at].first_case } else { @filling.first_case }..]
+      @history[if at < @full.size { @full[at].start } else { @filling.start }..]
     )
 
     tally = tally.plus(bucket.tally)
@@ -55,16 +55,16 @@ pub fn Window.tally(self) -> Tally {
 }
 
 // Returns true if this case filled a bucket.
-pub fn Window.add(edit self, score: Score, category: Str) -> Bool {
-  claim @history == old @history + [Case { score, category }]
+pub fn Window.add(edit self, number: Size, score: Score, category: Str) -> Bool {
+  claim @history == old @history + [Case { number, score, category }]
   claim @first_kept() == (old self).first_kept() and identical(@silent_drop, old @silent_drop)
   claim if score is :missing { not result }
   claim if result {
     @full.last() is some(newest) and newest.end() == @history.size
   }
 
-  @history = proof_only(@history + [Case { score, category }])
-  @filling.add(score, category, @history)
+  @history = proof_only(@history + [Case { number, score, category }])
+  @filling.add(number, score, category, @history)
   if @filling.tally.scored < smallest_bucket { return false }
 
   next = Bucket.starting_at(@filling.end())

@@ -6,9 +6,9 @@ fn window_of(case_count: Size) -> Window {
   var window = Window.new()
   for number in 0..case_count {
     _ = if number % 3 == 0 {
-      window.add(:missing, "rural")
+      window.add(number, :missing, "rural")
     } else {
-      window.add(:exact(number), "city")
+      window.add(number, :exact(number), "city")
     }
   }
 
@@ -35,4 +35,18 @@ test "dropping the past keeps the cases' numbers" {
   var window = window_of(1500)
   window.drop_oldest(5)
   expect window.full[0].first_case == (4 * 64 + 32) * 3 / 2 and window.filling.end() == 1500
+}
+
+test "buckets have the stream's numbers, though the window is given only every tenth case" {
+  var window = Window.new()
+  for at in 0..1000 { _ = window.add(7 + 10 * at, :exact(1), "city") }
+
+  // The four oldest buckets have 64 cases each.
+  expect (window.full[0].first_case, window.full[0].last_case) == (7, 7 + 10 * 63)
+  expect (window.filling.first_case, window.filling.last_case) == (9927, 9997)
+
+  window.drop_in_silence(1)
+  window.drop_in_silence(2)
+  dropped = window.silent_drop else panic("cases were dropped")
+  expect (dropped.first_case, dropped.last_case) == (7, 7 + 10 * 191)
 }
