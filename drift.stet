@@ -1,23 +1,13 @@
 // Finds lasting changes in a stream of prediction errors, and tells worse predictions apart from a
 // changed mix of easy and hard cases.
 
-import ./src/bucket { Bucket }
+import ./src/detection { detect }
 import ./src/grouping { keeps_each_mean }
-import ./src/notice { Notice, Side, Summary, notice_of, side_of, summary_of }
-import ./src/scoring { BadCase, Case, ErrorCap, score }
-import ./src/search { MinCases, Significance, Verdict, search }
+import ./src/notice { Notice, Side, Summary, side_of, summary_of }
+import ./src/scoring { BadCase, Case, score }
 import ./src/window { Window }
 
-pub data Settings {
-  // A larger error counts as this much, which limits what a wild outcome can hide. Choose
-  // the error beyond which a prediction is simply useless, in the same unit as the predictions.
-  error_cap: ErrorCap,
-  // The fewest cases with known outcomes on each side of a notice. A change has to last about this
-  // long to be reported.
-  min_cases: MinCases = 200,
-  // About how likely noise alone may be to look like a change. A lower value needs more evidence.
-  significance: Significance = 0.002,
-}
+pub type Settings = detection.Settings
 
 // Watches the errors of one model.
 pub type Detector { settings: Settings, window: Window }
@@ -122,42 +112,13 @@ export fn Detector.push(edit self, prediction: F64, actual: F64?, category: Str)
     dropped.end() <= notice.before.first_case < @window.first_kept()
   }
 
-  has_filled_bucket =
-    @window.add(@case_count(), score(prediction, actual, @settings.error_cap), category)
-  if not has_filled_bucket { return none }
-
-  match judge(@window.full, @settings, @window.follows_silent_drop()) {
-    :steady => none
-    :unsettled_past(bucket_count) => {
-      @window.drop_in_silence(bucket_count)
-      none
-    }
-    :changed(found) => {
-      notice = notice_of(@window.full, found, @window.history)
-
-      // With huge errors, the search's floats can show a gap that the exact means don't.
-      if notice.change == 0 { return none }
-      @window.drop_oldest(found.cut)
-      notice
-    }
-  }
-}
-
-fn judge(buckets: [Bucket], settings: Settings, follows_burst: Bool) -> Verdict {
-  proved require every bucket in buckets { bucket.moments.count == bucket.tally.scored }
-  claim if result is :changed(found) {
-    found.is_inside(buckets.size)
-      and buckets[..found.cut].sum(bucket => bucket.tally.scored) >= settings.min_cases
-      and buckets[found.cut..].sum(bucket => bucket.tally.scored) >= settings.min_cases
-  }
-
-  claim if result is :unsettled_past(end) {
-    0 < end < buckets.size
-      and buckets[end..].sum(bucket => bucket.tally.scored) >= 4 * settings.min_cases
-  }
-
-  moments = buckets.map(bucket => bucket.moments)
-  search(moments, settings.min_cases, settings.significance, follows_burst)
+  detect(
+    edit @window,
+    @case_count(),
+    score(prediction, actual, @settings.error_cap),
+    category,
+    @settings,
+  )
 }
 
 // Returns how many cases have been accepted, which is also the number that the next one will get.

@@ -1,5 +1,6 @@
 import ./src/notice { Side }
 import ./src/scoring { Amount }
+import ./src/search { MinCases }
 
 fn new_detector(min_cases: MinCases = 200) -> Detector {
   Detector.new(Settings { error_cap: 60.0, min_cases })
