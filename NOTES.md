@@ -38,6 +38,7 @@ None.
 - The categories' parts of `within` are each rounded. What that leaves over is shared among those
   that shifted, starting with the ones that rounding took furthest the other way. So equal categories
   may differ by a thousandth.
+- `push` is rejected if `max_watched` is above 0, since it can't return a category's notice.
 - Names are ordered by their UTF-8 bytes, so "Zoo" comes before "city".
 - A notice can come only on every 16th known outcome, and each side has at least 64 of them,
   whatever the minimum.

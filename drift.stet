@@ -5,12 +5,21 @@ import ./src/detection { detect }
 import ./src/grouping { keeps_each_mean }
 import ./src/notice { Notice, Side, Summary, side_of, summary_of }
 import ./src/scoring { BadCase, Case, score }
+import ./src/watches { CategoryNotice, Watches }
 import ./src/window { Window }
 
 pub type Settings = detection.Settings
 
+// What one case revealed. It may be either of these, both or neither.
+pub data Notices {
+  // A change in the mean error of all the cases.
+  overall: Notice?,
+  // A change in the mean error of that case's own category.
+  category: CategoryNotice?,
+}
+
 // Watches the errors of one model.
-pub type Detector { settings: Settings, window: Window }
+pub type Detector { settings: Settings, window: Window, watches: Watches }
   claim every at, case in @window.history { case.number == at }
 
 export fn Detector.new(settings: Settings) -> Detector {
@@ -18,13 +27,27 @@ export fn Detector.new(settings: Settings) -> Detector {
   claim result.window.history.size == 0 and result.window.first_kept() == 0
   claim result.window.silent_drop is none
 
-  Detector { settings, window: Window.new() }
+  Detector { settings, window: Window.new(), watches: Watches.new() }
 }
 
 // Adds the next case. Give no `actual` if its outcome is missing. If this reveals a lasting change,
 // returns a notice of it, and drops the cases from before it. A refused case changes nothing.
 export fn Detector.push(edit self, prediction: F64, actual: F64?, category: Str) -> Notice?
     fails BadCase {
+  // Otherwise a category's notice would be lost, along with the cases that it describes.
+  require @settings.max_watched == 0, "use push_and_watch, since max_watched is above 0"
+
+  @push_and_watch(prediction, actual, category).overall
+}
+
+// Adds the next case as `push` does, and also returns any notice for its category. A category is
+// watched from its first known outcome that comes while fewer than `max_watched` are.
+export fn Detector.push_and_watch(
+  edit self,
+  prediction: F64,
+  actual: F64?,
+  category: Str,
+) -> Notices fails BadCase {
   claim fails == (not prediction.is_finite() or (actual is some(x) and not x.is_finite()))
   claim if fails { identical(self, old self) }
   claim identical(@settings, old @settings)
@@ -44,51 +67,55 @@ export fn Detector.push(edit self, prediction: F64, actual: F64?, category: Str)
 
   // A missing outcome is no evidence, so it neither gives a notice nor drops a case.
   claim if succeeds and actual is none {
-    result is none and @window.first_kept() == (old @window).first_kept()
+    result.overall is none
+      and result.category is none
+      and @window.first_kept() == (old @window).first_kept()
   }
 
-  claim if succeeds and result is some(notice) {
+  claim if succeeds and result.overall is some(notice) {
     notice.within + notice.mix == notice.change
       and notice.change == notice.after.mean_error - notice.before.mean_error
       and notice.change != 0
   }
 
-  claim if succeeds and result is some(notice) {
+  claim if succeeds and result.overall is some(notice) {
     notice.before.scored >= @settings.min_cases and notice.after.scored >= @settings.min_cases
   }
 
-  claim if succeeds and result is some(notice) {
+  claim if succeeds and result.overall is some(notice) {
     notice.before.is_exact(@window.history)
       and notice.after.is_exact(@window.history)
       and notice.before.last_case + 1 == notice.after.first_case
       and notice.after.last_case + 1 == @window.history.size
   }
 
-  claim if succeeds and result is some(notice) {
+  claim if succeeds and result.overall is some(notice) {
     notice.before.adds_up() and notice.after.adds_up()
   }
 
   // The model isn't blamed for a change in the mix alone.
-  claim if succeeds and result is some(notice) {
+  claim if succeeds and result.overall is some(notice) {
     if keeps_each_mean(notice.before.cases(@window.history), notice.after.cases(@window.history)) {
       notice.within == 0
     }
   }
 
   // The starting range begins in the older side and ends in the newer, so it holds their boundary.
-  claim if succeeds and result is some(notice) {
+  claim if succeeds and result.overall is some(notice) {
     notice.before.first_case <= notice.earliest_start <= notice.before.last_case
       and notice.after.first_case <= notice.latest_start <= notice.after.last_case
   }
 
   // A notice covers the whole window, and leaves exactly its newer side there.
-  claim if succeeds and result is some(notice) {
+  claim if succeeds and result.overall is some(notice) {
     notice.before.first_case == (old @window).first_kept()
       and notice.after.first_case == @window.first_kept()
   }
 
   // If cases are dropped with no notice, they're the oldest, and four times the minimum remain.
-  claim if succeeds and result is none and @window.first_kept() != (old @window).first_kept() {
+  claim if succeeds
+      and result.overall is none
+      and @window.first_kept() != (old @window).first_kept() {
     @window.first_kept() > (old @window).first_kept()
       and @window.history[@window.first_kept()..].count(case => case.score is not :missing)
         >= 4 * @settings.min_cases
@@ -96,7 +123,9 @@ export fn Detector.push(edit self, prediction: F64, actual: F64?, category: Str)
 
   // Those cases join the last silent drop if it ended just before them, and otherwise replace it.
   // Nothing else changes it.
-  claim if succeeds and result is none and @window.first_kept() != (old @window).first_kept() {
+  claim if succeeds
+      and result.overall is none
+      and @window.first_kept() != (old @window).first_kept() {
     @window.silent_drop is some(dropped)
       and dropped.end() == @window.first_kept()
       and dropped.start == match old @window.silent_drop {
@@ -108,17 +137,15 @@ export fn Detector.push(edit self, prediction: F64, actual: F64?, category: Str)
   }
 
   // A notice ends the stretch, so no case that it described is ever counted as dropped in silence.
-  claim if succeeds and result is some(notice) and @window.silent_drop is some(dropped) {
+  claim if succeeds and result.overall is some(notice) and @window.silent_drop is some(dropped) {
     dropped.end() <= notice.before.first_case < @window.first_kept()
   }
 
-  detect(
-    edit @window,
-    @case_count(),
-    score(prediction, actual, @settings.error_cap),
-    category,
-    @settings,
-  )
+  (number, case_score) = (@case_count(), score(prediction, actual, @settings.error_cap))
+  Notices {
+    overall: detect(edit @window, number, case_score, category, @settings),
+    category: @watches.push(number, case_score, category, @settings),
+  }
 }
 
 // Returns how many cases have been accepted, which is also the number that the next one will get.

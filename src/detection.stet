@@ -15,6 +15,8 @@ pub data Settings {
   min_cases: MinCases = 200,
   // About how likely noise alone may be to look like a change. A lower value needs more evidence.
   significance: Significance = 0.002,
+  // The most categories to watch, each on its own. Above 0, push cases with `push_and_watch`.
+  max_watched: u64 = 0,
 }
 
 // Adds a case. If this reveals a lasting change, returns a notice of it and drops its older side.

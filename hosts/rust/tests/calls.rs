@@ -43,6 +43,20 @@ fn a_refused_case_leaves_the_detector_usable() {
 }
 
 #[test]
+fn a_push_that_could_lose_a_categorys_notice_is_rejected() {
+    let mut detector = Detector::new(&Settings {
+        max_watched: u64::MAX,
+        ..Settings::with_defaults(60.0)
+    })
+    .unwrap();
+    let rejected = detector.push(30.0, Some(32.5), "city").unwrap_err();
+    assert!(rejected.to_string().contains("use push_and_watch"));
+
+    detector.push_and_watch(30.0, Some(32.5), "city").unwrap();
+    assert_eq!(detector.case_count().unwrap(), 1);
+}
+
+#[test]
 fn cases_dropped_with_no_notice_can_be_seen() {
     let mut detector = Detector::new(&Settings::with_defaults(60.0)).unwrap();
     assert!(detector.last_silent_drop().unwrap().is_none());

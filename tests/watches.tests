@@ -1,0 +1,115 @@
+// Watches categories, each on its own.
+
+import ../drift { Detector, Settings }
+import ../src/notice { Notice, Side }
+import ../src/scoring { Amount }
+import ../src/watches { CategoryNotice }
+
+fn new_detector(max_watched: u64 = 10) -> Detector {
+  Detector.new(Settings { error_cap: 60.0, max_watched })
+}
+
+data Told { overall: List<Notice> = [], categories: List<CategoryNotice> = [] }
+
+// Pushes `rounds` rounds of some categories and errors. An error of none is missing.
+fn feed(edit detector: Detector, rounds: Size, round: [(Str, F64?)]) -> Told {
+  var told = Told {}
+  for _ in 0..rounds {
+    for (category, error) in round {
+      number = detector.case_count()
+      notices = detector.push_and_watch(0.0, error, category)
+      if notices.overall is some(notice) {
+        expect notice.after.last_case == number
+        told.overall.push(notice)
+      }
+
+      if notices.category is some(notice) {
+        expect notice.after.last_case == number and notice.category == category
+        told.categories.push(notice)
+      }
+    }
+  }
+
+  told
+}
+
+// The city gets worse by as much as the country gets better.
+fn feed_hidden_change(edit detector: Detector) -> Told {
+  expect feed(edit detector, 1024, [("city", 2.0), ("rural", 8.0)]) == Told {}
+  feed(edit detector, 1000, [("city", 5.0), ("rural", 5.0)])
+}
+
+// Returns a side's first and last case, its scored and missing counts, and its mean.
+fn outline(side: Side) -> (Size, Size, Size, Size, Amount) {
+  (side.first_case, side.last_case, side.scored, side.missing, side.mean_error)
+}
+
+test "changes that the overall mean hides are reported for their categories" {
+  var detector = new_detector()
+  told = feed_hidden_change(edit detector)
+  expect told.overall == []
+  [city, rural] = told.categories else panic("two notices")
+
+  expect (city.category, city.change) == ("city", 3)
+  expect (city.earliest_start, city.latest_start) == (2016, 2078)
+  expect outline(city.before) == (0, 2046, 1024, 0, 2)
+  expect outline(city.after) == (2048, 2462, 208, 0, 5)
+
+  expect (rural.category, rural.change) == ("rural", -3)
+  expect (rural.earliest_start, rural.latest_start) == (2017, 2079)
+  expect outline(rural.before) == (1, 2047, 1024, 0, 8)
+  expect outline(rural.after) == (2049, 2463, 208, 0, 5)
+}
+
+test "nothing is watched by default" {
+  var detector = Detector.new(Settings { error_cap: 60.0 })
+  expect feed_hidden_change(edit detector) == Told {}
+}
+
+test "a change in the mix gives no category a notice" {
+  var detector = new_detector()
+  expect feed(edit detector, 1024, [("city", 2.0), ("rural", 8.0)]) == Told {}
+  told = feed(edit detector, 500, [("city", 2.0), ("rural", 8.0), ("rural", 8.0), ("rural", 8.0)])
+  expect told.categories == []
+  [notice] = told.overall else panic("one notice")
+  expect (notice.within, notice.mix) == (0, 1.5)
+  expect notice.within_parts == Map.of_pairs([("city", 0), ("rural", 0)])
+}
+
+test "a watched category's missing outcomes are counted as missing" {
+  var detector = new_detector()
+  expect feed(edit detector, 1024, [("city", 2.0), ("city", none), ("rural", 8.0)]) == Told {}
+  told = feed(edit detector, 1000, [("city", 5.0), ("city", none), ("rural", 5.0)])
+  [city] = told.categories.filter(notice => notice.category == "city") else panic("one notice")
+  expect (city.earliest_start, city.latest_start) == (3022, 3117)
+  expect outline(city.before) == (0, 3069, 1024, 1023, 2)
+  expect outline(city.after) == (3070, 3693, 208, 208, 5)
+}
+
+test "a place goes to the first known outcome, and not to a missing or refused one" {
+  var detector = new_detector(max_watched: 1)
+  expect feed(edit detector, 1, [("isle", none)]) == Told {}
+  expect detector.push_and_watch(0.0 / 0.0, 1.0, "moor") fails :prediction_not_finite
+  told = feed_hidden_change(edit detector)
+  expect told.overall == []
+  expect told.categories.map(notice => (notice.category, notice.after.last_case))
+    == [("city", 2463)]
+}
+
+test "one push can give both an overall notice and a category's" {
+  var detector = new_detector()
+  expect feed(edit detector, 1024, [("city", 2.0)]) == Told {}
+  told = feed(edit detector, 1000, [("city", 6.0)])
+  expect told.overall.map(notice => (notice.after.last_case, notice.change)) == [(1231, 4)]
+  expect told.categories.map(notice => (notice.after.last_case, notice.change)) == [(1231, 4)]
+}
+
+test "an overall notice drops nothing from the categories, whose own notices come later" {
+  var detector = new_detector()
+  expect feed(edit detector, 1024, [("a", 2.0), ("b", 2.0), ("c", 2.0)]) == Told {}
+  told = feed(edit detector, 1000, [("a", 3.0), ("b", 3.0), ("c", 3.0)])
+  expect told.overall.map(notice => notice.within) == [1]
+  expect told.categories.map(notice => (notice.after.last_case, notice.change))
+    == [(3693, 1), (3694, 1), (3695, 1)]
+  expect told.categories.map(notice => notice.before.first_case) == [0, 1, 2]
+}
