@@ -5,7 +5,7 @@ import ./src/detection { detect }
 import ./src/grouping { keeps_each_mean }
 import ./src/notice { Notice, Side, Summary, side_of, summary_of }
 import ./src/scoring { BadCase, Case, score }
-import ./src/watches { CategoryNotice, Watches }
+import ./src/watches { CategoryNotice, WatchedCategory, Watches }
 import ./src/window { Window }
 
 pub type Settings = detection.Settings
@@ -175,3 +175,9 @@ export fn Detector.last_silent_drop(self) -> Side? {
 
   side_of(try @window.silent_drop, @window.history)
 }
+
+// Describes the watched categories, in order of name.
+export fn Detector.watched(self) -> List<WatchedCategory> { @watches.list() }
+
+// Returns how many known outcomes have ever gone unwatched for lack of a place.
+export fn Detector.unwatched_count(self) -> Size { @watches.unwatched }

@@ -1,7 +1,7 @@
 // Watches some categories, each in a window of its own.
 
 import ./detection { Settings, detect }
-import ./notice { Side }
+import ./notice { Side, Summary, side_of, summary_of }
 import ./scoring { Amount, Score }
 import ./window { Window }
 
@@ -21,10 +21,24 @@ pub data CategoryNotice {
   after: Side,
 }
 
+// What's known of one watched category.
+pub data WatchedCategory {
+  category: Text,
+  // The case at which its watch began.
+  since: Size,
+  // Its watched cases that haven't been dropped.
+  summary: Summary,
+  // The latest unbroken stretch of its cases that were dropped with no notice, if there's one.
+  last_silent_drop: Side?,
+}
+
 // `since` is the number of the first case that the window was given.
 pub data Watch { since: Size, window: Window }
 
-pub type Watches { pub readonly by_name: Map<Text, Watch> = Map() }
+pub type Watches {
+  pub readonly by_name: Map<Text, Watch> = Map(),
+  pub readonly unwatched: Size = 0,  // The known outcomes that found no free place.
+}
 
 pub fn Watches.new() -> Watches { Watches {} }
 
@@ -37,7 +51,12 @@ pub fn Watches.push(
   settings: Settings,
 ) -> CategoryNotice? {
   if not @by_name.has(category) {
-    if score is :missing or u64(@by_name.size) >= settings.max_watched { return none }
+    if score is :missing { return none }
+    if u64(@by_name.size) >= settings.max_watched {
+      @unwatched += 1
+      return none
+    }
+
     @by_name[category] = Watch { since: number, window: Window.new() }
   }
 
@@ -49,5 +68,21 @@ pub fn Watches.push(
     latest_start: notice.latest_start,
     before: notice.before,
     after: notice.after,
+  }
+}
+
+// Describes each watch, in order of name.
+pub fn Watches.list(self) -> List<WatchedCategory> {
+  var list = @by_name.map((name, watch) => watch.describe(name))
+  list.sort_by(watched => watched.category[..])
+  list
+}
+
+fn Watch.describe(self, category: Str) -> WatchedCategory {
+  WatchedCategory {
+    category,
+    since: @since,
+    summary: summary_of(@window.tally()),
+    last_silent_drop: @window.silent_drop.map(dropped => side_of(dropped, @window.history)),
   }
 }

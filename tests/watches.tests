@@ -1,7 +1,7 @@
 // Watches categories, each on its own.
 
 import ../drift { Detector, Settings }
-import ../src/notice { Notice, Side }
+import ../src/notice { Notice, Side, Summary }
 import ../src/scoring { Amount }
 import ../src/watches { CategoryNotice }
 
@@ -44,6 +44,11 @@ fn outline(side: Side) -> (Size, Size, Size, Size, Amount) {
   (side.first_case, side.last_case, side.scored, side.missing, side.mean_error)
 }
 
+// Returns each watched category, and the case at which its watch began.
+fn starts(detector: Detector) -> List<(Text, Size)> {
+  detector.watched().map(watched => (watched.category, watched.since))
+}
+
 test "changes that the overall mean hides are reported for their categories" {
   var detector = new_detector()
   told = feed_hidden_change(edit detector)
@@ -59,11 +64,13 @@ test "changes that the overall mean hides are reported for their categories" {
   expect (rural.earliest_start, rural.latest_start) == (2017, 2079)
   expect outline(rural.before) == (1, 2047, 1024, 0, 8)
   expect outline(rural.after) == (2049, 2463, 208, 0, 5)
+  expect detector.unwatched_count() == 0
 }
 
 test "nothing is watched by default" {
   var detector = Detector.new(Settings { error_cap: 60.0 })
   expect feed_hidden_change(edit detector) == Told {}
+  expect detector.watched() == [] and detector.unwatched_count() == 4048
 }
 
 test "a change in the mix gives no category a notice" {
@@ -94,6 +101,7 @@ test "a place goes to the first known outcome, and not to a missing or refused o
   expect told.overall == []
   expect told.categories.map(notice => (notice.category, notice.after.last_case))
     == [("city", 2463)]
+  expect starts(detector) == [("city", 1)] and detector.unwatched_count() == 2024
 }
 
 test "one push can give both an overall notice and a category's" {
@@ -112,4 +120,27 @@ test "an overall notice drops nothing from the categories, whose own notices com
   expect told.categories.map(notice => (notice.after.last_case, notice.change))
     == [(3693, 1), (3694, 1), (3695, 1)]
   expect told.categories.map(notice => notice.before.first_case) == [0, 1, 2]
+}
+
+test "watched categories are listed in order of name, with their cases since the watch began" {
+  var detector = new_detector(max_watched: 4)
+  _ = feed(edit detector, 1, [("city", none), ("rural", 8.0), ("city", 900.0), ("city", none)])
+  _ = feed(edit detector, 1, [("Zoo", 1.0), ("", 1.0), ("isle", 1.0), ("isle", none)])
+  expect starts(detector) == [("", 5), ("Zoo", 4), ("city", 2), ("rural", 1)]
+  expect detector.watched()[2].summary
+    == Summary { scored: 1, missing: 1, capped: 1, mean_error: 60 }
+  expect detector.unwatched_count() == 1
+}
+
+test "each category has its own silent drop" {
+  var detector = new_detector()
+  for (count, error) in [(1710, 2.0), (48, 60.0), (367, 2.0), (82, 60.0), (8000, 1.0)] {
+    expect feed(edit detector, count, [("city", error), ("rural", 8.0)]).categories == []
+  }
+
+  [city, rural] = detector.watched() else panic("two are watched")
+  expect city.last_silent_drop.map(outline) == (0, 4606, 2304, 0, 5.23)
+  expect city.summary == Summary { scored: 7903, missing: 0, capped: 0, mean_error: 1 }
+  expect rural.last_silent_drop is none
+  expect rural.summary == Summary { scored: 10_207, missing: 0, capped: 0, mean_error: 8 }
 }
