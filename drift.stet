@@ -181,3 +181,6 @@ export fn Detector.watched(self) -> List<WatchedCategory> { @watches.list() }
 
 // Returns how many known outcomes have ever gone unwatched for lack of a place.
 export fn Detector.unwatched_count(self) -> Size { @watches.unwatched }
+
+// Forgets a category's watch, and frees its place. Returns false if it wasn't being watched.
+export fn Detector.release(edit self, category: Str) -> Bool { @watches.release(category) }

@@ -71,6 +71,11 @@ pub fn Watches.push(
   }
 }
 
+// Returns false if the category wasn't being watched.
+pub fn Watches.release(edit self, category: Str) -> Bool {
+  @by_name.swap_remove(category) is not none
+}
+
 // Describes each watch, in order of name.
 pub fn Watches.list(self) -> List<WatchedCategory> {
   var list = @by_name.map((name, watch) => watch.describe(name))

@@ -144,3 +144,28 @@ test "each category has its own silent drop" {
   expect rural.last_silent_drop is none
   expect rural.summary == Summary { scored: 10_207, missing: 0, capped: 0, mean_error: 8 }
 }
+
+test "a released place is free for another category" {
+  var detector = new_detector(max_watched: 1)
+  _ = feed(edit detector, 1, [("isle", none)])
+  _ = feed_hidden_change(edit detector)
+  watched = detector.watched()
+  expect not detector.release("rural")
+  expect detector.watched() == watched
+
+  expect detector.release("city")
+  expect feed(edit detector, 1, [("rural", 5.0)]) == Told {}
+  expect starts(detector) == [("rural", 4049)] and detector.unwatched_count() == 2024
+}
+
+test "a released category's past is forgotten, though the overall window keeps it" {
+  var detector = new_detector()
+  expect feed(edit detector, 1024, [("city", 2.0)]) == Told {}
+  expect detector.release("city")
+  told = feed(edit detector, 1000, [("city", 6.0)])
+  expect told.overall.map(notice => (notice.after.last_case, notice.change)) == [(1231, 4)]
+  expect told.categories == []
+  expect starts(detector) == [("city", 1024)]
+  expect detector.watched()[0].summary
+    == Summary { scored: 1000, missing: 0, capped: 0, mean_error: 6 }
+}
