@@ -96,3 +96,39 @@ fn five_million_of_the_largest_errors_are_counted_exactly() {
     assert_eq!(notice.within.to_string(), "-999999999999.999");
     assert_eq!(notice.mix.units(), 0);
 }
+
+// This would take hours if a push or a release visited every watch.
+#[test]
+fn three_hundred_thousand_categories_can_be_watched_listed_and_released() {
+    let mut detector = Detector::new(&Settings {
+        max_watched: 300_000,
+        ..Settings::with_defaults(60.0)
+    })
+    .unwrap();
+    let streets: Vec<String> = (0..=300_000).map(|at| format!("street {at}")).collect();
+    for street in streets.iter().chain(&streets) {
+        let found = detector.push_and_watch(0.0, Some(2.0), street).unwrap();
+        assert!(found.overall.is_none() && found.category.is_none());
+    }
+    assert_eq!(detector.unwatched_count().unwrap(), 2);
+
+    let watched = detector.watched().unwrap();
+    assert_eq!(watched.len(), 300_000);
+    assert!(watched.windows(2).all(|w| w[0].category < w[1].category));
+    assert!(watched.iter().all(|one| one.summary.scored == 2));
+
+    let notice = streets
+        .iter()
+        .find_map(|street| {
+            let found = detector.push_and_watch(0.0, Some(6.0), street).unwrap();
+            found.overall
+        })
+        .unwrap();
+    assert_eq!(notice.within_parts.len(), 300_001);
+    let sum: i64 = notice.within_parts.values().map(|part| part.units()).sum();
+    assert!(sum == notice.within.units() && sum > 3900);
+
+    let released = streets.iter().filter(|s| detector.release(s).unwrap());
+    assert_eq!(released.count(), 300_000);
+    assert!(detector.watched().unwrap().is_empty());
+}
