@@ -2,7 +2,6 @@
 // changed mix of easy and hard cases.
 
 import ./src/detection { detect }
-import ./src/grouping { keeps_each_mean }
 import ./src/notice { Notice, Side, Summary, side_of, summary_of }
 import ./src/scoring { BadCase, Case, score }
 import ./src/watches { CategoryNotice, WatchedCategory, Watches }
@@ -57,7 +56,7 @@ export fn Detector.push_and_watch(
     @window.history
         == old @window.history + [
           Case {
-            number: (old self).case_count(),
+            number: (old @window.history).size,
             score: score(prediction, actual, @settings.error_cap),
             category,
           },
@@ -93,11 +92,11 @@ export fn Detector.push_and_watch(
     notice.before.adds_up() and notice.after.adds_up()
   }
 
-  // The model isn't blamed for a change in the mix alone.
+  claim if succeeds and result.overall is some(notice) { notice.parts_add_up() }
+
+  // The model isn't blamed for a change in the mix alone, and nor is a category that didn't move.
   claim if succeeds and result.overall is some(notice) {
-    if keeps_each_mean(notice.before.cases(@window.history), notice.after.cases(@window.history)) {
-      notice.within == 0
-    }
+    notice.blames_fairly(notice.before.cases(@window.history), notice.after.cases(@window.history))
   }
 
   // The starting range begins in the older side and ends in the newer, so it holds their boundary.

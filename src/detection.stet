@@ -1,8 +1,8 @@
 // Puts a case into a window, and acts on what the search then finds.
 
-import ./bucket { Bucket }
+import ./bucket { Bucket, is_in_order }
 import ./notice { Notice, notice_of }
-import ./scoring { ErrorCap, Score }
+import ./scoring { Case, ErrorCap, Score }
 import ./search { MinCases, Significance, Verdict, search }
 import ./window { Window }
 
@@ -27,6 +27,52 @@ pub fn detect(
   category: Str,
   settings: Settings,
 ) -> Notice? {
+  claim window.history == old window.history + [Case { number, score, category }]
+  claim if score is :missing {
+    result is none and window.first_kept() == (old window).first_kept()
+  }
+
+  claim if result is some(notice) {
+    notice.within + notice.mix == notice.change
+      and notice.change == notice.after.mean_error - notice.before.mean_error
+      and notice.change != 0
+      and notice.before.scored >= settings.min_cases
+      and notice.after.scored >= settings.min_cases
+      and notice.before.adds_up()
+      and notice.after.adds_up()
+      and notice.parts_add_up()
+  }
+
+  claim if result is some(notice) {
+    (start, cut) = ((old window).first_kept(), window.first_kept())
+    0 <= start < cut < window.history.size
+      and notice.before.describes(window.history[start..cut])
+      and notice.after.describes(window.history[cut..])
+      and notice.blames_fairly(window.history[start..cut], window.history[cut..])
+  }
+
+  claim if result is some(notice) and is_in_order(window.history) {
+    notice.before.first_case <= notice.earliest_start <= notice.before.last_case
+      and notice.after.first_case <= notice.latest_start <= notice.after.last_case
+  }
+
+  claim if result is none and window.first_kept() != (old window).first_kept() {
+    window.first_kept() > (old window).first_kept()
+      and window.history[window.first_kept()..].count(case => case.score is not :missing)
+        >= 4 * settings.min_cases
+  }
+
+  claim if result is none and window.first_kept() != (old window).first_kept() {
+    window.silent_drop is some(dropped)
+      and dropped.end() == window.first_kept()
+      and dropped.start == match old window.silent_drop {
+        some(earlier) if earlier.end() == (old window).first_kept() => earlier.start
+        else => (old window).first_kept()
+      }
+  } else {
+    identical(window.silent_drop, old window.silent_drop)
+  }
+
   has_filled_bucket = window.add(number, score, category)
   if not has_filled_bucket { return none }
 

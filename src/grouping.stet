@@ -7,6 +7,15 @@ pub spec fn in_category(cases: [Case], name: Str) -> [Case] {
   cases.filter(case => case.category == name)
 }
 
+// Says that the category has exactly the same mean error on each side, or none on either.
+pub spec fn keeps_mean(older: [Case], newer: [Case], name: Str) -> Bool {
+  opaque
+  (a, b) = (in_category(older, name), in_category(newer, name))
+  old_count = a.count(case => case.score is not :missing)
+  new_count = b.count(case => case.score is not :missing)
+  (old_count == 0) == (new_count == 0) and total_error(a) * new_count == total_error(b) * old_count
+}
+
 // Says that every category with outcomes on both sides has exactly the same mean error on each.
 pub spec fn keeps_each_mean(older: [Case], newer: [Case]) -> Bool {
   opaque

@@ -1,7 +1,7 @@
 // What the caller is told about a change.
 
 import ./bucket { Bucket, History, buckets_are_in_order, is_faithful, is_in_order, merged }
-import ./grouping { in_category, is_grouping, keeps_each_mean, tally_for }
+import ./grouping { in_category, is_grouping, keeps_each_mean, keeps_mean, tally_for }
 import ./scoring { Amount, Case }
 import ./search { Change }
 import ./split { Category, parts_of, split }
@@ -26,6 +26,20 @@ pub data Notice {
   before: Side,
   // The newer cases, up to the one that was just pushed.
   after: Side,
+}
+
+// Says that exactly the categories on either side have parts, and that those add up to `within`.
+pub spec fn Notice.parts_add_up(self) -> Bool {
+  @within_parts.values().sum(part => part.units) == @within.units and every name: Text {
+    @within_parts.has(name) == (@before.categories.has(name) or @after.categories.has(name))
+  }
+}
+
+// Says that a category whose mean didn't move isn't blamed, and nothing is if none moved.
+pub spec fn Notice.blames_fairly(self, older: [Case], newer: [Case]) -> Bool {
+  (if keeps_each_mean(older, newer) { @within == 0 }) and every name, part in @within_parts {
+    if keeps_each_mean(older, newer) or keeps_mean(older, newer, name) { part == 0 }
+  }
 }
 
 // The consecutive cases on one side of a change, or those that were dropped with no notice.
@@ -123,7 +137,7 @@ pub fn notice_of(buckets: [Bucket], found: Change, history: History) -> Notice {
       and result.after.first_case <= result.latest_start <= result.after.last_case
   }
 
-  claim if keeps_each_mean(older_cases, newer_cases) { result.within == 0 }
+  claim result.parts_add_up() and result.blames_fairly(older_cases, newer_cases)
 
   older = merged(buckets[..found.cut], history)
   newer = merged(buckets[found.cut..], history)
@@ -132,6 +146,13 @@ pub fn notice_of(buckets: [Bucket], found: Change, history: History) -> Notice {
   proof unchanged_tallies(older.categories, older_cases, newer.categories, newer_cases)
   categories = paired_categories(older, newer)
   contributions = split(change, categories.values())
+  within_parts = parts_of(contributions.within, categories)
+  prove every name, part in within_parts {
+    if keeps_mean(older_cases, newer_cases, name) { part == 0 }
+  } by {
+    prove categories.has(name)
+    prove if keeps_mean(older_cases, newer_cases, name) { categories[name].is_blameless() }
+  }
 
   proof buckets_are_in_order(buckets, history)
 
@@ -139,7 +160,7 @@ pub fn notice_of(buckets: [Bucket], found: Change, history: History) -> Notice {
   Notice {
     change,
     within: contributions.within,
-    within_parts: parts_of(contributions.within, categories),
+    within_parts,
     mix: contributions.mix,
     earliest_start: buckets[found.earliest_cut - 1].first_case,
     latest_start: buckets[found.latest_cut].last_case,
@@ -153,6 +174,7 @@ pub fn side_of(bucket: Bucket, history: History) -> Side {
   spec cases = history[bucket.start..bucket.end()]
 
   claim result.describes(cases) and result.adds_up() and result.scored == bucket.tally.scored
+  claim every name: Text { result.categories.has(name) == bucket.categories.has(name) }
 
   prove every key: Text {
     tally_for(bucket.categories, key).describes(in_category(cases, key))
@@ -227,5 +249,9 @@ proof fn unchanged_tallies(
   require is_grouping(older, older_cases) and is_grouping(newer, newer_cases)
   claim if keeps_each_mean(older_cases, newer_cases) {
     every name: Text { pair_for(older, newer, name).is_unchanged() }
+  }
+
+  claim every name: Text {
+    if keeps_mean(older_cases, newer_cases, name) { pair_for(older, newer, name).is_blameless() }
   }
 }

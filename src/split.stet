@@ -14,6 +14,19 @@ pub spec fn Category.is_unchanged(self) -> Bool {
     or @before.total * @after.scored == @after.total * @before.scored
 }
 
+// Says that it has outcomes on both sides, whose means differ even after the working's rounding.
+pub spec fn Category.has_moved(self) -> Bool {
+  @before.scored > 0
+    and @after.scored > 0
+    and @before.total * fine_per_thousandth / @before.scored
+      != @after.total * fine_per_thousandth / @after.scored
+}
+
+// Says that it has exactly the same mean error on both sides, or none on either.
+pub spec fn Category.is_blameless(self) -> Bool {
+  @is_unchanged() and (@before.scored == 0) == (@after.scored == 0)
+}
+
 pub data Contributions { within: Amount, mix: Amount }
 
 // The working is in millionths of a thousandth, so that only the last rounding shows.
@@ -29,9 +42,11 @@ pub fn split(change: Amount, categories: [Category]) -> Contributions {
 
   // The model isn't blamed for a change in the mix alone.
   claim if every category in categories { category.is_unchanged() } { result.within == 0 }
+  claim result.within == 0 or any category in categories { category.has_moved() }
 
   shifts = categories.map(shift_of)
-  spec is_all_mix = every category in categories { category.is_unchanged() }
+  spec is_all_mix = every category in categories { not category.has_moved() }
+  prove if every category in categories { category.is_unchanged() } { is_all_mix }
   prove if is_all_mix {
     every shift in shifts { shift.old_mean == shift.new_mean }
   }
@@ -77,6 +92,17 @@ pub fn split(change: Amount, categories: [Category]) -> Contributions {
 
 // Divides the `within` of these categories' split among them.
 pub fn parts_of(within: Amount, categories: Map<Text, Category>) -> Map<Text, Amount> {
+  proved require within == 0 or any _, category in categories { category.has_moved() }
+  claim every name: Text { result.has(name) == categories.has(name) }
+  claim result.values().sum(part => part.units) == within.units
+  claim every name, category in categories {
+    if category.is_blameless() { result.get(name) == 0 }
+  }
+
+  claim if every _, category in categories { category.is_unchanged() } {
+    every _, part in result { part == 0 }
+  }
+
   shifts = categories.values().map(shift_of)
   old_count = shifts.sum(shift => shift.old_count)
   new_count = shifts.sum(shift => shift.new_count)
@@ -86,8 +112,30 @@ pub fn parts_of(within: Amount, categories: Map<Text, Category>) -> Map<Text, Am
   arrival_shift = matched_shift(shifts) else 0
   unseen_shift = matched_shift(shifts) else matched_growth(shifts) / new_count
 
+  spec is_all_mix = every _, category in categories { category.is_unchanged() }
+  prove if is_all_mix {
+    every shift in shifts { shift.old_mean == shift.new_mean }
+  }
+
+  prove if is_all_mix { arrival_shift == 0 and unseen_shift == 0 }
+
   var parts = Map<Text, Amount>(), shifted = List<Rounding>()
   for name, category in categories {
+    invariant every key: Text {
+      parts.has(key) == (categories.has(key) and not _rest.has(key))
+    }
+
+    invariant every key, part in parts {
+      if is_all_mix or categories[key].is_blameless() { part == 0 }
+    }
+
+    invariant every rounding in shifted {
+      parts.has(rounding.name) and not is_all_mix and not categories[rounding.name].is_blameless()
+    }
+
+    invariant shifted.size > 0 or every key, _ in parts { not categories[key].has_moved() }
+    invariant shifted.size > 0 or every _, part in parts { part == 0 }
+
     shift = shift_of(category)
     growth = match (shift.old_count > 0, shift.new_count > 0) {
       (true, true) => shift.new_mean - shift.old_mean
@@ -104,17 +152,37 @@ pub fn parts_of(within: Amount, categories: Map<Text, Category>) -> Map<Text, Am
     }
   }
 
-  // What's left over is at most 1.5 thousandths, and a half for each of these. It's shared evenly,
-  // and those that gained least by rounding are the first to get more and the last to get less.
   shifted.sort_by(rounding => rounding.gain)
-  var left = within.units - parts.values().sum(part => part.units)
-  for at, rounding in shifted {
-    share = left.ceil_div(shifted.size - at)
-    parts[rounding.name] += Amount.units(share)
-    left -= share
+  share_leftover(edit parts, within, shifted)
+  parts
+}
+
+// Makes the parts add up to `whole`, by sharing what's left over evenly among the `takers`. The
+// earlier ones are the first to get more, and the last to get less. What's left is at most 1.5
+// thousandths and a half for each taker, so no part ends up much more than 1.5 from its exact
+// value.
+fn share_leftover(edit parts: Map<Text, Amount>, whole: Amount, takers: [Rounding]) {
+  proved require every taker in takers { parts.has(taker.name) }
+  proved require takers.size > 0 or parts.values().sum(part => part.units) == whole.units
+  claim parts.values().sum(part => part.units) == whole.units
+  claim every name: Text { parts.has(name) == (old parts).has(name) }
+  claim every name: Text {
+    parts.get(name) == (old parts).get(name) or any taker in takers { taker.name == name }
   }
 
-  parts
+  var left = whole.units - parts.values().sum(part => part.units)
+  for at, taker in takers {
+    invariant parts.values().sum(part => part.units) + left == whole.units
+    invariant at < takers.size or left == 0
+    invariant every name: Text { parts.has(name) == (old parts).has(name) }
+    invariant every name: Text {
+      parts.get(name) == (old parts).get(name) or any other in takers { other.name == name }
+    }
+
+    share = left.ceil_div(takers.size - at)
+    parts[taker.name] += Amount.units(share)
+    left -= share
+  }
 }
 
 // How much a category's part gained by being rounded.
@@ -135,6 +203,7 @@ data Shift { old_count: Size, old_mean: i128, new_count: Size, new_mean: i128 }
 // An unmatched category gives no sign of its own that its predictions changed, so here it has the
 // same mean on both sides. Where a mean defaults to 0, it has no weight.
 fn shift_of(category: Category) -> Shift {
+  claim (result.old_mean != result.new_mean) == category.has_moved()
   claim if category.is_unchanged() { result.old_mean == result.new_mean } by {
     equal_quotients(
       category.before.total * fine_per_thousandth,
