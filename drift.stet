@@ -3,6 +3,7 @@
 
 import ./src/detection { detect }
 import ./src/notice { Notice, Side, Summary, side_of, summary_of }
+import ./src/numbering { is_whole_stream }
 import ./src/scoring { BadCase, Case, score }
 import ./src/watches { CategoryNotice, WatchedCategory, Watches }
 import ./src/window { Window }
@@ -19,12 +20,14 @@ pub data Notices {
 
 // Watches the errors of one model.
 pub type Detector { settings: Settings, window: Window, watches: Watches }
-  claim every at, case in @window.history { case.number == at }
+  claim is_whole_stream(@window.history)
+  claim @watches.follow(@window.history) and @watches.by_name.size <= @settings.max_watched
 
 export fn Detector.new(settings: Settings) -> Detector {
   claim identical(result.settings, settings)
   claim result.window.history.size == 0 and result.window.first_kept() == 0
   claim result.window.silent_drop is none
+  claim result.watches.by_name.is_empty() and result.watches.unwatched == 0
 
   Detector { settings, window: Window.new(), watches: Watches.new() }
 }
@@ -35,6 +38,11 @@ export fn Detector.push(edit self, prediction: F64, actual: F64?, category: Str)
     fails BadCase {
   // Otherwise a category's notice would be lost, along with the cases that it describes.
   require @settings.max_watched == 0, "use push_and_watch, since max_watched is above 0"
+  claim fails == (not prediction.is_finite() or (actual is some(x) and not x.is_finite()))
+  claim if fails { identical(self, old self) }
+  claim if succeeds {
+    last Detector.push_and_watch returned notices and identical(result, notices.overall)
+  }
 
   @push_and_watch(prediction, actual, category).overall
 }
@@ -140,10 +148,30 @@ export fn Detector.push_and_watch(
     dropped.end() <= notice.before.first_case < @window.first_kept()
   }
 
+  claim if succeeds {
+    @watches.took_case(
+      old @watches,
+      category,
+      actual is not none,
+      (old @window.history).size,
+      @settings.max_watched,
+    )
+  }
+
+  // A category's notice comes with one of its own cases, and describes only its watched cases.
+  claim if succeeds and result.category is some(notice) {
+    notice.category == category
+      and notice.after.last_case + 1 == @window.history.size
+      and notice.is_exact(@window.history)
+      and notice.is_sound(@settings.min_cases)
+      and @watches.by_name.get(category) is some(watch)
+      and watch.since <= notice.before.first_case
+  }
+
   (number, case_score) = (@case_count(), score(prediction, actual, @settings.error_cap))
   Notices {
     overall: detect(edit @window, number, case_score, category, @settings),
-    category: @watches.push(number, case_score, category, @settings),
+    category: @watches.push(number, case_score, category, @settings, @window.history),
   }
 }
 
@@ -176,10 +204,30 @@ export fn Detector.last_silent_drop(self) -> Side? {
 }
 
 // Describes the watched categories, in order of name.
-export fn Detector.watched(self) -> List<WatchedCategory> { @watches.list() }
+export fn Detector.watched(self) -> List<WatchedCategory> {
+  claim @watches.are_listed_in(result)
+
+  @watches.list()
+}
 
 // Returns how many known outcomes have ever gone unwatched for lack of a place.
-export fn Detector.unwatched_count(self) -> Size { @watches.unwatched }
+export fn Detector.unwatched_count(self) -> Size {
+  claim result == @watches.unwatched
+
+  @watches.unwatched
+}
 
 // Forgets a category's watch, and frees its place. Returns false if it wasn't being watched.
-export fn Detector.release(edit self, category: Str) -> Bool { @watches.release(category) }
+export fn Detector.release(edit self, category: Str) -> Bool {
+  claim result == (old @watches).by_name.has(category) and not @watches.by_name.has(category)
+  claim if not result { identical(self, old self) }
+
+  // Nothing else changes.
+  claim identical(self, Detector { ..old self, watches: @watches })
+  claim @watches.unwatched == old @watches.unwatched
+  claim every other: Text {
+    other == category or identical(@watches.by_name.get(other), (old @watches).by_name.get(other))
+  }
+
+  @watches.release(category)
+}

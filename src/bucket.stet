@@ -30,12 +30,6 @@ pub fn Bucket.end(self) -> Int { @start + @case_count() }
 // Every case that was ever added, for claims to speak of. It takes no memory.
 pub type History = ProofOnly<List<Case>>
 
-pub spec fn is_in_order(history: [Case]) -> Bool {
-  every later in 0..history.size {
-    every earlier in 0..later { history[earlier].number < history[later].number }
-  }
-}
-
 // Says that the bucket's tallies are right for its own stretch of all the cases so far.
 pub spec fn Bucket.matches(self, history: [Case]) -> Bool {
   end = @start + @tally.scored + @tally.missing

@@ -1,7 +1,8 @@
 // Puts a case into a window, and acts on what the search then finds.
 
-import ./bucket { Bucket, is_in_order }
+import ./bucket { Bucket }
 import ./notice { Notice, notice_of }
+import ./numbering { is_in_order }
 import ./scoring { Case, ErrorCap, Score }
 import ./search { MinCases, Significance, Verdict, search }
 import ./window { Window }

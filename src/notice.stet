@@ -1,7 +1,8 @@
 // What the caller is told about a change.
 
-import ./bucket { Bucket, History, buckets_are_in_order, is_faithful, is_in_order, merged }
+import ./bucket { Bucket, History, buckets_are_in_order, is_faithful, merged }
 import ./grouping { in_category, is_grouping, keeps_each_mean, keeps_mean, tally_for }
+import ./numbering { is_in_order }
 import ./scoring { Amount, Case }
 import ./search { Change }
 import ./split { Category, parts_of, split }
