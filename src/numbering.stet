@@ -24,7 +24,6 @@ pub proof fn own_cases_are_in_order(history: [Case], since: Int, name: Str) {
   if since < history.size {
     last = history.size - 1
     own_cases_are_in_order(history[..last], since, name)
-    prove history[since..] == history[..last][since..] + [history[last]]
   }
 }
 
@@ -40,13 +39,8 @@ pub proof fn run_fills_its_range(history: [Case], since: Int, name: Str, start: 
   claim since <= first <= last < history.size
     and in_category(history[first..last + 1], name) == own[start..end]
 
-  own_cases_are_in_order(history, since, name)
   cases_before(history, since, name, start)
   cases_before(history, since, name, end - 1)
-  prove history[since..last + 1] == history[since..last] + [history[last]]
-  prove in_category(history[since..last + 1], name) == own[..end]
-  prove history[since..last + 1] == history[since..first] + history[first..last + 1]
-  prove own[..end] == own[..start] + in_category(history[first..last + 1], name)
 }
 
 proof fn cases_before(history: [Case], since: Int, name: Str, at: Int) {
@@ -62,7 +56,6 @@ proof fn cases_before(history: [Case], since: Int, name: Str, at: Int) {
     and in_category(history[since..number], name) == own[..at]
 
   last = history.size - 1
-  prove history[since..] == history[..last][since..] + [history[last]]
   if at < in_category(history[..last][since..], name).size {
     cases_before(history[..last], since, name, at)
   }
