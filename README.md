@@ -2,7 +2,8 @@
 
 A library, written in Stet and called from Rust, that says when a model's prediction errors have
 changed for good. Each notice says about when the change began, and how much of it comes from worse
-predictions and how much from a different mix of easy and hard cases.
+predictions and how much from a different mix of easy and hard cases. It can also watch categories, each on
+its own, and say which have gone stale.
 
 ## Try it
 
@@ -10,12 +11,17 @@ predictions and how much from a different mix of easy and hard cases.
     cargo run --release --manifest-path hosts/rust/Cargo.toml
 
 That builds the crate and runs [a small job](hosts/rust/src/main.rs) on made-up deliveries. First
-more orders come from the country, and then roadworks make the model stale. It prints, in part:
+more orders come from the country, and then roadworks make the model stale. Later the city gets
+slower still, while a change in the mix hides that from the overall mean. It prints, in part:
 
     Mean error changed by 1.823 minutes, starting between cases 4666 and 5036
       -0.102 within zones, and 1.925 from their mix
     Mean error changed by 2.686 minutes, starting between cases 9931 and 10099
       2.703 within zones, and -0.017 from their mix
+        2.748 within city
+        -0.045 within rural
+    Mean error in city changed by 6.839 minutes, starting between cases 9954 and 10036
+    Mean error in city changed by 2.834 minutes, starting between cases 19695 and 20127
 
 ## Use it
 
@@ -54,14 +60,15 @@ new category counts wholly as mix, so if categories hardly ever recur, a stale m
 harder cases.
 
 Shares are of scored cases, so hard cases that lose their outcomes look like an easier mix. Look at
-each category's `missing` count before you trust such a fall. Only the overall mean is watched, so
-worse predictions that an easier mix cancels give no notice.
+each category's `missing` count before you trust such a fall. Worse predictions that an easier mix
+cancels give no overall notice, so watch the categories too.
 
 | Setting | Default | Meaning |
 |-|-|-|
 | `error_cap` | yours to choose | A larger error counts as this much, which limits what a wild outcome can hide. From 0.001 to 10¹². |
 | `min_cases` | 200 | The fewest known outcomes on each side of a notice. Make it at least twice the longest burst that you'd ignore. A value below 64 still waits for 64. |
 | `significance` | 0.002 | Between 0 and 1. Lower means fewer false alarms, and later notices. |
+| `max_watched` | 0 | The most categories to watch, each on its own. |
 
 | In a notice | Meaning |
 |-|-|
@@ -71,6 +78,43 @@ worse predictions that an easier mix cancels give no notice.
 | `mix` | The part from the categories' shares changing. Above 0, the cases got harder. |
 | `earliest_start`, `latest_start` | The estimated range of cases in which the change began, with both ends included. |
 | `before`, `after` | Each side's first and last case, its counts of scored, missing and capped cases, its mean error, and the counts and mean of each category. |
+
+## Watch categories
+
+Set `max_watched`, and push with `push_and_watch`, which returns both kinds of notice. Plain `push`
+is then rejected, since it would lose a category's notice.
+
+```rust
+use stet_drift::{Detector, Settings};
+
+fn main() -> Result<(), Box<dyn std::error::Error>> {
+    let mut detector = Detector::new(&Settings { max_watched: 10, ..Settings::with_defaults(60.0) })?;
+    for case in 0..4048 {
+        let (zone, usual) = if case % 2 == 0 { ("city", 32.0) } else { ("rural", 38.0) };
+        let actual = Some(if case < 2048 { usual } else { 35.0 });
+        let notices = detector.push_and_watch(30.0, actual, zone)?;
+        if let Some(notice) = notices.overall {
+            println!("overall: {}", notice.change);
+        }
+        if let Some(notice) = notices.category {
+            // This prints "city: 3.000" and then "rural: -3.000". There's no overall notice.
+            println!("{}: {}", notice.category, notice.change);
+        }
+    }
+    Ok(())
+}
+```
+
+A category takes a free place at its first known outcome that comes while there is one. From that
+case on, it gets the notices that a separate detector would give if it were pushed only that
+category's cases. Such a notice has the `category`, the `change`, the starting range and both sides.
+Its case numbers are those of the whole stream. What's dropped from one window stays in the others.
+
+| Call | What it does |
+|-|-|
+| `watched()` | Lists the watched categories in order of name. Each has the case `since` which it's been watched, the `summary` of its cases that haven't been dropped, and its `last_silent_drop`. |
+| `unwatched_count()` | Counts the known outcomes that have ever found no free place. If it grows, the limit is too low. |
+| `release(category)` | Forgets a category's watch and frees its place, which nothing else does. Returns whether it was being watched. Its next known outcome can take a place again. |
 
 ## How it works
 
@@ -86,6 +130,10 @@ in the last silent drop. A hundred million steady cases in one category took abo
 were spread evenly. A daily rush can make each case three times as slow, or more under a very large
 `min_cases`. After 5,000 exponentially distributed errors, a doubling was typically reported in 215
 cases, and a rise of a quarter in 740.
+
+A watched case is searched twice, once overall and once in its category's window, so it takes up to
+about twice as long. Each watch's memory grows with the logarithm of its length. It's about 1 KB at
+first, 25 KB after a thousand cases and 60 KB after twenty thousand.
 
 The test takes the cases to be independent, so a daily cycle that outlasts `min_cases` is reported as
 changes. So, now and then, is a faint burst amid heavy noise.
@@ -109,12 +157,14 @@ it in 5% of simulated streams, and `last_silent_drop()` shows any cases that wen
 
 ## What's proved, and what's tested
 
-These are proved, for every call that returns:
+These are proved, for every call that returns. A notice here is an overall one, unless it's called a
+category's.
 - A case is refused exactly when one of its numbers is NaN or infinite, and then nothing changes.
 - A case is counted as missing exactly when it has no outcome. Otherwise its error is the distance
   between its two numbers, or the cap if that's less, rounded to a thousandth in floating point. It
   counts as capped exactly when the distance is above the cap, and never as more than the rounded cap.
-- Pushing a case with no outcome never gives a notice, and never drops a case.
+- Pushing a case with no outcome gives neither kind of notice, and drops no case from the overall
+  window.
 - `within + mix` is exactly `change`, which is exactly the difference of the two reported means.
 - Each side's counts are those of the cases in its range, and its mean is that of their errors, to
   the nearest thousandth, with missing outcomes left out. The sides are adjacent, and end at the
@@ -123,6 +173,9 @@ These are proved, for every call that returns:
   own cases, and their counts add up to the side's.
 - Each side has at least `min_cases` cases with known outcomes.
 - `within` is zero if each category with outcomes on both sides has exactly the same mean on each.
+  So is every category's part.
+- Exactly the categories on either side have parts, and those add up to `within`. A category's part
+  is zero if it has exactly the same mean on both sides, or no outcome on either.
 - The starting range begins in the older side and ends in the newer, so it holds their boundary.
 - A notice covers the whole window, and leaves exactly its newer side there. If the oldest cases
   are dropped with no notice, at least four times `min_cases` cases with known outcomes remain.
@@ -131,6 +184,17 @@ These are proved, for every call that returns:
 - `last_silent_drop()` covers exactly the latest unbroken stretch of cases that were dropped with no
   notice, and has their counts, mean and categories, as a side does. Nothing but such a drop changes
   it, and it gives nothing before the first.
+- A category takes a place exactly when it has none, its outcome is known and fewer than
+  `max_watched` are taken. `unwatched_count()` counts the known outcomes that found none free.
+- A watch is given exactly its category's cases since it began. A push leaves every other category's
+  watch as it was, and takes no place away.
+- A category's notice ends at the case just pushed, and starts no earlier than its watch. Each side
+  has the counts and mean of that category's cases in its range, and at least `min_cases` known
+  outcomes. The change is the difference of the two means, and the starting range begins in the
+  older side and ends in the newer.
+- `watched()` lists each watched category once, in order of name, with the start of its watch and
+  the counts and mean of its cases that haven't been dropped.
+- `release` says whether the category was watched, forgets its watch and changes nothing else.
 
 It's also proved that working out an error never panics, and that the search for a cut never reads
 outside its buckets.
@@ -147,4 +211,9 @@ would meet them all. These are only tested:
 - The starting range holds the true start, and is narrow.
 - The sizes of the two contributions are right, when a category's mean has moved. That includes
   the rule for unmatched categories.
-- No call panics, the window takes few buckets, and the Rust caller works.
+- Each category's part is within 0.002 of its exact value. An unmatched one's is zero if the other
+  categories' shifts cancel.
+- A watched category's notices and silent drops are those of a separate detector, and the overall
+  ones are the same whatever is watched or released.
+- No call panics, a window takes few buckets, many watches don't make a push slow, and the Rust
+  caller works.
