@@ -40,6 +40,13 @@ export fn Detector.push(edit self, prediction: F64, actual: F64?, category: Str)
   require @settings.max_watched == 0, "use push_and_watch, since max_watched is above 0"
   claim fails == (not prediction.is_finite() or (actual is some(x) and not x.is_finite()))
   claim if fails { identical(self, old self) }
+
+  // It's one call of `push_and_watch` on the same case, so the claims below hold of its notice too.
+  claim Detector.push_and_watch.calls.size == 1
+  claim before Detector.push_and_watch(_, predicted, outcome, name) {
+    identical(predicted, prediction) and identical(outcome, actual) and name == category
+  }
+
   claim if succeeds {
     last Detector.push_and_watch returned notices and identical(result, notices.overall)
   }

@@ -159,8 +159,7 @@ pub fn parts_of(within: Amount, categories: Map<Text, Category>) -> Map<Text, Am
 
 // Makes the parts add up to `whole`, by sharing what's left over evenly among the `takers`. The
 // earlier ones are the first to get more, and the last to get less. What's left is at most 1.5
-// thousandths and a half for each taker, so no part ends up much more than 1.5 from its exact
-// value.
+// thousandths, and half of one for each taker, so each part stays within 0.002 of its exact value.
 fn share_leftover(edit parts: Map<Text, Amount>, whole: Amount, takers: [Rounding]) {
   proved require every taker in takers { parts.has(taker.name) }
   proved require takers.size > 0 or parts.values().sum(part => part.units) == whole.units
