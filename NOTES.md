@@ -1,7 +1,13 @@
 # Notes
 
 ## Open questions about the spec
-None.
+What should happen when a clear change is too small to show in the places that you asked for? With 0
+places, a rise from 2.0 to 2.4 is "from 2 to 2, a change of 0". A notice of it would have to give a
+change of zero (against rule 8), more places (against rule 18) or a change that its means don't show.
+
+For now it's held back, as one that doesn't show in thousandths always has been. Nothing is dropped,
+so it's reported if it grows enough to show. The cost is that, with fewer places, rule 7 covers only
+the changes that those places can show. If you'd rather hear of the others, say which to give up.
 
 ## Rules that must always hold
 1. The two contributions add up to the reported change, to the last stated digit.
@@ -25,24 +31,30 @@ None.
 16. A category keeps its place until I release it, and asking changes nothing.
 17. A push doesn't visit every watched category, and a watch's memory grows only with the logarithm
     of its length.
+18. No amount in either kind of notice has more places than I asked for, apart from zeros at its end.
+    The summary, the list of watched categories and silent drops always have three.
 
 ## Other rules
 - The error is absolute, so early and late count alike.
 - A case is pushed once, when its outcome is known or has been given up on.
 - The window isn't saved. Pushing the same cases rebuilds it exactly.
-- Each error is rounded to a thousandth as it comes in. A mean's halves are rounded up.
-- The smaller contribution is rounded and the larger takes the rest, so the larger may be up to
-  0.0015 from its exact value.
+- Each error is rounded to a thousandth as it comes in. A mean is rounded once, from its exact value,
+  with halves going up.
+- A notice's change is the difference of its two rounded means. So with 0 places, a rise from 2.4 to
+  2.6 is a change of 1.
+- The smaller contribution is rounded and the larger takes the rest, so the larger may be up to 1.5
+  in the last place from its exact value.
 - With fewer than 32 newer outcomes in matched categories, a category with no known outcome on the
   newer side is taken to have shifted as the newer cases did on average, and a new one not at all.
 - The categories' parts of `within` are each rounded. What that leaves over is shared among those
   that shifted, starting with the ones that rounding took furthest the other way. So equal categories
-  may differ by a thousandth.
+  may differ by one in the last place.
 - `push` is rejected if `max_watched` is above 0, since it can't return a category's notice.
 - Names are ordered by their UTF-8 bytes, so "Zoo" comes before "city".
 - A notice can come only on every 16th known outcome, and each side has at least 64 of them,
   whatever the minimum.
-- A change of less than a thousandth isn't reported.
+- A change of less than a thousandth isn't reported. Nor is one whose two means round to the same
+  amount, for as long as they do, and its older side stays in the window.
 - If the older side differs clearly but didn't keep one level, as after a burst, the search is
   repeated without the burst. A change that this finds is reported, with the burst counted on a side
   where it doesn't reverse the change. If there's none, the older side is dropped with no notice, once
