@@ -1,5 +1,6 @@
 // Exact counts and totals. Every number in a notice comes from these.
 
+import ./places { Places, all_places, is_rounded, rounded }
 import ./scoring { Amount, Case, Score }
 
 pub type Total = i128 where it >= 0
@@ -58,11 +59,11 @@ pub fn Tally.plus(self, other: Tally) -> Tally {
   }
 }
 
-// Returns the mean of the scored cases' errors, to the nearest thousandth, with halves rounded up.
-pub fn Tally.mean_error(self) -> Amount? {
+// Returns the mean of the scored cases' errors, to that many places, with halves rounded up.
+pub fn Tally.mean_error(self, places: Places = all_places) -> Amount? {
   claim (result is none) == (@scored == 0)
-  claim if result is some(mean) { -@scored < 2 * (mean.units * @scored - @total) <= @scored }
+  claim if result is some(mean) { is_rounded(mean, @total, @scored, places) }
 
   if @scored == 0 { return none }
-  Amount.units(Int((@total + @scored / 2).floor_div(@scored)))
+  rounded(@total, @scored, places)
 }
