@@ -3,6 +3,7 @@
 import ./bucket { Bucket, History, buckets_are_in_order, is_faithful, merged }
 import ./grouping { in_category, is_grouping, keeps_each_mean, keeps_mean, tally_for }
 import ./numbering { is_in_order }
+import ./places { all_places }
 import ./scoring { Amount, Case }
 import ./search { Change }
 import ./split { Category, parts_of, split }
@@ -147,7 +148,7 @@ pub fn notice_of(buckets: [Bucket], found: Change, history: History) -> Notice {
   proof unchanged_tallies(older.categories, older_cases, newer.categories, newer_cases)
   categories = paired_categories(older, newer)
   contributions = split(change, categories.values())
-  within_parts = parts_of(contributions.within, categories)
+  within_parts = parts_of(contributions.within, categories, all_places)
   prove every name, part in within_parts {
     if keeps_mean(older_cases, newer_cases, name) { part == 0 }
   } by {

@@ -1,6 +1,7 @@
 // Splits a change in mean error into a shift within categories and a shift in their mix, by
 // Kitagawa's decomposition.
 
+import ./places { Places, all_places, rounded, step_of }
 import ./scoring { Amount }
 import ./tally { Tally }
 
@@ -36,8 +37,9 @@ const fine_per_thousandth = 1_000_000
 // category is matched if it has a known outcome on both sides.
 const fewest_matched = 32
 
-// `change` is the difference between the two sides' rounded means. Each side needs a scored case.
-pub fn split(change: Amount, categories: [Category]) -> Contributions {
+// `change` is the difference between the two sides' means, each rounded to that many places. Each
+// side needs a scored case.
+pub fn split(change: Amount, categories: [Category], places: Places = all_places) -> Contributions {
   claim result.within + result.mix == change
 
   // The model isn't blamed for a change in the mix alone.
@@ -82,16 +84,20 @@ pub fn split(change: Amount, categories: [Category]) -> Contributions {
 
   // The larger one takes what rounding leaves over, so a cause that played no part stays at zero.
   if twice_within.abs() <= twice_mix.abs() {
-    within = rounded_half(twice_within)
+    within = rounded_half(twice_within, places)
     Contributions { within, mix: change - within }
   } else {
-    mix = rounded_half(twice_mix)
+    mix = rounded_half(twice_mix, places)
     Contributions { within: change - mix, mix }
   }
 }
 
 // Divides the `within` of these categories' split among them.
-pub fn parts_of(within: Amount, categories: Map<Text, Category>) -> Map<Text, Amount> {
+pub fn parts_of(
+  within: Amount,
+  categories: Map<Text, Category>,
+  places: Places,
+) -> Map<Text, Amount> {
   proved require within == 0 or any _, category in categories { category.has_moved() }
   claim every name: Text { result.has(name) == categories.has(name) }
   claim result.values().sum(part => part.units) == within.units
@@ -145,7 +151,7 @@ pub fn parts_of(within: Amount, categories: Map<Text, Category>) -> Map<Text, Am
     }
 
     twice = growth * shift.old_count / old_count + growth * shift.new_count / new_count
-    part = rounded_half(twice)
+    part = rounded_half(twice, places)
     parts[name] = part
     if growth != 0 {
       shifted.push(Rounding { name, gain: i128(part.units) * 2 * fine_per_thousandth - twice })
@@ -153,14 +159,19 @@ pub fn parts_of(within: Amount, categories: Map<Text, Category>) -> Map<Text, Am
   }
 
   shifted.sort_by(rounding => rounding.gain)
-  share_leftover(edit parts, within, shifted)
+  share_leftover(edit parts, within, shifted, places)
   parts
 }
 
 // Makes the parts add up to `whole`, by sharing what's left over evenly among the `takers`. The
-// earlier ones are the first to get more, and the last to get less. What's left is at most 1.5
-// thousandths, and half of one for each taker, so each part stays within 0.002 of its exact value.
-fn share_leftover(edit parts: Map<Text, Amount>, whole: Amount, takers: [Rounding]) {
+// earlier ones are the first to get more, and the last to get less. In the last place, what's left
+// is at most 1.5 and a half for each taker, so each part stays within 2 of its exact value.
+fn share_leftover(
+  edit parts: Map<Text, Amount>,
+  whole: Amount,
+  takers: [Rounding],
+  places: Places,
+) {
   proved require every taker in takers { parts.has(taker.name) }
   proved require takers.size > 0 or parts.values().sum(part => part.units) == whole.units
   claim parts.values().sum(part => part.units) == whole.units
@@ -169,6 +180,7 @@ fn share_leftover(edit parts: Map<Text, Amount>, whole: Amount, takers: [Roundin
     parts.get(name) == (old parts).get(name) or any taker in takers { taker.name == name }
   }
 
+  step = step_of(places)
   var left = whole.units - parts.values().sum(part => part.units)
   for at, taker in takers {
     invariant parts.values().sum(part => part.units) + left == whole.units
@@ -178,7 +190,7 @@ fn share_leftover(edit parts: Map<Text, Amount>, whole: Amount, takers: [Roundin
       parts.get(name) == (old parts).get(name) or any other in takers { other.name == name }
     }
 
-    share = left.ceil_div(takers.size - at)
+    share = (left / step).ceil_div(takers.size - at) * step
     parts[taker.name] += Amount.units(share)
     left -= share
   }
@@ -225,8 +237,8 @@ fn fine_mean(tally: Tally) -> i128? {
   if tally.scored == 0 { none } else { tally.total * fine_per_thousandth / tally.scored }
 }
 
-fn rounded_half(twice: i128) -> Amount {
-  Amount.units(Int((twice + fine_per_thousandth).floor_div(2 * fine_per_thousandth)))
+fn rounded_half(twice: i128, places: Places) -> Amount {
+  rounded(twice, 2 * fine_per_thousandth, places)
 }
 
 proof fn equal_quotients(a: Int, b: Int, c: Int, d: Int) {

@@ -52,6 +52,14 @@ test "what rounding leaves over doesn't go to a cause that played no part" {
   expect split(0.001, [only]) == Contributions { within: 0.001, mix: 0 }
 }
 
+test "the contributions add up, though each of them is a half" {
+  // Each is exactly 0.5, and the mean goes from 1 to 2.
+  easy = Category { before: cases(30, 0), after: Tally { scored: 50, total: 25_000 } }
+  hard = Category { before: cases(10, 4), after: Tally { scored: 30, total: 135_000 } }
+  expect split(1, [easy, hard], 1) == Contributions { within: 0.5, mix: 0.5 }
+  expect split(1, [easy, hard], 0) == Contributions { within: 1, mix: 0 }
+}
+
 test "a quadrillion of the largest errors fit" {
   (count, error) = (1_000_000_000_000_000, 1_000_000_000_000)
   only = Category { before: cases(count, 0), after: cases(count, error) }
@@ -90,6 +98,7 @@ fn Sample.tally(self) -> Tally {
 }
 
 test "each contribution is close to the textbook's" (samples: List<(Sample, Sample)>) {
+  (places, step) = each((3, 1), (2, 10), (1, 100), (0, 1000))
   categories = samples.map(((a, b)) => Category { before: a.tally(), after: b.tally() })
   old_count = F64(categories.sum(category => category.before.scored))
   new_count = F64(categories.sum(category => category.after.scored))
@@ -124,16 +133,18 @@ test "each contribution is close to the textbook's" (samples: List<(Sample, Samp
 
   before = F64(categories.sum(category => Int(category.before.total))) / old_count
   after = F64(categories.sum(category => Int(category.after.total))) / new_count
-  change = (after.round() - before.round()).to_int() else panic("the means are finite")
-  found = split(Amount.units(change), categories)
+  steps = ((after / F64(step)).round() - (before / F64(step)).round()).to_int()
+    else panic("the means are finite")
+  found = split(Amount.units(steps * step), categories, places)
+  expect found.within.units % step == 0 and found.mix.units % step == 0
 
-  // Three roundings, of the two means and of one contribution, are each within half a thousandth.
-  expect (F64(found.within.units) - within).abs() <= 1.501
-  expect (F64(found.mix.units) - mix).abs() <= 1.501
+  // Three roundings, of the two means and of one contribution, are each within half a step.
+  expect (F64(found.within.units) - within).abs() <= 1.501 * F64(step)
+  expect (F64(found.mix.units) - mix).abs() <= 1.501 * F64(step)
 }
 
 // Returns each category's part, in order, having checked that they add up.
-fn parts(categories: [Category]) -> List<Amount> {
+fn parts(categories: [Category], places: Places = 3) -> List<Amount> {
   var before = Tally {}, after = Tally {}, named = Map<Text, Category>()
   for at, category in categories {
     before = before.plus(category.before)
@@ -142,9 +153,9 @@ fn parts(categories: [Category]) -> List<Amount> {
   }
 
   (some(old_mean), some(new_mean)) =
-    (before.mean_error(), after.mean_error()) else panic("each side has outcomes")
-  within = split(new_mean - old_mean, categories).within
-  found = parts_of(within, named)
+    (before.mean_error(places), after.mean_error(places)) else panic("each side has outcomes")
+  within = split(new_mean - old_mean, categories, places).within
+  found = parts_of(within, named, places)
   expect found.size == named.size and found.values().sum(part => part.units) == within.units
   named.map((name, _) => found[name])
 }
@@ -162,6 +173,14 @@ test "what rounding leaves over doesn't go to a category that stayed as it was" 
   moved = Category { before: Tally { scored: 10, total: 4 }, after: Tally { scored: 10, total: 6 } }
   still = Category { before: Tally { scored: 2, total: 1 }, after: Tally { scored: 2, total: 1 } }
   expect parts([still, moved, still]) == [0, 0.001, 0]
+}
+
+test "what's left over is shared in whole steps of the last place" {
+  moved = Category { before: cases(10, 2), after: cases(10, 4) }
+  still = Category { before: cases(30, 2), after: cases(30, 2) }
+  expect parts([still, moved, moved, moved], 2) == [0, 0.34, 0.33, 0.33]
+  expect parts([still, moved, moved, moved], 1) == [0, 0.4, 0.3, 0.3]
+  expect parts([still, moved, moved, moved], 0) == [0, 1, 0, 0]
 }
 
 test "an unmatched category has no part if the others' shifts cancel exactly" {
@@ -193,6 +212,7 @@ test "each category's part is close to its shift times its average share" (
 ) {
   // Small totals make rounding matter, and small counts leave more categories unmatched.
   (counts, totals) = each((256, 1 << 32), (256, 300), (4, 8))
+  (places, step) = each((3, 1), (2, 10), (1, 100), (0, 1000))
   categories = samples.map(((a, b)) => Category {
     before: Sample { count: u8(Int(a.count) % counts), total: u32(Int(a.total) % totals) }.tally(),
     after: Sample { count: u8(Int(b.count) % counts), total: u32(Int(b.total) % totals) }.tally(),
@@ -205,7 +225,7 @@ test "each category's part is close to its shift times its average share" (
   matched = categories.filter(category => own_shift(category) is not none)
   outcomes = matched.sum(category => category.after.scored)
   growth = matched.sum(category => F64(category.after.scored) * (own_shift(category) else 0.0))
-  for at, part in parts(categories) {
+  for at, part in parts(categories, places) {
     (before, after) = (categories[at].before.scored, categories[at].after.scored)
     supposed = if outcomes >= 32 {
       growth / F64(outcomes)
@@ -217,7 +237,7 @@ test "each category's part is close to its shift times its average share" (
 
     share = (F64(before) / F64(old_count) + F64(after) / F64(new_count)) / 2.0
     exact = (own_shift(categories[at]) else supposed) * share
-    expect (F64(part.units) - exact).abs() <= 1.501
+    expect (F64(part.units) - exact).abs() <= 1.501 * F64(step) and part.units % step == 0
     if exact == 0.0 { expect part == 0 }
   }
 }
