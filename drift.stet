@@ -4,6 +4,7 @@
 import ./src/detection { detect }
 import ./src/notice { Notice, Side, Summary, side_of, summary_of }
 import ./src/numbering { is_whole_stream }
+import ./src/places { all_places }
 import ./src/scoring { BadCase, Case, score }
 import ./src/watches { CategoryNotice, WatchedCategory, Watches }
 import ./src/window { Window }
@@ -97,8 +98,8 @@ export fn Detector.push_and_watch(
   }
 
   claim if succeeds and result.overall is some(notice) {
-    notice.before.is_exact(@window.history)
-      and notice.after.is_exact(@window.history)
+    notice.before.is_exact(@window.history, @settings.decimal_places)
+      and notice.after.is_exact(@window.history, @settings.decimal_places)
       and notice.before.last_case + 1 == notice.after.first_case
       and notice.after.last_case + 1 == @window.history.size
   }
@@ -169,7 +170,7 @@ export fn Detector.push_and_watch(
   claim if succeeds and result.category is some(notice) {
     notice.category == category
       and notice.after.last_case + 1 == @window.history.size
-      and notice.is_exact(@window.history)
+      and notice.is_exact(@window.history, @settings.decimal_places)
       and notice.is_sound(@settings.min_cases)
       and @watches.by_name.get(category) is some(watch)
       and watch.since <= notice.before.first_case
@@ -191,9 +192,9 @@ export fn Detector.case_count(self) -> Size {
 
 // Describes the latest cases, which are those that haven't been dropped.
 export fn Detector.summary(self) -> Summary {
-  claim result.is_exact(@window.history[@window.first_kept()..])
+  claim result.is_exact(@window.history[@window.first_kept()..], all_places)
 
-  summary_of(@window.tally())
+  summary_of(@window.tally(), all_places)
 }
 
 // Describes the latest unbroken stretch of cases that were dropped with no notice, if there's one.
@@ -205,9 +206,11 @@ export fn Detector.last_silent_drop(self) -> Side? {
     none => result is none
   }
 
-  claim if result is some(side) { side.is_exact(@window.history) and side.adds_up() }
+  claim if result is some(side) {
+    side.is_exact(@window.history, all_places) and side.adds_up()
+  }
 
-  side_of(try @window.silent_drop, @window.history)
+  side_of(try @window.silent_drop, all_places, @window.history)
 }
 
 // Describes the watched categories, in order of name.

@@ -69,6 +69,7 @@ test "a notice describes both sides, and the past is then dropped" {
 test "the defaults are those in README.md" {
   settings = Settings { error_cap: 60.0 }
   expect settings.min_cases == 200 and settings.significance == 0.002 and settings.max_watched == 0
+  expect settings.decimal_places == 3
 }
 
 test "a lower significance waits for more evidence" {

@@ -3,6 +3,7 @@
 import ./bucket { Bucket }
 import ./notice { Notice, notice_of }
 import ./numbering { is_in_order }
+import ./places { Places, all_places }
 import ./scoring { Case, ErrorCap, Score }
 import ./search { MinCases, Significance, Verdict, search }
 import ./window { Window }
@@ -18,6 +19,9 @@ pub data Settings {
   significance: Significance = 0.002,
   // The most categories to watch, each on its own. Above 0, push cases with `push_and_watch`.
   max_watched: u64 = 0,
+  // How many decimal places each amount in a notice is rounded to, from 0 to 3. A change isn't
+  // reported while its two means round to the same amount.
+  decimal_places: Places = all_places,
 }
 
 // Adds a case. If this reveals a lasting change, returns a notice of it and drops its older side.
@@ -47,8 +51,8 @@ pub fn detect(
   claim if result is some(notice) {
     (start, cut) = ((old window).first_kept(), window.first_kept())
     0 <= start < cut < window.history.size
-      and notice.before.describes(window.history[start..cut])
-      and notice.after.describes(window.history[cut..])
+      and notice.before.describes(window.history[start..cut], settings.decimal_places)
+      and notice.after.describes(window.history[cut..], settings.decimal_places)
       and notice.blames_fairly(window.history[start..cut], window.history[cut..])
   }
 
@@ -84,9 +88,10 @@ pub fn detect(
       none
     }
     :changed(found) => {
-      notice = notice_of(window.full, found, window.history)
+      notice = notice_of(window.full, found, settings.decimal_places, window.history)
 
-      // With huge errors, the search's floats can show a gap that the exact means don't.
+      // A change may be too small to show in so few places. And with huge errors, the search's
+      // floats can show a gap that the exact means don't.
       if notice.change == 0 { return none }
       window.drop_oldest(found.cut)
       notice

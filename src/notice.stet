@@ -3,14 +3,14 @@
 import ./bucket { Bucket, History, buckets_are_in_order, is_faithful, merged }
 import ./grouping { in_category, is_grouping, keeps_each_mean, keeps_mean, tally_for }
 import ./numbering { is_in_order }
-import ./places { all_places }
+import ./places { Places, is_rounded }
 import ./scoring { Amount, Case }
 import ./search { Change }
 import ./split { Category, parts_of, split }
 import ./tally { Tally, total_error }
 
 // A lasting change in the mean absolute error. Cases are numbered from 0 as they're accepted,
-// including those whose outcomes are missing.
+// including those whose outcomes are missing. Each amount is rounded to `decimal_places`.
 pub data Notice {
   // The mean error after, less the mean error before. It's exactly `within + mix`.
   change: Amount,
@@ -65,21 +65,24 @@ pub spec fn Side.cases(self, history: [Case]) -> [Case] {
 }
 
 // Says that the side's counts and mean are right for its own stretch of all the cases so far.
-pub spec fn Side.is_exact(self, history: [Case]) -> Bool { @describes(@cases(history)) }
+pub spec fn Side.is_exact(self, history: [Case], places: Places) -> Bool {
+  @describes(@cases(history), places)
+}
 
-// Says that the side has the range, counts and mean of exactly those cases.
-pub spec fn Side.describes(self, cases: [Case]) -> Bool {
+// Says that the side has the range and counts of exactly those cases, and their means to that many
+// places.
+pub spec fn Side.describes(self, cases: [Case], places: Places) -> Bool {
   cases.size > 0
     and @first_case == cases[0].number
     and @last_case == cases[cases.size - 1].number
     and @scored == cases.count(case => case.score is not :missing)
     and @missing == cases.count(case => case.score is :missing)
     and @capped == cases.count(case => case.score is :capped(_))
-    and -@scored < 2 * (@mean_error.units * @scored - total_error(cases)) <= @scored
+    and is_rounded(@mean_error, total_error(cases), @scored, places)
     and every name: Text {
       own = in_category(cases, name)
       if @categories.get(name) is some(summary) {
-        own.size > 0 and summary.is_exact(own)
+        own.size > 0 and summary.is_exact(own, places)
       } else {
         own.size == 0
       }
@@ -105,32 +108,32 @@ pub data Summary {
   mean_error: Amount?,
 }
 
-// Says that these are the counts and mean of exactly those cases.
-pub spec fn Summary.is_exact(self, cases: [Case]) -> Bool {
+// Says that these are the counts of exactly those cases, and their mean to that many places.
+pub spec fn Summary.is_exact(self, cases: [Case], places: Places) -> Bool {
   @scored == cases.count(case => case.score is not :missing)
     and @missing == cases.count(case => case.score is :missing)
     and @capped == cases.count(case => case.score is :capped(_))
     and match @mean_error {
-      some(mean) => -@scored < 2 * (mean.units * @scored - total_error(cases)) <= @scored
+      some(mean) => is_rounded(mean, total_error(cases), @scored, places)
       none => @scored == 0
     }
 }
 
-pub fn summary_of(tally: Tally) -> Summary {
+pub fn summary_of(tally: Tally, places: Places) -> Summary {
   Summary {
     scored: tally.scored,
     missing: tally.missing,
     capped: tally.capped,
-    mean_error: tally.mean_error(),
+    mean_error: tally.mean_error(places),
   }
 }
 
-pub fn notice_of(buckets: [Bucket], found: Change, history: History) -> Notice {
+pub fn notice_of(buckets: [Bucket], found: Change, places: Places, history: History) -> Notice {
   proved require found.is_inside(buckets.size) and is_faithful(buckets, history)
   spec older_cases = history[buckets[0].start..buckets[found.cut].start]
   spec newer_cases = history[buckets[found.cut].start..buckets[buckets.size - 1].end()]
 
-  claim result.before.describes(older_cases) and result.after.describes(newer_cases)
+  claim result.before.describes(older_cases, places) and result.after.describes(newer_cases, places)
   claim result.before.adds_up() and result.after.adds_up()
   claim result.before.scored == buckets[..found.cut].sum(bucket => bucket.tally.scored)
   claim result.after.scored == buckets[found.cut..].sum(bucket => bucket.tally.scored)
@@ -143,12 +146,12 @@ pub fn notice_of(buckets: [Bucket], found: Change, history: History) -> Notice {
 
   older = merged(buckets[..found.cut], history)
   newer = merged(buckets[found.cut..], history)
-  (before, after) = (side_of(older, history), side_of(newer, history))
+  (before, after) = (side_of(older, places, history), side_of(newer, places, history))
   change = after.mean_error - before.mean_error
   proof unchanged_tallies(older.categories, older_cases, newer.categories, newer_cases)
   categories = paired_categories(older, newer)
-  contributions = split(change, categories.values())
-  within_parts = parts_of(contributions.within, categories, all_places)
+  contributions = split(change, categories.values(), places)
+  within_parts = parts_of(contributions.within, categories, places)
   prove every name, part in within_parts {
     if keeps_mean(older_cases, newer_cases, name) { part == 0 }
   } by {
@@ -171,11 +174,13 @@ pub fn notice_of(buckets: [Bucket], found: Change, history: History) -> Notice {
   }
 }
 
-pub fn side_of(bucket: Bucket, history: History) -> Side {
+pub fn side_of(bucket: Bucket, places: Places, history: History) -> Side {
   proved require bucket.matches(history)
   spec cases = history[bucket.start..bucket.end()]
 
-  claim result.describes(cases) and result.adds_up() and result.scored == bucket.tally.scored
+  claim result.describes(cases, places)
+    and result.adds_up()
+    and result.scored == bucket.tally.scored
   claim every name: Text { result.categories.has(name) == bucket.categories.has(name) }
 
   prove every key: Text {
@@ -192,7 +197,7 @@ pub fn side_of(bucket: Bucket, history: History) -> Side {
       categories.has(key) == (bucket.categories.has(key) and not _rest.has(key))
     }
 
-    invariant every key, summary in categories { summary.is_exact(in_category(cases, key)) }
+    invariant every key, summary in categories { summary.is_exact(in_category(cases, key), places) }
     invariant categories.values().sum(part => part.scored)
         + _rest.entry_list().sum(entry => entry.value.scored)
       == bucket.tally.scored
@@ -203,7 +208,7 @@ pub fn side_of(bucket: Bucket, history: History) -> Side {
         + _rest.entry_list().sum(entry => entry.value.capped)
       == bucket.tally.capped
 
-    categories[name] = summary_of(tally)
+    categories[name] = summary_of(tally, places)
   }
 
   Side {
@@ -212,7 +217,7 @@ pub fn side_of(bucket: Bucket, history: History) -> Side {
     scored: bucket.tally.scored,
     missing: bucket.tally.missing,
     capped: bucket.tally.capped,
-    mean_error: bucket.tally.mean_error() else panic("every full bucket has scored cases"),
+    mean_error: bucket.tally.mean_error(places) else panic("every full bucket has scored cases"),
     categories,
   }
 }

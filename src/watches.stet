@@ -5,11 +5,13 @@ import ./detection { Settings, detect }
 import ./grouping { in_category }
 import ./notice { Side, Summary, side_of, summary_of }
 import ./numbering { is_whole_stream, own_cases_are_in_order, run_fills_its_range }
+import ./places { Places, all_places }
 import ./scoring { Amount, Case, Score }
 import ./window { Window }
 
 // A lasting change in one watched category's mean absolute error. Its sides hold only that
-// category's cases, but every case number is that of the whole stream.
+// category's cases, but every case number is that of the whole stream. Each amount is rounded to
+// `decimal_places`.
 pub data CategoryNotice {
   category: Text,
   // The mean error after, less the mean error before. Above 0, predictions got worse.
@@ -25,9 +27,9 @@ pub data CategoryNotice {
 }
 
 // Says that each side is right for the category's cases in its range of the whole stream.
-pub spec fn CategoryNotice.is_exact(self, history: [Case]) -> Bool {
-  @before.describes(in_category(@before.cases(history), @category))
-    and @after.describes(in_category(@after.cases(history), @category))
+pub spec fn CategoryNotice.is_exact(self, history: [Case], places: Places) -> Bool {
+  @before.describes(in_category(@before.cases(history), @category), places)
+    and @after.describes(in_category(@after.cases(history), @category), places)
 }
 
 // Says that the sides meet the minimum, and that the change and its start agree with them.
@@ -91,7 +93,7 @@ pub fn Watches.push(
   claim if result is some(notice) {
     notice.category == category
       and notice.after.last_case == number
-      and notice.is_exact(history)
+      and notice.is_exact(history, settings.decimal_places)
       and notice.is_sound(settings.min_cases)
       and @by_name.get(category) is some(watch)
       and watch.since <= notice.before.first_case
@@ -159,7 +161,7 @@ fn Watch.push(
   claim if result is some(notice) {
     notice.category == category
       and notice.after.last_case == number
-      and notice.is_exact(history)
+      and notice.is_exact(history, settings.decimal_places)
       and notice.is_sound(settings.min_cases)
       and @since <= notice.before.first_case
   }
@@ -168,8 +170,8 @@ fn Watch.push(
   claim if result is some(notice) {
     (start, cut) = ((old @window).first_kept(), @window.first_kept())
     0 <= start < cut < @window.history.size
-      and notice.before.describes(@window.history[start..cut])
-      and notice.after.describes(@window.history[cut..])
+      and notice.before.describes(@window.history[start..cut], settings.decimal_places)
+      and notice.after.describes(@window.history[cut..], settings.decimal_places)
   }
 
   spec start = @window.first_kept()
@@ -215,10 +217,10 @@ pub fn Watches.list(self) -> List<WatchedCategory> {
 
 pub spec fn Watch.is_described_by(self, watched: WatchedCategory) -> Bool {
   watched.since == @since
-    and watched.summary.is_exact(@window.history[@window.first_kept()..])
+    and watched.summary.is_exact(@window.history[@window.first_kept()..], all_places)
     and match @window.silent_drop {
       some(dropped) => watched.last_silent_drop is some(side)
-        and side.describes(@window.history[dropped.start..dropped.end()])
+        and side.describes(@window.history[dropped.start..dropped.end()], all_places)
       none => watched.last_silent_drop is none
     }
 }
@@ -229,7 +231,9 @@ fn Watch.describe(self, category: Str) -> WatchedCategory {
   WatchedCategory {
     category,
     since: @since,
-    summary: summary_of(@window.tally()),
-    last_silent_drop: @window.silent_drop.map(dropped => side_of(dropped, @window.history)),
+    summary: summary_of(@window.tally(), all_places),
+    last_silent_drop: @window.silent_drop.map(
+      dropped => side_of(dropped, all_places, @window.history)
+    ),
   }
 }

@@ -19,6 +19,13 @@ fn bad_settings_are_rejected() {
         })
         .is_err());
     }
+    for decimal_places in [-1, 4, i64::MAX] {
+        assert!(Detector::new(&Settings {
+            decimal_places,
+            ..good()
+        })
+        .is_err());
+    }
     assert!(Detector::new(&Settings {
         min_cases: 0,
         ..good()

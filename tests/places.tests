@@ -1,0 +1,155 @@
+// Gives notices to a chosen number of decimal places.
+
+import ../drift { Detector, Settings }
+import ../src/notice { Notice, Side, Summary }
+import ../src/places { Places }
+import ../src/scoring { Amount }
+import ../src/watches { CategoryNotice }
+
+// A detector, and the notices that it has given.
+data Job { detector: Detector, overall: List<Notice> = [], categories: List<CategoryNotice> = [] }
+
+fn new_job(decimal_places: Places, max_watched: u64 = 0) -> Job {
+  Job { detector: Detector.new(Settings { error_cap: 60.0, max_watched, decimal_places }) }
+}
+
+// Pushes `rounds` rounds of some categories and errors. An error of none is missing.
+fn Job.feed(edit self, rounds: Size, round: [(Str, F64?)]) {
+  for _ in 0..rounds {
+    for (category, error) in round {
+      notices = @detector.push_and_watch(0.0, error, category)
+      if notices.overall is some(notice) { @overall.push(notice) }
+      if notices.category is some(notice) { @categories.push(notice) }
+    }
+  }
+}
+
+// Returns the older mean, the newer mean and the change.
+fn means(notice: Notice) -> (Amount, Amount, Amount) {
+  (notice.before.mean_error, notice.after.mean_error, notice.change)
+}
+
+fn city_side(first_case: Size, last_case: Size, mean_error: Amount) -> Side {
+  scored = last_case - first_case + 1
+  categories: Map<Text, Summary> =
+    Map.of_pairs([("city", Summary { scored, missing: 0, capped: 0, mean_error })])
+  Side { first_case, last_case, scored, missing: 0, capped: 0, mean_error, categories }
+}
+
+test "both kinds of notice are rounded, while the summary and the list keep three places" {
+  var job = new_job(1, max_watched: 10)
+  job.feed(1024, [("city", 2.04)])
+  job.feed(1000, [("city", 6.24)])
+
+  (before, after) = (city_side(0, 1023, 2.0), city_side(1024, 1231, 6.2))
+  (earliest_start, latest_start) = (1008, 1039)
+  expect job.overall == [
+    Notice {
+      change: 4.2,
+      within: 4.2,
+      within_parts: Map.of_pairs([("city", 4.2)]),
+      mix: 0,
+      earliest_start,
+      latest_start,
+      before,
+      after,
+    },
+  ]
+  expect job.categories == [
+    CategoryNotice { category: "city", change: 4.2, earliest_start, latest_start, before, after },
+  ]
+
+  kept = Summary { scored: 1000, missing: 0, capped: 0, mean_error: 6.24 }
+  expect job.detector.summary() == kept
+  expect job.detector.watched().map(watched => watched.summary) == [kept]
+}
+
+test "a mean's half goes up" {
+  var job = new_job(1)
+  job.feed(1024, [("city", 2.25)])
+  job.feed(1000, [("city", 6.25)])
+  expect job.overall.map(means) == [(2.3, 6.3, 4)]
+}
+
+test "a mean isn't rounded to thousandths first" {
+  places = each(1, 3)
+  var job = new_job(places)
+  job.feed(512, [("city", 2.049), ("city", 2.05)])
+  job.feed(500, [("city", 6.049), ("city", 6.05)])
+  expect job.overall.map(means) == [if places == 1 { (2, 6, 4) } else { (2.05, 6.05, 4) }]
+}
+
+test "errors are still measured to a thousandth" {
+  var job = new_job(0)
+  job.feed(256, [("city", 1.4), ("city", 1.4), ("city", 1.4), ("city", 2.4)])
+  job.feed(250, [("city", 5.4), ("city", 5.4), ("city", 5.4), ("city", 6.4)])
+  expect job.overall.map(means) == [(2, 6, 4)] and job.overall[0].after.last_case == 1231
+  expect job.detector.summary().mean_error == 5.65
+}
+
+test "the contributions, the parts and the categories' means are rounded" {
+  var job = new_job(1)
+  job.feed(1024, [("city", 2.0)])
+  job.feed(500, [("city", 3.23), ("isle", 11.23)])
+  [notice] = job.overall else panic("one notice")
+  expect (notice.change, notice.within, notice.mix) == (5.2, 1.2, 4)
+  expect notice.within_parts == Map.of_pairs([("city", 0.9), ("isle", 0.3)])
+  expect notice.after.last_case == 1231 and notice.after.mean_error == 7.2
+  expect notice.after.categories["city"].mean_error == 3.2
+  expect notice.after.categories["isle"].mean_error == 11.2
+}
+
+test "a category with no known outcome still has no mean" {
+  var job = new_job(2)
+  job.feed(1024, [("city", 8.441), ("isle", none)])
+  job.feed(1000, [("city", 2.122), ("isle", none)])
+  [notice] = job.overall else panic("one notice")
+  expect notice.after.last_case == 2462 and means(notice) == (8.44, 2.12, -6.32)
+  expect (notice.within, notice.mix) == (-6.32, 0)
+  expect notice.within_parts == Map.of_pairs([("city", -6.32), ("isle", 0)])
+  expect notice.before.categories["isle"].mean_error is none
+  expect notice.after.categories["isle"].mean_error is none
+}
+
+test "a stretch that's dropped with no notice keeps three places" {
+  var job = new_job(0, max_watched: each(0, 1))
+  for (count, error) in [(1710, 2.0), (48, 60.0), (367, 2.0), (82, 60.0), (8000, 1.0)] {
+    job.feed(count, [("city", error)])
+  }
+
+  expect job.overall == [] and job.categories == []
+  dropped = city_side(0, 2303, 5.23)
+  expect job.detector.last_silent_drop() == dropped
+  expect job.detector.watched().all(watched => watched.last_silent_drop == dropped)
+}
+
+test "a change that's too small to show is held back, and reported once it has grown" {
+  var job = new_job(0, max_watched: 1)
+  job.feed(1024, [("city", 2.0)])
+  job.feed(1024, [("city", 2.4)])
+  expect job.overall == [] and job.categories == []
+  kept = Summary { scored: 2048, missing: 0, capped: 0, mean_error: 2.2 }
+  expect job.detector.summary() == kept and job.detector.watched()[0].summary == kept
+
+  // The first step shows once the mean since then has reached 2.5, and the second follows it.
+  job.feed(1024, [("city", 2.8)])
+  expect job.overall.map(means) == [(2, 3, 1), (2, 3, 1)]
+  expect job.overall.map(notice => notice.after.first_case) == [1024, 2048]
+  expect job.categories.map(notice => notice.change) == [1, 1]
+}
+
+test "a small change is reported if its means round apart" {
+  var job = new_job(0)
+  job.feed(1024, [("city", 2.4)])
+  job.feed(1000, [("city", 2.6)])
+  expect job.overall.map(means) == [(2, 3, 1)]
+}
+
+test "a change in the mix alone is all mix, however the means round" {
+  var job = new_job(0)
+  job.feed(512, [("city", 1.4), ("rural", 3.4)])
+  job.feed(500, [("city", 1.4), ("rural", 3.4), ("rural", 3.4), ("rural", 3.4)])
+  [notice] = job.overall else panic("one notice")
+  expect (notice.change, notice.within, notice.mix) == (1, 0, 1)
+  expect notice.within_parts == Map.of_pairs([("city", 0), ("rural", 0)])
+}
