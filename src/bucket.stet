@@ -2,7 +2,8 @@
 
 import ./grouping { in_category, is_grouping, joined_groupings, tally_for }
 import ./moments { Moments }
-import ./scoring { Case, Score }
+import ./places { Places, rounded }
+import ./scoring { Amount, Case, Score }
 import ./tally { Tally }
 
 // A window may be given only some of a stream's cases. So a case has both a position among those
@@ -132,6 +133,12 @@ pub fn merged(buckets: [Bucket], history: History) -> Bucket {
   }
 
   all
+}
+
+// Returns the mean error of all their cases, at least one of which has to be scored.
+pub fn mean_of(buckets: [Bucket], places: Places) -> Amount {
+  total = buckets.sum(bucket => bucket.tally.total)
+  rounded(total, buckets.sum(bucket => bucket.tally.scored), places)
 }
 
 pub proof fn buckets_add_up(buckets: [Bucket], history: [Case]) {

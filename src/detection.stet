@@ -1,6 +1,6 @@
 // Puts a case into a window, and acts on what the search then finds.
 
-import ./bucket { Bucket }
+import ./bucket { Bucket, mean_of }
 import ./notice { Notice, notice_of }
 import ./numbering { is_in_order }
 import ./places { Places, all_places }
@@ -88,12 +88,14 @@ pub fn detect(
       none
     }
     :changed(found) => {
-      notice = notice_of(window.full, found, settings.decimal_places, window.history)
-
       // A change may be too small to show in so few places. And with huge errors, the search's
-      // floats can show a gap that the exact means don't.
-      if notice.change == 0 { return none }
-      window.drop_oldest(found.cut)
+      // floats can show a gap that the exact means don't. Each later search may find it again, so
+      // this comes before the notice, which visits every category.
+      (cut, places) = (found.cut, settings.decimal_places)
+      if mean_of(window.full[..cut], places) == mean_of(window.full[cut..], places) { return none }
+
+      notice = notice_of(window.full, found, places, window.history)
+      window.drop_oldest(cut)
       notice
     }
   }

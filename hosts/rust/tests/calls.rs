@@ -104,6 +104,32 @@ fn five_million_of_the_largest_errors_are_counted_exactly() {
     assert_eq!(notice.mix.units(), 0);
 }
 
+// This would take many minutes if each search for a change that's held back visited every category.
+#[test]
+fn a_change_too_small_to_show_is_held_back_among_fifty_thousand_categories() {
+    let mut detector = Detector::new(&Settings {
+        decimal_places: 0,
+        ..Settings::with_defaults(60.0)
+    })
+    .unwrap();
+    let streets: Vec<String> = (0..50_000).map(|at| format!("street {at}")).collect();
+    for error in [2.0, 2.0, 2.0, 2.3, 2.3, 2.3] {
+        for street in &streets {
+            assert!(detector.push(0.0, Some(error), street).unwrap().is_none());
+        }
+    }
+
+    let notice = streets
+        .iter()
+        .find_map(|street| detector.push(0.0, Some(40.0), street).unwrap())
+        .unwrap();
+    assert_eq!(notice.before.scored, 300_000);
+    assert_eq!(notice.within.to_string(), "38.000");
+    let parts = || notice.within_parts.values().map(|part| part.units());
+    assert!(parts().all(|part| part == 0 || part == 1000));
+    assert_eq!(parts().sum::<i64>(), 38_000);
+}
+
 // This would take hours if a push or a release visited every watch.
 #[test]
 fn three_hundred_thousand_categories_can_be_watched_listed_and_released() {
