@@ -153,3 +153,26 @@ test "a change in the mix alone is all mix, however the means round" {
   expect (notice.change, notice.within, notice.mix) == (1, 0, 1)
   expect notice.within_parts == Map.of_pairs([("city", 0), ("rural", 0)])
 }
+
+type Offset = Int where 0 <= it < 1000
+type Length = Size where 400 <= it <= 2000
+
+test "a step of one in the last place is reported, even after one that was held back" (
+  first: Offset,
+  second: Offset,
+  length: Length,
+  is_rise: Bool,
+) {
+  (places, step) = each((2, 10), (1, 100), (0, 1000))
+
+  // The first two levels, in thousandths, both round to 3 steps.
+  (lowest, sign) = (step * 5 / 2, if is_rise { 1 } else { -1 })
+  (older, newer) = (lowest + first % step, lowest + second % step)
+  var job = new_job(places)
+  job.feed(1000, [("city", F64(older) / 1000.0)])
+  job.feed(length, [("city", F64(newer) / 1000.0)])
+  expect job.overall == []
+
+  job.feed(5000, [("city", F64(newer + sign * step) / 1000.0)])
+  expect job.overall.size > 0 and job.overall.all(notice => notice.change.units.sign() == sign)
+}

@@ -4,6 +4,7 @@
 import random
 import ../drift { Detector, Notices, Settings }
 import ../src/notice { Side }
+import ../src/places { Places }
 import ../src/watches { CategoryNotice, WatchedCategory }
 
 // `numbers` has the whole stream's number for each case that the detector was pushed.
@@ -66,8 +67,8 @@ const zones: List<Text> = ["rural", "city", "moor", "isle"]
 data Seen { notices: Size = 0, drops: Size = 0 }
 
 // Each season changes one zone's share, its missing outcomes or its errors, or gives it a burst.
-fn compare(seed: Int, limit: Size, min_cases: Int) -> Seen {
-  settings = Settings { error_cap: 60.0, min_cases, significance: 0.02 }
+fn compare(seed: Int, limit: Size, min_cases: Int, decimal_places: Places = 3) -> Seen {
+  settings = Settings { error_cap: 60.0, min_cases, significance: 0.02, decimal_places }
   var model = Model { settings, limit, whole: Detector.new(settings) }
   var detector = Detector.new(Settings { ..settings, max_watched: u64(limit) })
   var rng = random.new(seed), seen = Seen {}
@@ -111,6 +112,7 @@ fn compare(seed: Int, limit: Size, min_cases: Int) -> Seen {
 
 type Seed = Int where 0 <= it < 1_000_000
 type Limit = Size where it <= 5
+type FewerPlaces = Int where 0 <= it <= 2
 type SmallMinimum = Int where 1 <= it <= 100
 
 test "each watch is as a separate detector would be, and the overall window is left alone" (
@@ -119,6 +121,10 @@ test "each watch is as a separate detector would be, and the overall window is l
   min_cases: SmallMinimum,
 ) {
   _ = compare(seed, limit, min_cases)
+}
+
+test "the same holds with fewer decimal places" (seed: Seed, limit: Limit, places: FewerPlaces) {
+  _ = compare(seed, limit, 64, places)
 }
 
 test "those streams give categories both notices and silent drops" {

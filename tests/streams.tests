@@ -3,6 +3,7 @@
 import random
 import ../drift { Detector, Settings }
 import ../src/notice { Notice, Side, Summary }
+import ../src/places { Places }
 import ../src/scoring { Amount }
 
 // The error is in thousandths, and isn't capped yet.
@@ -28,8 +29,9 @@ fn stream(seed: Int, seasons: [Season]) -> List<Case> {
   cases
 }
 
-fn watch(cases: [Case], min_cases: Int = 200) -> List<Notice> {
-  var detector = Detector.new(Settings { error_cap: 60.0, min_cases }), notices = List<Notice>()
+fn watch(cases: [Case], min_cases: Int = 200, decimal_places: Places = 3) -> List<Notice> {
+  var detector = Detector.new(Settings { error_cap: 60.0, min_cases, decimal_places })
+  var notices = List<Notice>()
   for number, case in cases {
     actual = case.error.map(error => F64(error) / 1000.0)
     notice = detector.push(0.0, actual, case.category) else continue
@@ -45,20 +47,24 @@ fn watch(cases: [Case], min_cases: Int = 200) -> List<Notice> {
   notices
 }
 
-fn recount(cases: [Case]) -> Summary {
+fn recount(cases: [Case], places: Places = 3) -> Summary {
   errors = cases.filter_map(case => case.error)
   total = Amount.units(errors.sum(error => min(error, 60_000)))
   Summary {
     scored: errors.size,
     missing: cases.size - errors.size,
     capped: errors.count(error => error > 60_000),
-    mean_error: if errors.is_empty() { none } else { total.div(errors.size, :half_up) },
+    mean_error: if errors.is_empty() {
+      none
+    } else {
+      total.div_to_places(errors.size, places, :half_up)
+    },
   }
 }
 
-fn expect_exact(side: Side, all_cases: [Case]) {
+fn expect_exact(side: Side, all_cases: [Case], places: Places = 3) {
   cases = all_cases[side.first_case..side.last_case + 1]
-  expect recount(cases) == Summary {
+  expect recount(cases, places) == Summary {
     scored: side.scored,
     missing: side.missing,
     capped: side.capped,
@@ -67,7 +73,7 @@ fn expect_exact(side: Side, all_cases: [Case]) {
 
   groups = cases.group_by(case => case.category)
   expect side.categories.size == groups.size
-  for name, group in groups { expect side.categories.get(name) == recount(group) }
+  for name, group in groups { expect side.categories.get(name) == recount(group, places) }
 }
 
 // Works out the part of a change that's within categories, in thousandths, as README.md describes.
@@ -101,6 +107,7 @@ type Seed = Int where 0 <= it < 1_000_000
 type SmallMinimum = Int where 1 <= it <= 150
 
 test "every notice agrees with a recount of the cases" (seed: Seed, min_cases: SmallMinimum) {
+  (places, step) = each((3, 1), (2, 10), (1, 100), (0, 1000))
   var rng = random.new(seed)
   var seasons: List<Season> = [
     Season { length: 400, scale: 0.1 },
@@ -116,21 +123,25 @@ test "every notice agrees with a recount of the cases" (seed: Seed, min_cases: S
   }
 
   cases = stream(seed, seasons)
-  notices = watch(cases, min_cases)
+  notices = watch(cases, min_cases, places)
   expect not notices.is_empty()
 
   var first_kept = 0
   for notice in notices {
-    expect_exact(notice.before, cases)
-    expect_exact(notice.after, cases)
+    expect_exact(notice.before, cases, places)
+    expect_exact(notice.after, cases, places)
     expect min(notice.before.scored, notice.after.scored) >= min_cases
     expect notice.within + notice.mix == notice.after.mean_error - notice.before.mean_error
+    expect notice.change != 0 and notice.change == notice.within + notice.mix
+
+    parts = notice.within_parts.values().map(part => part.units)
+    expect parts.sum() == notice.within.units and parts.all(part => part % step == 0)
 
     within = plain_within(
       cases[notice.before.first_case..notice.after.first_case],
       cases[notice.after.first_case..notice.after.last_case + 1],
     )
-    expect (F64(notice.within.units) - within).abs() <= 1.501
+    expect (F64(notice.within.units) - within).abs() <= 1.501 * F64(step)
     expect first_kept
       <= notice.before.first_case
       <= notice.earliest_start
