@@ -110,6 +110,15 @@ export fn Detector.push_and_watch(
 
   claim if succeeds and result.overall is some(notice) { notice.parts_add_up() }
 
+  // No amount in either kind of notice has more places than were asked for.
+  claim if succeeds and result.overall is some(notice) {
+    notice.has_places(@settings.decimal_places)
+  }
+
+  claim if succeeds and result.category is some(notice) {
+    notice.has_places(@settings.decimal_places)
+  }
+
   // The model isn't blamed for a change in the mix alone, and nor is a category that didn't move.
   claim if succeeds and result.overall is some(notice) {
     notice.blames_fairly(notice.before.cases(@window.history), notice.after.cases(@window.history))

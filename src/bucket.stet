@@ -2,7 +2,7 @@
 
 import ./grouping { in_category, is_grouping, joined_groupings, tally_for }
 import ./moments { Moments }
-import ./places { Places, rounded }
+import ./places { Places, is_rounded, rounded, rounds_one_way }
 import ./scoring { Amount, Case, Score }
 import ./tally { Tally }
 
@@ -123,6 +123,7 @@ pub fn merged(buckets: [Bucket], history: History) -> Bucket {
   claim result.start == buckets[0].start
   claim result.end() == buckets[buckets.size - 1].end()
   claim result.tally.scored == buckets.sum(bucket => bucket.tally.scored)
+  claim result.tally.total == buckets.sum(bucket => bucket.tally.total)
 
   var all = Bucket { start: buckets[0].start }
   for at, bucket in buckets {
@@ -135,10 +136,26 @@ pub fn merged(buckets: [Bucket], history: History) -> Bucket {
   all
 }
 
+// Says that `mean` is the mean error of all their cases, to that many places.
+pub spec fn is_mean_of(mean: Amount, buckets: [Bucket], places: Places) -> Bool {
+  total = buckets.sum(bucket => bucket.tally.total)
+  is_rounded(mean, total, buckets.sum(bucket => bucket.tally.scored), places)
+}
+
 // Returns the mean error of all their cases, at least one of which has to be scored.
 pub fn mean_of(buckets: [Bucket], places: Places) -> Amount {
+  claim is_mean_of(result, buckets, places)
+
   total = buckets.sum(bucket => bucket.tally.total)
   rounded(total, buckets.sum(bucket => bucket.tally.scored), places)
+}
+
+pub proof fn has_one_mean(buckets: [Bucket], places: Places, a: Amount, b: Amount) {
+  require is_mean_of(a, buckets, places) and is_mean_of(b, buckets, places)
+  claim a == b
+
+  total = buckets.sum(bucket => bucket.tally.total)
+  rounds_one_way(a, b, total, buckets.sum(bucket => bucket.tally.scored), places)
 }
 
 pub proof fn buckets_add_up(buckets: [Bucket], history: [Case]) {

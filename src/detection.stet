@@ -1,6 +1,6 @@
 // Puts a case into a window, and acts on what the search then finds.
 
-import ./bucket { Bucket, mean_of }
+import ./bucket { Bucket, has_one_mean, mean_of }
 import ./notice { Notice, notice_of }
 import ./numbering { is_in_order }
 import ./places { Places, all_places }
@@ -46,6 +46,7 @@ pub fn detect(
       and notice.before.adds_up()
       and notice.after.adds_up()
       and notice.parts_add_up()
+      and notice.has_places(settings.decimal_places)
   }
 
   claim if result is some(notice) {
@@ -92,9 +93,12 @@ pub fn detect(
       // floats can show a gap that the exact means don't. Each later search may find it again, so
       // this comes before the notice, which visits every category.
       (cut, places) = (found.cut, settings.decimal_places)
-      if mean_of(window.full[..cut], places) == mean_of(window.full[cut..], places) { return none }
+      (before, after) = (mean_of(window.full[..cut], places), mean_of(window.full[cut..], places))
+      if before == after { return none }
 
       notice = notice_of(window.full, found, places, window.history)
+      proof has_one_mean(window.full[..cut], places, before, notice.before.mean_error)
+      proof has_one_mean(window.full[cut..], places, after, notice.after.mean_error)
       window.drop_oldest(cut)
       notice
     }

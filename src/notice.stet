@@ -1,9 +1,9 @@
 // What the caller is told about a change.
 
-import ./bucket { Bucket, History, buckets_are_in_order, is_faithful, merged }
+import ./bucket { Bucket, History, buckets_are_in_order, is_faithful, is_mean_of, merged }
 import ./grouping { in_category, is_grouping, keeps_each_mean, keeps_mean, tally_for }
 import ./numbering { is_in_order }
-import ./places { Places, is_rounded }
+import ./places { Places, has_places, is_rounded }
 import ./scoring { Amount, Case }
 import ./search { Change }
 import ./split { Category, parts_of, split }
@@ -35,6 +35,16 @@ pub spec fn Notice.parts_add_up(self) -> Bool {
   @within_parts.values().sum(part => part.units) == @within.units and every name: Text {
     @within_parts.has(name) == (@before.categories.has(name) or @after.categories.has(name))
   }
+}
+
+// Says that none of its amounts has more than that many places.
+pub spec fn Notice.has_places(self, places: Places) -> Bool {
+  has_places(@change.units, places)
+    and has_places(@within.units, places)
+    and has_places(@mix.units, places)
+    and @before.has_places(places)
+    and @after.has_places(places)
+    and every _, part in @within_parts { has_places(part.units, places) }
 }
 
 // Says that a category whose mean didn't move isn't blamed, and nothing is if none moved.
@@ -89,6 +99,13 @@ pub spec fn Side.describes(self, cases: [Case], places: Places) -> Bool {
     }
 }
 
+// Says that none of its means has more than that many places.
+pub spec fn Side.has_places(self, places: Places) -> Bool {
+  has_places(@mean_error.units, places) and every _, summary in @categories {
+    if summary.mean_error is some(mean) { has_places(mean.units, places) }
+  }
+}
+
 // Says that the categories' counts add up to the side's.
 pub spec fn Side.adds_up(self) -> Bool {
   @categories.values().sum(summary => summary.scored) == @scored
@@ -137,6 +154,9 @@ pub fn notice_of(buckets: [Bucket], found: Change, places: Places, history: Hist
   claim result.before.adds_up() and result.after.adds_up()
   claim result.before.scored == buckets[..found.cut].sum(bucket => bucket.tally.scored)
   claim result.after.scored == buckets[found.cut..].sum(bucket => bucket.tally.scored)
+  claim is_mean_of(result.before.mean_error, buckets[..found.cut], places)
+  claim is_mean_of(result.after.mean_error, buckets[found.cut..], places)
+  claim result.has_places(places)
   claim if is_in_order(history) {
     result.before.first_case <= result.earliest_start <= result.before.last_case
       and result.after.first_case <= result.latest_start <= result.after.last_case
@@ -181,6 +201,7 @@ pub fn side_of(bucket: Bucket, places: Places, history: History) -> Side {
   claim result.describes(cases, places)
     and result.adds_up()
     and result.scored == bucket.tally.scored
+  claim result.has_places(places)
   claim every name: Text { result.categories.has(name) == bucket.categories.has(name) }
 
   prove every key: Text {

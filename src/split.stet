@@ -1,7 +1,7 @@
 // Splits a change in mean error into a shift within categories and a shift in their mix, by
 // Kitagawa's decomposition.
 
-import ./places { Places, all_places, rounded, step_of }
+import ./places { Places, all_places, has_places, rounded, step_of }
 import ./scoring { Amount }
 import ./tally { Tally }
 
@@ -41,6 +41,9 @@ const fewest_matched = 32
 // side needs a scored case.
 pub fn split(change: Amount, categories: [Category], places: Places = all_places) -> Contributions {
   claim result.within + result.mix == change
+  claim if has_places(change.units, places) {
+    has_places(result.within.units, places) and has_places(result.mix.units, places)
+  }
 
   // The model isn't blamed for a change in the mix alone.
   claim if every category in categories { category.is_unchanged() } { result.within == 0 }
@@ -99,6 +102,8 @@ pub fn parts_of(
   places: Places,
 ) -> Map<Text, Amount> {
   proved require within == 0 or any _, category in categories { category.has_moved() }
+  proved require has_places(within.units, places)
+  claim every _, part in result { has_places(part.units, places) }
   claim every name: Text { result.has(name) == categories.has(name) }
   claim result.values().sum(part => part.units) == within.units
   claim every name, category in categories {
@@ -141,6 +146,8 @@ pub fn parts_of(
 
     invariant shifted.size > 0 or every key, _ in parts { not categories[key].has_moved() }
     invariant shifted.size > 0 or every _, part in parts { part == 0 }
+    invariant every _, part in parts { has_places(part.units, places) }
+    invariant has_places(parts.values().sum(part => part.units), places)
 
     shift = shift_of(category)
     growth = match (shift.old_count > 0, shift.new_count > 0) {
@@ -174,6 +181,9 @@ fn share_leftover(
 ) {
   proved require every taker in takers { parts.has(taker.name) }
   proved require takers.size > 0 or parts.values().sum(part => part.units) == whole.units
+  proved require has_places(whole.units - parts.values().sum(part => part.units), places)
+  proved require every _, part in parts { has_places(part.units, places) }
+  claim every _, part in parts { has_places(part.units, places) }
   claim parts.values().sum(part => part.units) == whole.units
   claim every name: Text { parts.has(name) == (old parts).has(name) }
   claim every name: Text {
@@ -185,6 +195,7 @@ fn share_leftover(
   for at, taker in takers {
     invariant parts.values().sum(part => part.units) + left == whole.units
     invariant at < takers.size or left == 0
+    invariant has_places(left, places) and every _, part in parts { has_places(part.units, places) }
     invariant every name: Text { parts.has(name) == (old parts).has(name) }
     invariant every name: Text {
       parts.get(name) == (old parts).get(name) or any other in takers { other.name == name }

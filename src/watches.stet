@@ -5,7 +5,7 @@ import ./detection { Settings, detect }
 import ./grouping { in_category }
 import ./notice { Side, Summary, side_of, summary_of }
 import ./numbering { is_whole_stream, own_cases_are_in_order, run_fills_its_range }
-import ./places { Places, all_places }
+import ./places { Places, all_places, has_places }
 import ./scoring { Amount, Case, Score }
 import ./window { Window }
 
@@ -40,6 +40,11 @@ pub spec fn CategoryNotice.is_sound(self, min_cases: Int) -> Bool {
     and @change != 0
     and @before.first_case <= @earliest_start <= @before.last_case
     and @after.first_case <= @latest_start <= @after.last_case
+}
+
+// Says that none of its amounts has more than that many places.
+pub spec fn CategoryNotice.has_places(self, places: Places) -> Bool {
+  has_places(@change.units, places) and @before.has_places(places) and @after.has_places(places)
 }
 
 // What's known of one watched category.
@@ -95,6 +100,7 @@ pub fn Watches.push(
       and notice.after.last_case == number
       and notice.is_exact(history, settings.decimal_places)
       and notice.is_sound(settings.min_cases)
+      and notice.has_places(settings.decimal_places)
       and @by_name.get(category) is some(watch)
       and watch.since <= notice.before.first_case
   }
@@ -163,6 +169,7 @@ fn Watch.push(
       and notice.after.last_case == number
       and notice.is_exact(history, settings.decimal_places)
       and notice.is_sound(settings.min_cases)
+      and notice.has_places(settings.decimal_places)
       and @since <= notice.before.first_case
   }
 
