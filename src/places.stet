@@ -46,5 +46,5 @@ pub spec fn is_rounded(amount: Amount, thousandths: Int, divisor: Int, places: P
 pub proof fn rounds_one_way(a: Amount, b: Amount, thousandths: Int, divisor: Int, places: Places) {
   require is_rounded(a, thousandths, divisor, places)
   require is_rounded(b, thousandths, divisor, places)
-  claim a == b by { cases places }
+  claim a == b
 }
