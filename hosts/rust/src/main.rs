@@ -28,6 +28,7 @@ fn predict_minutes(km: f64) -> f64 {
 fn watch(mut town: Town) -> Result<Vec<Notices>, Box<dyn Error>> {
     let mut detector = Detector::new(&Settings {
         max_watched: 10,
+        decimal_places: 1,
         ..Settings::with_defaults(60.0)
     })?;
     let mut notices = Vec::new();
@@ -122,4 +123,14 @@ fn a_stale_zone_is_reported_though_the_overall_mean_hides_it() {
         assert!((notice.earliest_start..=notice.latest_start).contains(&start));
         assert!((notice.change.units() - change).abs() < 500);
     }
+}
+
+#[test]
+fn notices_are_in_tenths_of_a_minute() {
+    let mut changes = Vec::new();
+    for found in watch(Town::new(1)).unwrap() {
+        changes.extend(found.overall.map(|notice| notice.change.units()));
+        changes.extend(found.category.map(|notice| notice.change.units()));
+    }
+    assert_eq!(changes, [1900, 2700, 6800, 2800]);
 }
