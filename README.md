@@ -12,16 +12,17 @@ its own, and say which have gone stale.
 
 That builds the crate and runs [a small job](hosts/rust/src/main.rs) on made-up deliveries. First
 more orders come from the country, and then roadworks make the model stale. Later the city gets
-slower still, while a change in the mix hides that from the overall mean. It prints, in part:
+slower still, while a change in the mix hides that from the overall mean. It asks for tenths of a
+minute, and prints, in part:
 
-    Mean error changed by 1.823 minutes, starting between cases 4666 and 5036
-      -0.102 within zones, and 1.925 from their mix
-    Mean error changed by 2.686 minutes, starting between cases 9931 and 10099
-      2.703 within zones, and -0.017 from their mix
-        2.748 within city
-        -0.045 within rural
-    Mean error in city changed by 6.839 minutes, starting between cases 9954 and 10036
-    Mean error in city changed by 2.834 minutes, starting between cases 19695 and 20127
+    Mean error changed by 1.900 minutes, starting between cases 4666 and 5036
+      -0.100 within zones, and 2.000 from their mix
+    Mean error changed by 2.700 minutes, starting between cases 9931 and 10099
+      2.700 within zones, and 0.000 from their mix
+        2.700 within city
+        0.000 within rural
+    Mean error in city changed by 6.800 minutes, starting between cases 9954 and 10036
+    Mean error in city changed by 2.800 minutes, starting between cases 19695 and 20127
 
 ## Use it
 
@@ -69,15 +70,48 @@ cancels give no overall notice, so watch the categories too.
 | `min_cases` | 200 | The fewest known outcomes on each side of a notice. Make it at least twice the longest burst that you'd ignore. A value below 64 still waits for 64. |
 | `significance` | 0.002 | Between 0 and 1. Lower means fewer false alarms, and later notices. |
 | `max_watched` | 0 | The most categories to watch, each on its own. |
+| `decimal_places` | 3 | The places that each amount in a notice is rounded to: 0, 1, 2 or 3. A change that's too small to show in them isn't reported. |
 
 | In a notice | Meaning |
 |-|-|
-| `change` | The change in mean absolute error, in your predictions' unit. Amounts are exact decimals with **three places**. |
+| `change` | The change in mean absolute error, in your predictions' unit. It's the difference of the two reported means. Amounts are exact decimals, rounded to `decimal_places`. |
 | `within` | The part from errors changing within categories. Above 0, the model got worse. |
-| `within_parts` | Each category's part of `within`: the change in its exact mean, times the average of its two shares of scored cases. An unmatched one has the shift that it's taken to have. The parts add up to `within`, and each is at most 0.002 from its exact value. |
+| `within_parts` | Each category's part of `within`: the change in its exact mean, times the average of its two shares of scored cases. An unmatched one has the shift that it's taken to have. The parts add up to `within`, and each is at most 2 in the last place from its exact value. |
 | `mix` | The part from the categories' shares changing. Above 0, the cases got harder. |
 | `earliest_start`, `latest_start` | The estimated range of cases in which the change began, with both ends included. |
 | `before`, `after` | Each side's first and last case, its counts of scored, missing and capped cases, its mean error, and the counts and mean of each category. |
+
+## Choose the decimal places
+
+`decimal_places` applies to every amount in both kinds of notice. An amount is still written with
+three digits, so 4.2 shows as 4.200. Errors are still measured to a thousandth, and `summary()`,
+`watched()` and `last_silent_drop()` keep their three places.
+
+```rust
+use stet_drift::{Detector, Settings};
+
+fn main() -> Result<(), Box<dyn std::error::Error>> {
+    let mut detector = Detector::new(&Settings { decimal_places: 1, ..Settings::with_defaults(60.0) })?;
+    for case in 0..2000 {
+        let actual = Some(if case < 1600 { 32.04 } else { 36.24 });
+        if let Some(notice) = detector.push(30.0, actual, "city")? {
+            // This prints "4.200, from 2.000 to 6.200".
+            println!("{}, from {} to {}", notice.change, notice.before.mean_error, notice.after.mean_error);
+        }
+    }
+    Ok(())
+}
+```
+
+Each mean is rounded once, to the nearest, with halves going up. The other amounts are rounded so
+that the notice adds up, and so may not be the nearest. In tenths, a rise from 3.234 to 5.057 is one
+of 1.9, from 3.2 to 5.1.
+
+**Choose enough places to show the smallest change that you care about.** A change is held back while
+its two means round to the same amount, as 2.0 and 2.4 do with 0 places. Nothing is dropped for it,
+so it's reported if it grows enough to show. Meanwhile each case can be three times as slow, and the
+next change can be reported later. If the errors are noisy and that one only undoes the first, the
+two may pass for a burst.
 
 ## Watch categories
 
@@ -166,9 +200,10 @@ category's.
 - Pushing a case with no outcome gives neither kind of notice, and drops no case from the overall
   window.
 - `within + mix` is exactly `change`, which is exactly the difference of the two reported means.
-- Each side's counts are those of the cases in its range, and its mean is that of their errors, to
-  the nearest thousandth, with missing outcomes left out. The sides are adjacent, and end at the
-  case just pushed.
+- Each side's counts are those of the cases in its range, and its mean is that of their errors, with
+  missing outcomes left out. The sides are adjacent, and end at the case just pushed.
+- No amount in either kind of notice has more places than `decimal_places`. Each mean in one is the
+  exact mean rounded to that many, with halves going up. Every other mean is rounded to three.
 - Each side lists exactly the categories of its cases. Each of those has the counts and mean of its
   own cases, and their counts add up to the side's.
 - Each side has at least `min_cases` cases with known outcomes.
@@ -199,20 +234,21 @@ category's.
 It's also proved that working out an error never panics, and that the search for a cut never reads
 outside its buckets.
 
-These are checked at run time: the settings' ranges when a detector is made, and that `change` isn't
-zero before each notice is given.
+These are checked at run time: the settings' ranges when a detector is made, and that the two
+rounded means differ before each notice is given, so that `change` isn't zero.
 
 The proofs say what a notice holds, and not when one is given, so a detector that never gave one
 would meet them all. These are only tested:
 - Lasting changes are reported, after a burst or amid daily rushes too, while noise, short bursts
   and a repeated day aren't. The tests also have examples of how bursts can spoil, hide or cause a
   notice.
+- Without noise, a step of one in the last place is reported, even after one that was held back.
 - A stream gives the same changes with its missing outcomes left out.
 - The starting range holds the true start, and is narrow.
 - The sizes of the two contributions are right, when a category's mean has moved. That includes
   the rule for unmatched categories.
-- Each category's part is within 0.002 of its exact value. An unmatched one's is zero if the other
-  categories' shifts cancel.
+- Each category's part is within 2 in the last place of its exact value. An unmatched one's is zero
+  if the other categories' shifts cancel.
 - A watched category's notices and silent drops are those of a separate detector, and the overall
   ones are the same whatever is watched or released.
 - No call panics, a window takes few buckets, many watches don't make a push slow, and the Rust
