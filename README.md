@@ -109,7 +109,7 @@ of 1.9, from 3.2 to 5.1.
 
 **Choose enough places to show the smallest change that you care about.** A change is held back while
 its two means round to the same amount, as 2.0 and 2.4 do with 0 places. Nothing is dropped for it,
-so it's reported if it grows enough to show. Meanwhile each case can be three times as slow, and the
+so it's reported if it grows enough to show. Meanwhile each case can be five times as slow, and the
 next change can be reported later. If the errors are noisy and that one only undoes the first, the
 two may pass for a burst.
 
