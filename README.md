@@ -191,38 +191,55 @@ it in 5% of simulated streams, and `last_silent_drop()` shows any cases that wen
 
 ## What's proved, and what's tested
 
+The proofs say what an answer holds. They don't say when a notice is given, or when cases are dropped
+with no notice, so a detector that missed every change would meet them all.
+
 These are proved, for every call that returns. A notice here is an overall one, unless it's called a
 category's.
+
+**Cases**
 - A case is refused exactly when one of its numbers is NaN or infinite, and then nothing changes.
-- A case is counted as missing exactly when it has no outcome. Otherwise its error is the distance
-  between its two numbers, or the cap if that's less, rounded to a thousandth in floating point. It
-  counts as capped exactly when the distance is above the cap, and never as more than the rounded cap.
-- Pushing a case with no outcome gives neither kind of notice, and drops no case from the overall
-  window.
+- A case is counted as missing exactly when it has no outcome. Pushing one gives neither kind of
+  notice, and drops no case from the overall window.
+- Any other case's error is the distance between its two numbers, or the cap if that's less, rounded to
+  a thousandth in floating point. It counts as capped exactly when the distance is above the cap.
+- `case_count()` is the number of cases accepted.
+
+**Notices**
 - `within + mix` is exactly `change`, which is exactly the difference of the two reported means.
 - Each side's counts are those of the cases in its range, and its mean is that of their errors, with
   missing outcomes left out. The sides are adjacent, and end at the case just pushed.
-- No amount in either kind of notice has more places than `decimal_places`. Each mean in one is the
-  exact mean rounded to that many, with halves going up. Every other mean is rounded to three.
+- Each side has at least `min_cases` cases with known outcomes.
 - Each side lists exactly the categories of its cases. Each of those has the counts and mean of its
   own cases, and their counts add up to the side's.
-- Each side has at least `min_cases` cases with known outcomes.
-- `within` is zero if each category with outcomes on both sides has exactly the same mean on each.
-  So is every category's part.
-- Exactly the categories on either side have parts, and those add up to `within`. A category's part
-  is zero if it has exactly the same mean on both sides, or no outcome on either.
-- The starting range begins in the older side and ends in the newer, so it holds their boundary.
-- A notice covers the whole window, and leaves exactly its newer side there. If the oldest cases
-  are dropped with no notice, at least four times `min_cases` cases with known outcomes remain.
-- `case_count()` is the number of cases accepted, and `summary()` has the counts and mean of those
-  that haven't been dropped.
+- The starting range begins in the older side and ends in the newer.
+- No amount in either kind of notice has more places than `decimal_places`. Each mean in one is the
+  exact mean rounded to that many, with halves going up. Means outside notices are rounded to three.
+
+**Blame**
+- `within_parts` lists exactly the categories on either side, and the parts add up to `within`.
+- A category's part is zero if its mean is exactly the same on both sides, or it has no outcome on
+  either.
+- `within` and all its parts are zero if every matched category's mean is exactly the same on both
+  sides.
+
+Noisy errors hardly ever give exactly the same mean. Once a mean has moved at all, it's proved that the
+amounts add up, but how they're divided between `within` and `mix`, and among categories, is only tested.
+
+**Dropped cases**
+- A notice covers the whole window, and leaves exactly its newer side there.
+- Cases that are dropped with no notice are the oldest, and at least four times `min_cases` cases
+  with known outcomes remain.
+- `summary()` has the counts and mean of the cases that haven't been dropped.
 - `last_silent_drop()` covers exactly the latest unbroken stretch of cases that were dropped with no
   notice, and has their counts, mean and categories, as a side does. Nothing but such a drop changes
   it, and it gives nothing before the first.
-- A category takes a place exactly when it has none, its outcome is known and fewer than
-  `max_watched` are taken. `unwatched_count()` counts the known outcomes that found none free.
-- A watch is given exactly its category's cases since it began. A push leaves every other category's
-  watch as it was, and takes no place away.
+
+**Watched categories**
+- A category starts being watched exactly when one of its known outcomes comes while fewer than
+  `max_watched` are watched. `unwatched_count()` counts the known outcomes that found no free place.
+- A category's watch gets all of that category's cases from then on, and no others. A push changes no
+  other category's watch, and never ends one.
 - A category's notice ends at the case just pushed, and starts no earlier than its watch. Each side
   has the counts and mean of that category's cases in its range, and at least `min_cases` known
   outcomes. The change is the difference of the two means, and the starting range begins in the
@@ -231,22 +248,23 @@ category's.
   the counts and mean of its cases that haven't been dropped.
 - `release` says whether the category was watched, forgets its watch and changes nothing else.
 
-It's also proved that working out an error never panics, and that the search for a cut never reads
+It's also proved that working out an error never panics, and that the search for a change never reads
 outside its buckets.
 
-These are checked at run time: the settings' ranges when a detector is made, and that the two
-rounded means differ before each notice is given, so that `change` isn't zero.
+These are checked at run time: the settings' ranges when a detector is made, that `max_watched` is 0
+for a plain `push`, and that the two rounded means differ before each notice is given, so that `change`
+isn't zero.
 
-The proofs say what a notice holds, and not when one is given, so a detector that never gave one
-would meet them all. These are only tested:
+These are only tested:
 - Lasting changes are reported, after a burst or amid daily rushes too, while noise, short bursts
   and a repeated day aren't. The tests also have examples of how bursts can spoil, hide or cause a
   notice.
-- Without noise, a step of one in the last place is reported, even after one that was held back.
+- Without noise, a permanent step of one in the last place is reported, even after another change has
+  been held back for up to 2,000 cases. Longer holds aren't tested, and REVIEWS.md has two bugs in them.
 - A stream gives the same changes with its missing outcomes left out.
 - The starting range holds the true start, and is narrow.
-- The sizes of the two contributions are right, when a category's mean has moved. That includes
-  the rule for unmatched categories.
+- `within` and `mix` have the right sizes when a category's mean has moved. That includes the rule for
+  unmatched categories.
 - Each category's part is within 2 in the last place of its exact value. An unmatched one's is zero
   if the other categories' shifts cancel.
 - A watched category's notices and silent drops are those of a separate detector, and the overall
