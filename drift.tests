@@ -333,6 +333,26 @@ test "a burst is never reported if the minimum is twice its length, wherever it 
   expect notices_for([(lead, 2.0), (length, burst), (600, 2.0)], min_cases: 2 * length) == []
 }
 
+fn has_64_on_each_side(notice: Notice) -> Bool {
+  notice.before.scored >= 64 and notice.after.scored >= 64
+}
+
+test "a burst doesn't leave the older side short under a small minimum" {
+  expect notices_for([(48, 2.0), (10, 60.0), (100, 2.0), (1000, 4.0)], 32).all(has_64_on_each_side)
+  expect notices_for([(44, 1.0), (16, 60.0), (92, 1.0), (1000, 3.0)], 10).all(has_64_on_each_side)
+}
+
+test "a burst doesn't leave the newer side short under a small minimum" {
+  [notice] =
+    notices_for([(100, 8.0), (30, 1.0), (5, 60.0), (300, 1.0)], 30) else panic("one notice")
+  expect notice.change < 0 and has_64_on_each_side(notice)
+}
+
+test "64 cases on each side are enough under a small minimum" {
+  notices = notices_for([(64, 2.0), (1000, 6.0)], 10)
+  expect notices.map(notice => (notice.change, notice.after.last_case)) == [(4, 127)]
+}
+
 test "one wild outcome doesn't hide a rise that's already under way" {
   notices = notices_for([(400, 2.0), (50, 3.0), (1, 60.0), (9000, 3.0)])
   expect notices.map(notice => notice.change > 0) == [true]
