@@ -94,7 +94,7 @@ export fn Detector.push_and_watch(
   }
 
   claim if succeeds and result.overall is some(notice) {
-    notice.before.scored >= @settings.min_cases and notice.after.scored >= @settings.min_cases
+    min(notice.before.scored, notice.after.scored) >= max(@settings.min_cases, 64)
   }
 
   claim if succeeds and result.overall is some(notice) {

@@ -41,8 +41,7 @@ pub fn detect(
     notice.within + notice.mix == notice.change
       and notice.change == notice.after.mean_error - notice.before.mean_error
       and notice.change != 0
-      and notice.before.scored >= settings.min_cases
-      and notice.after.scored >= settings.min_cases
+      and min(notice.before.scored, notice.after.scored) >= max(settings.min_cases, 64)
       and notice.before.adds_up()
       and notice.after.adds_up()
       and notice.parts_add_up()
@@ -109,8 +108,8 @@ fn judge(buckets: [Bucket], settings: Settings, follows_burst: Bool) -> Verdict 
   proved require every bucket in buckets { bucket.moments.count == bucket.tally.scored }
   claim if result is :changed(found) {
     found.is_inside(buckets.size)
-      and buckets[..found.cut].sum(bucket => bucket.tally.scored) >= settings.min_cases
-      and buckets[found.cut..].sum(bucket => bucket.tally.scored) >= settings.min_cases
+      and buckets[..found.cut].sum(bucket => bucket.tally.scored) >= max(settings.min_cases, 64)
+      and buckets[found.cut..].sum(bucket => bucket.tally.scored) >= max(settings.min_cases, 64)
   }
 
   claim if result is :unsettled_past(end) {

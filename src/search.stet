@@ -32,8 +32,8 @@ pub fn search(
 ) -> Verdict {
   claim if result is :changed(change) {
     change.is_inside(buckets.size)
-      and buckets[..change.cut].sum(bucket => bucket.count) >= min_cases
-      and buckets[change.cut..].sum(bucket => bucket.count) >= min_cases
+      and buckets[..change.cut].sum(bucket => bucket.count) >= max(min_cases, 64)
+      and buckets[change.cut..].sum(bucket => bucket.count) >= max(min_cases, 64)
   }
 
   claim if result is :unsettled_past(end) {

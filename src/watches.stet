@@ -32,10 +32,9 @@ pub spec fn CategoryNotice.is_exact(self, history: [Case], places: Places) -> Bo
     and @after.describes(in_category(@after.cases(history), @category), places)
 }
 
-// Says that the sides meet the minimum, and that the change and its start agree with them.
+// Says that the sides meet the minimum and 64, and that the change and its start agree with them.
 pub spec fn CategoryNotice.is_sound(self, min_cases: Int) -> Bool {
-  @before.scored >= min_cases
-    and @after.scored >= min_cases
+  min(@before.scored, @after.scored) >= max(min_cases, 64)
     and @change == @after.mean_error - @before.mean_error
     and @change != 0
     and @before.first_case <= @earliest_start <= @before.last_case
