@@ -12,7 +12,7 @@ the changes that those places can show. If you'd rather hear of the others, say 
 ## Rules that must always hold
 1. The two contributions add up to the reported change, to the last stated digit.
 2. A notice's case counts are exactly those of the cases that I pushed, on both sides.
-3. Each side of a notice has at least my minimum of cases with known outcomes.
+3. Each side of a notice has at least my minimum of cases with known outcomes, and at least 64.
 4. A missing outcome is never treated as a correct prediction, and has no effect on which changes
    are found.
 5. My model isn't blamed for a change in the mix alone.
@@ -25,7 +25,7 @@ the changes that those places can show. If you'd rather hear of the others, say 
 12. A category's notices depend on its own watched cases alone, so a change in the mix never causes
     or hides one. They're exactly those of a separate detector, with the whole stream's case numbers.
 13. In a category's notice, the counts are exactly those of its cases in each side's range, and each
-    side meets my minimum.
+    side meets rule 3.
 14. The categories' parts add up to `within`, and a category whose mean didn't move is never blamed.
 15. Watching and releasing have no effect on overall notices, the summary or silent drops.
 16. A category keeps its place until I release it, and asking changes nothing.
@@ -51,8 +51,7 @@ the changes that those places can show. If you'd rather hear of the others, say 
   may differ by one in the last place.
 - `push` is rejected if `max_watched` is above 0, since it can't return a category's notice.
 - Names are ordered by their UTF-8 bytes, so "Zoo" comes before "city".
-- A notice can come only on every 16th known outcome, and each side has at least 64 of them,
-  whatever the minimum.
+- A notice can come only on every 16th known outcome.
 - A change of less than a thousandth isn't reported. Nor is one whose two means round to the same
   amount, for as long as they do, and its older side stays in the window.
 - If the older side differs clearly but didn't keep one level, as after a burst, the search is

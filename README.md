@@ -209,7 +209,7 @@ category's.
 - `within + mix` is exactly `change`, which is exactly the difference of the two reported means.
 - Each side's counts are those of the cases in its range, and its mean is that of their errors, with
   missing outcomes left out. The sides are adjacent, and end at the case just pushed.
-- Each side has at least `min_cases` cases with known outcomes.
+- Each side has at least `min_cases` cases with known outcomes, and at least 64.
 - Each side lists exactly the categories of its cases. Each of those has the counts and mean of its
   own cases, and their counts add up to the side's.
 - The starting range begins in the older side and ends in the newer.
@@ -242,8 +242,8 @@ amounts add up, but how they're divided between `within` and `mix`, and among ca
   other category's watch, and never ends one.
 - A category's notice ends at the case just pushed, and starts no earlier than its watch. Each side
   has the counts and mean of that category's cases in its range, and at least `min_cases` known
-  outcomes. The change is the difference of the two means, and the starting range begins in the
-  older side and ends in the newer.
+  outcomes and 64. The change is the difference of the two means, and the starting range begins in
+  the older side and ends in the newer.
 - `watched()` lists each watched category once, in order of name, with the start of its watch and
   the counts and mean of its cases that haven't been dropped.
 - `release` says whether the category was watched, forgets its watch and changes nothing else.

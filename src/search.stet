@@ -298,8 +298,11 @@ fn strongest_cut(cuts: [Cut], min_cases: MinCases) -> Size? {
   first + try cuts[first..].find_max_by(cut => cut.strength())
 }
 
+// A side has at least this many cases whatever the minimum, which is a bucket for each part.
+const shortest_side = 64
+
 fn Cut.has_minimum(self, min_cases: MinCases) -> Bool {
-  @older.count >= min_cases and @newer.count >= min_cases
+  min(@older.count, @newer.count) >= max(min_cases, shortest_side)
 }
 
 fn Cut.gap(self) -> F64 { (@newer.mean - @older.mean).abs() }
