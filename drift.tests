@@ -281,6 +281,20 @@ fn notices_for(runs: [Run], min_cases: MinCases = 200) -> List<Notice> {
   notices
 }
 
+fn holds_start(notice: Notice, start: Int) -> Bool {
+  notice.earliest_start <= start <= notice.latest_start
+}
+
+test "a rise soon after a large fall is reported, wherever in a bucket the fall came" {
+  lead = each(992..=1007)
+  (old_level, calm, new_level) =
+    each((60.0, 600, 3.0), (60.0, 400, 4.0), (60.0, 2000, 2.1), (6.0, 1000, 2.01))
+  [fall, rise] =
+    notices_for([(lead, old_level), (calm, 2.0), (20_000, new_level)]) else panic("two notices")
+  expect fall.change < 0 and rise.change > 0
+  expect holds_start(rise, lead + calm) and rise.after.last_case < lead + calm + 1000
+}
+
 test "dropping a burst doesn't lose the change that follows it" {
   (baseline, burst, pause, level) = each(
     (1000, (50, 60.0), 0, 0.5),

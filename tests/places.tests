@@ -154,6 +154,13 @@ test "a change in the mix alone is all mix, however the means round" {
   expect notice.within_parts == Map.of_pairs([("city", 0), ("rural", 0)])
 }
 
+test "the bucket that holds a step doesn't keep its two means from rounding apart" {
+  var job = new_job(0)
+  job.feed(1537, [("city", 2.5)])
+  job.feed(5000, [("city", 3.5)])
+  expect job.overall.map(means) == [(3, 4, 1)]
+}
+
 type Offset = Int where 0 <= it < 1000
 type Length = Size where 400 <= it <= 2000
 

@@ -269,6 +269,26 @@ test "a step long after a burst is reported as if there had been none" {
   expect notice.after.last_case < 5100
 }
 
+test "a rise soon after a large fall is nearly always reported amid mild noise" {
+  set_time_limit(120s)
+  reported = List.filled_by(100, seed => {
+    var rng = random.new(seed), cases = List<Case>()
+    for (count, level) in [(1000, 50.0), (600, 2.0), (20_000, 3.0)] {
+      for _ in 0..count {
+        cases.push(Case {
+          category: "city",
+          error: (level * (800.0 + 400.0 * rng.float())).to_int(),
+        })
+      }
+    }
+
+    watch(cases)
+      .any(notice => notice.change > 0 and notice.earliest_start <= 1600 <= notice.latest_start)
+  })
+
+  expect reported.count(is_reported => is_reported) >= 95
+}
+
 test "a slow decay is reported as rises" {
   seasons = List.filled_by(100, at => Season { length: 100, scale: 2.0 + F64(at) / 50.0 })
   notices = watch(stream(each(0..10), seasons))
