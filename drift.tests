@@ -295,6 +295,28 @@ test "a rise soon after a large fall is reported, wherever in a bucket the fall 
   expect holds_start(rise, lead + calm) and rise.after.last_case < lead + calm + 1000
 }
 
+type Thousandths = Size where it <= 60_000
+type StepSize = Size where 2 <= it <= 2000
+type Minimum = Size where 64 <= it <= 300
+type Extra = Size where it <= 1000
+
+test "a step after twice the minimum of steady cases is reported, whatever level came before" (
+  min_cases: Minimum,
+  old_level: Thousandths,
+  size: StepSize,
+  extra_lead: Extra,
+  extra_calm: Extra,
+  is_rise: Bool,
+) {
+  // The first level may be too short to get a notice of its own.
+  (lead, calm) = (each(1, min_cases) + extra_lead, 2 * min_cases + extra_calm)
+  new_level = 2.0 + F64(if is_rise { size } else { -size }) / 1000.0
+  first_level = each(F64(old_level) / 1000.0, 60.0)
+  notices = notices_for([(lead, first_level), (calm, 2.0), (5 * min_cases, new_level)], min_cases)
+  [notice] = notices.filter(one => one.after.last_case >= lead + calm) else panic("one notice")
+  expect (notice.change > 0) == is_rise and holds_start(notice, lead + calm)
+}
+
 test "dropping a burst doesn't lose the change that follows it" {
   (baseline, burst, pause, level) = each(
     (1000, (50, 60.0), 0, 0.5),
