@@ -52,6 +52,8 @@ the changes that those places can show. If you'd rather hear of the others, say 
 - `push` is rejected if `max_watched` is above 0, since it can't return a category's notice.
 - Names are ordered by their UTF-8 bytes, so "Zoo" comes before "city".
 - A notice can come only on every 16th known outcome.
+- If the bucket in which a step falls clearly holds both levels, it goes on the notice's older side,
+  so that the next baseline is clean. The newer side meets the minimum without it.
 - A change of less than a thousandth isn't reported. Nor is one whose two means round to the same
   amount, for as long as they do, and its older side stays in the window.
 - If the older side differs clearly but didn't keep one level, as after a burst, the search is

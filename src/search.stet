@@ -58,7 +58,16 @@ pub fn search(
   // An old burst lifts the older side's mean, and would be reported as a fall that never happened.
   lapse_end = last_lapse(buckets[..at], cut.older, cut.newer) else {
     if not outweighs_bursts(buckets, at, min_cases, significance) { return :steady }
-    return :changed(plausible_cuts(cuts, at))
+
+    // The newer side is the next baseline, where a few errors at the old level could hide a step.
+    start = if holds_old_level(buckets[at], cut.older, cuts[at + 1].newer, significance) {
+      at + 1
+    } else {
+      at
+    }
+
+    if not cuts[start].has_minimum(min_cases) { return :steady }
+    return :changed(plausible_cuts(cuts, at).moved_to(start))
   }
 
   // Once the past is dropped, nothing shows that the errors used to have another level.
@@ -104,6 +113,24 @@ fn is_lasting(
   // With fewer buckets than parts, a burst on the edge between two could reach them all.
   if buckets[at..].count(bucket => bucket.count > 0) < parts_per_side { return false }
   last_lapse(buckets[at..], cut.newer, cut.older) is none
+}
+
+// Says that the bucket between `older` and `newer` still has some errors at the older level.
+fn holds_old_level(
+  bucket: Moments,
+  older: Moments,
+  newer: Moments,
+  significance: Significance,
+) -> Bool {
+  strays_from(bucket, newer, significance)
+    and (bucket.mean > newer.mean) == (older.mean > newer.mean)
+}
+
+// Says that the spread of the errors at `level` can't account for the bucket's mean. The bound
+// would count the bucket's own spread too, in which a few errors at another level would hide
+// themselves.
+fn strays_from(bucket: Moments, level: Moments, significance: Significance) -> Bool {
+  Cut { older: bucket, newer: level }.strength() > chance_strength(level, significance)
 }
 
 // Searches again, leaving out the buckets around the highest error before the cut `at`.
@@ -339,7 +366,7 @@ fn Cut.is_clear(self, significance: Significance) -> Bool {
 
   pull = min(2.0 * reach, whole.range()) / F64(@older.count) + whole.range() / F64(@newer.count)
 
-  bound = @spread_allowance(significance) + 2.0 / 3.0 * @evidence(significance) * pull
+  bound = @spread_allowance(significance) + 2.0 / 3.0 * evidence(whole, significance) * pull
   @gap() > bound and @direction() is not :level
 }
 
@@ -355,12 +382,16 @@ fn Cut.stands_out(self, significance: Significance) -> Bool {
 
 // Returns the bound's first term, which comes from the errors' variance.
 fn Cut.spread_allowance(self, significance: Significance) -> F64 {
-  weight = @evidence(significance) * (1.0 / F64(@older.count) + 1.0 / F64(@newer.count))
-  (2.0 * @older.plus(@newer).variance() * weight).sqrt()
+  (chance_strength(@older.plus(@newer), significance) / @effective_count()).sqrt()
 }
 
-fn Cut.evidence(self, significance: Significance) -> F64 {
-  (2.0 * F64(@older.count + @newer.count).ln()).ln() - significance.ln()
+// Returns the strength that the errors' variance could give a cut through them by chance.
+fn chance_strength(errors: Moments, significance: Significance) -> F64 {
+  2.0 * errors.variance() * evidence(errors, significance)
+}
+
+fn evidence(errors: Moments, significance: Significance) -> F64 {
+  (2.0 * F64(errors.count).ln()).ln() - significance.ln()
 }
 
 // Divides a side's buckets into parts with about as many scored cases each. If any part's mean is

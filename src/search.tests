@@ -18,6 +18,19 @@ test "a step waits until its newer side has the minimum" {
   expect search(level(20, 1000.0) + level(8, 2000.0), 129, 0.01) == :steady
 }
 
+test "a bucket with errors at both levels goes on the older side, and isn't counted as newer" {
+  (before, after) = (level(20, 1000.0), level(8, each(0.0, 9000.0), 0.0))
+  buckets = before + [before[0].plus(after[0]).plus(after[0])] + after
+  expect search(buckets, 128, 0.01)
+    == :changed(Change { cut: 21, earliest_cut: 20, latest_cut: 21 })
+  expect search(buckets, 129, 0.01) == :steady
+}
+
+test "a bucket that overshoots the newer level stays on the newer side" {
+  buckets = level(20, 1000.0) + level(1, 2500.0) + level(8, 2000.0)
+  expect search(buckets, 128, 0.01) is :changed(Change { cut: 20, .. })
+}
+
 test "a step has to pass the bound, which the significance sets" {
   // Worked by hand, the bound for 1,600 cases a side is 14.9 at 0.01, and 12.2 at 0.1.
   expect search(level(100, 1000.0) + level(100, 1014.8), 100, 0.01) == :steady
