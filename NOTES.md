@@ -33,6 +33,7 @@ the changes that those places can show. If you'd rather hear of the others, say 
     of its length.
 18. No amount in either kind of notice has more places than I asked for, apart from zeros at its end.
     The summary, the list of watched categories and silent drops always have three.
+19. An earlier change doesn't hide a clear and lasting one after a steady baseline.
 
 ## Other rules
 - The error is absolute, so early and late count alike.
@@ -63,6 +64,9 @@ the changes that those places can show. If you'd rather hear of the others, say 
   if that's sooner. If bursts seem to recur, the drop also waits for twice as many known outcomes as
   the older side has, so that a daily rush doesn't cost the baseline. They seem to if the newer side
   has one, or if there has been a silent drop since the last notice.
+- If the window begins with a few cases at another level, and a change is found without them, they're
+  dropped with no notice, once four times the minimum has followed them. The change's notice comes
+  next. This isn't tried if the cases just before them went with no notice.
 - If a change would be clear but for the errors' range, the search is repeated without the cases
   around the older side's highest error. A notice still counts them.
 - After bursts, a missed change is better than a false notice. So a change must still be clear with

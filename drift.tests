@@ -295,6 +295,16 @@ test "a rise soon after a large fall is reported, wherever in a bucket the fall 
   expect holds_start(rise, lead + calm) and rise.after.last_case < lead + calm + 1000
 }
 
+test "a few cases at an earlier level are dropped to show a step, and can be seen" {
+  var detector = new_detector()
+  expect detector.feed(5, [("city", 60.0)]) == [] and detector.feed(1595, [("city", 2.0)]) == []
+  expect detector.last_silent_drop() is none
+  [notice] = detector.feed(1000, [("city", 2.01)]) else panic("one notice")
+  expect notice.change == 0.01 and holds_start(notice, 1600)
+  dropped = detector.last_silent_drop() else panic("cases were dropped")
+  expect dropped.first_case == 0 and dropped.last_case + 1 == notice.before.first_case
+}
+
 type Thousandths = Size where it <= 60_000
 type StepSize = Size where 2 <= it <= 2000
 type Minimum = Size where 64 <= it <= 300

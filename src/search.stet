@@ -22,6 +22,18 @@ pub type Verdict =
   | changed(Change)
   | unsettled_past(Size)  // This many of the oldest buckets are no baseline for what followed.
 
+// Says that the verdict's cuts are among the buckets, and leave enough cases on each side.
+pub spec fn Verdict.is_sound(self, buckets: [Moments], min_cases: Int) -> Bool {
+  match self {
+    :steady => true
+    :changed(change) => change.is_inside(buckets.size)
+      and buckets[..change.cut].sum(bucket => bucket.count) >= max(min_cases, 64)
+      and buckets[change.cut..].sum(bucket => bucket.count) >= max(min_cases, 64)
+    :unsettled_past(end) => 0 < end < buckets.size
+      and buckets[end..].sum(bucket => bucket.count) >= minimums_to_keep * min_cases
+  }
+}
+
 // `buckets` has the moments of each bucket, oldest first. `follows_burst` says that the cases just
 // before them were dropped as an unsettled past.
 pub fn search(
@@ -30,16 +42,49 @@ pub fn search(
   significance: Significance,
   follows_burst: Bool = false,
 ) -> Verdict {
-  claim if result is :changed(change) {
-    change.is_inside(buckets.size)
-      and buckets[..change.cut].sum(bucket => bucket.count) >= max(min_cases, 64)
-      and buckets[change.cut..].sum(bucket => bucket.count) >= max(min_cases, 64)
+  claim result.is_sound(buckets, min_cases)
+
+  verdict = test_strongest_cut(buckets, min_cases, significance, follows_burst)
+  if verdict is not :steady or follows_burst { return verdict }
+
+  // What's left of an earlier level can hide a step, or reverse it in a notice, which counts every
+  // case. So if there's a step behind it, it's dropped, and the next search finds that step.
+  end = leftover_end(buckets, min_cases, significance) else return :steady
+  if all_cuts(buckets)[end].newer.count < minimums_to_keep * min_cases { return :steady }
+  behind = test_strongest_cut(buckets[end..], min_cases, significance, follows_burst: true)
+  if behind is :changed(_) { :unsettled_past(end) } else { :steady }
+}
+
+// If the window begins with errors that are unlike those after them, returns where they end. It
+// looks at twice the minimum of cases, or a bucket for each part if that's more.
+fn leftover_end(buckets: [Moments], min_cases: MinCases, significance: Significance) -> Size? {
+  claim if result is some(end) { 0 < end < buckets.size }
+
+  var size = 0, count = i128(0)
+  for bucket in buckets {
+    if size >= parts_per_side and count + bucket.count > 2 * min_cases { break }
+    size += 1
+    count += bucket.count
   }
 
-  claim if result is :unsettled_past(end) {
-    0 < end < buckets.size
-      and buckets[end..].sum(bucket => bucket.count) >= minimums_to_keep * min_cases
+  // The last part of those sets the level, and each bucket that agrees with it adds to it.
+  var level = Moments.empty()
+  for at, bucket in reverse buckets[..size] {
+    is_set = at + 1 < size and level.count * parts_per_side >= count
+    if is_set and strays_from(bucket, level, significance) { return at + 1 }
+    level = bucket.plus(level)
   }
+
+  none
+}
+
+fn test_strongest_cut(
+  buckets: [Moments],
+  min_cases: MinCases,
+  significance: Significance,
+  follows_burst: Bool,
+) -> Verdict {
+  claim result.is_sound(buckets, min_cases)
 
   cuts = all_cuts(buckets)
   at = strongest_cut(cuts, min_cases) else return :steady

@@ -103,6 +103,15 @@ test "the calm before a burst needs a bucket for each part to be a baseline" {
   expect search(level(4, 1000.0) + rest, 16, 0.01) is :unsettled_past(_)
 }
 
+test "the leftover of an earlier level is dropped only if a step lies behind it" {
+  past = [level(1, 1000.0, 0.0)[0].plus(Moments.single(9000.0))] + level(16, 1000.0, 0.0)
+  expect search(past + level(16, 1000.0, 0.0), 128, 0.01) == :steady
+  expect search(past + level(16, 1005.0, 0.0), 128, 0.01) == :unsettled_past(1)
+
+  // As with any silent drop, four times the minimum has to remain.
+  expect search(past + level(15, 1005.0, 0.0), 128, 0.01) == :steady
+}
+
 test "a step that's too small to report is no change" {
   expect search(level(100, 5.0, 0.0) + level(100, 5.4, 0.0), 100, 0.01) == :steady
   expect search(level(100, 5.0, 0.0) + level(100, 5.9, 0.0), 100, 0.01) == :steady
