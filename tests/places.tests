@@ -138,6 +138,54 @@ test "a change that's too small to show is held back, and reported once it has g
   expect job.categories.map(notice => notice.change) == [1, 1]
 }
 
+// Pushes runs of errors in one watched category, whose notices have to agree with the overall ones.
+fn job_after(places: Places, runs: [(Size, F64)]) -> Job {
+  var job = new_job(places, max_watched: 1)
+  for (count, error) in runs { job.feed(count, [("city", error)]) }
+  expect job.categories.map(own => (own.before, own.after, own.earliest_start, own.latest_start))
+    == job.overall.map(all => (all.before, all.after, all.earliest_start, all.latest_start))
+  job
+}
+
+fn holds_start(notice: Notice, start: Int) -> Bool {
+  notice.earliest_start <= start <= notice.latest_start
+}
+
+test "a long hold doesn't hide a rise in whole numbers, or its end" {
+  set_time_limit(120s)
+  job = job_after(0, [(50_000, 1.6), (50_000, 2.4), (2000, 4.8), (200_000, 2.4)])
+  expect job.overall.map(means) == [(2, 5, 3), (5, 2, -3)]
+  expect holds_start(job.overall[0], 100_000) and holds_start(job.overall[1], 102_000)
+}
+
+test "a long hold doesn't hide a rise in tenths, or its end" {
+  job = job_after(1, [(20_000, 1.96), (20_000, 2.04), (1000, 2.24), (100_000, 2.04)])
+  expect job.overall.map(means) == [(2, 2.2, 0.2), (2.2, 2, -0.2)]
+  expect holds_start(job.overall[0], 40_000) and holds_start(job.overall[1], 41_000)
+}
+
+test "the change after a long hold is reported once, and soon, with its own start" {
+  set_time_limit(120s)
+  (length, last_run) = each((8000, (8000, 3.0)), (100_000, (50_000, 3.4)))
+  [notice] = job_after(0, [(length, 1.6), (length, 2.4), last_run]).overall else panic("one notice")
+  expect means(notice) == (2, 3, 1) and notice.after.last_case < 2 * length + 1000
+  expect holds_start(notice, 2 * length) and not holds_start(notice, length + 1000)
+}
+
+fn expect_nothing_dropped(job: Job, kept: Summary) {
+  [watched] = job.detector.watched() else panic("one watch")
+  expect job.detector.summary() == kept and job.detector.last_silent_drop() is none
+  expect watched.summary == kept and watched.last_silent_drop is none
+}
+
+test "nothing is dropped for a change that's held back" {
+  (places, count, error, mean_error): (Places, Size, F64, Amount) =
+    each((0, 7000, 2.4, 2.35), (0, 100_000, 2.4, 2.396), (1, 20_000, 2.04, 2.038))
+  job = job_after(places, [(1000, 2.0), (count, error)])
+  expect job.overall == []
+  expect_nothing_dropped(job, Summary { scored: 1000 + count, missing: 0, capped: 0, mean_error })
+}
+
 test "a small change is reported if its means round apart" {
   var job = new_job(0)
   job.feed(1024, [("city", 2.4)])
