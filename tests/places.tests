@@ -1,5 +1,6 @@
 // Gives notices to a chosen number of decimal places.
 
+import random
 import ../drift { Detector, Settings }
 import ../src/notice { Notice, Side, Summary }
 import ../src/places { Places }
@@ -230,4 +231,53 @@ test "a step of one in the last place is reported, even after one that was held 
 
   job.feed(5000, [("city", F64(newer + sign * step) / 1000.0)])
   expect job.overall.size > 0 and job.overall.all(notice => notice.change.units.sign() == sign)
+}
+
+// Returns from 400 to 25,600 cases, so that a level may be 64 times as long as its neighbor.
+fn drawn_length(edit rng: random.Rng) -> Size { (400 + rng.below(400)) * 2.pow(rng.below(6)) }
+
+type FewerPlaces = Int where 0 <= it <= 2
+type Seed = Int where 0 <= it < 1_000_000
+type LevelCount = Int where 2 <= it <= 4
+
+test "held changes drop nothing, and the next that shows gets one notice, with its own start" (
+  seed: Seed,
+  places: FewerPlaces,
+  level_count: LevelCount,
+  is_rise: Bool,
+) {
+  set_time_limit(120s)
+
+  // The held levels, in thousandths, all round to 3 steps. The last may be only just beyond them.
+  var rng = random.new(seed)
+  step = 10.pow(3 - places)
+  (lowest, highest) = (step * 5 / 2, step * 7 / 2 - 1)
+  held = List.filled_by(level_count, _ => (drawn_length(edit rng), lowest + rng.below(step)))
+  beyond = 2 + rng.below(2 * step)
+  last_level = if is_rise { highest + beyond } else { lowest - beyond }
+
+  var job = job_after(places, held.map(((count, level)) => (count, F64(level) / 1000.0)))
+  start = job.detector.case_count()
+  expect job.overall == [] and job.detector.summary().scored == start
+  expect_nothing_dropped(job, job.detector.summary())
+
+  job.feed(3000, [("city", F64(last_level) / 1000.0)])
+  [notice] = job.overall else panic("one notice")
+  expect (notice.change > 0) == is_rise and notice.after.last_case < start + 500
+  expect holds_start(notice, start) and notice.latest_start - notice.earliest_start < 100
+}
+
+type BurstLength = Size where 1 <= it <= 100
+type BurstError = Size where it <= 60
+
+test "a burst doesn't make a held change show" (
+  first: Offset,
+  second: Offset,
+  calm: Length,
+  length: BurstLength,
+  burst: BurstError,
+) {
+  (older, newer) = (F64(1500 + first) / 1000.0, F64(1500 + second) / 1000.0)
+  runs: List<(Size, F64)> = [(1000, older), (calm, newer), (length, F64(burst)), (6000, newer)]
+  expect job_after(0, runs).overall == []
 }
