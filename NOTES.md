@@ -1,13 +1,7 @@
 # Notes
 
 ## Open questions about the spec
-What should happen when a clear change is too small to show in the places that you asked for? With 0
-places, a rise from 2.0 to 2.4 is "from 2 to 2, a change of 0". A notice of it would have to give a
-change of zero (against rule 8), more places (against rule 18) or a change that its means don't show.
-
-For now it's held back, as one that doesn't show in thousandths always has been. Nothing is dropped,
-so it's reported if it grows enough to show. The cost is that, with fewer places, rule 7 covers only
-the changes that those places can show. If you'd rather hear of the others, say which to give up.
+None.
 
 ## Rules that must always hold
 1. The two contributions add up to the reported change, to the last stated digit.
@@ -17,7 +11,7 @@ the changes that those places can show. If you'd rather hear of the others, say 
    are found.
 5. My model isn't blamed for a change in the mix alone.
 6. A case that's refused changes nothing.
-7. A clear and lasting change is reported, and noise or a short burst isn't.
+7. A clear and lasting change is reported if my places can show it, and noise or a short burst isn't.
 8. A notice's change isn't zero, and its starting range holds the boundary between its sides.
 9. A notice drops exactly its older side, and the summary is that of the cases that remain.
 10. What I'm told was dropped with no notice is exactly what was dropped.
@@ -33,7 +27,9 @@ the changes that those places can show. If you'd rather hear of the others, say 
     of its length.
 18. No amount in either kind of notice has more places than I asked for, apart from zeros at its end.
     The summary, the list of watched categories and silent drops always have three.
-19. An earlier change doesn't hide a clear and lasting one after a steady baseline.
+19. An earlier change, reported or held back, doesn't hide a clear and lasting one after a steady
+    baseline.
+20. Nothing is dropped for a change that's held back.
 
 ## Other rules
 - The error is absolute, so early and late count alike.
@@ -55,8 +51,14 @@ the changes that those places can show. If you'd rather hear of the others, say 
 - A notice can come only on every 16th known outcome.
 - If the bucket in which a step falls clearly holds both levels, it goes on the notice's older side,
   so that the next baseline is clean. The newer side meets the minimum without it.
-- A change of less than a thousandth isn't reported. Nor is one whose two means round to the same
-  amount, for as long as they do, and its older side stays in the window.
+- A change of less than a thousandth isn't reported. One whose two means round to the same amount is
+  held back, and only the cases since it are searched for the next. That one's older side still
+  begins with the window, so it counts the levels on both sides of the held change.
+- A held change is reported, with its own starting range, if its means come to round apart with no
+  later change. Most of its older side, and most of the first half of its newer side, have to show
+  that too, so a burst can't bring it out.
+- While a change is held back, a past that would be dropped with no notice stays in the window, and
+  is left out of the search, if it doesn't alter the older side's rounded mean.
 - If the older side differs clearly but didn't keep one level, as after a burst, the search is
   repeated without the burst. A change that this finds is reported, with the burst counted on a side
   where it doesn't reverse the change. If there's none, the older side is dropped with no notice, once

@@ -1,11 +1,12 @@
 // Puts a case into a window, and acts on what the search then finds.
 
 import ./bucket { Bucket, has_one_mean, mean_of }
+import ./holding { search_since }
 import ./notice { Notice, notice_of }
 import ./numbering { is_in_order }
 import ./places { Places, all_places }
 import ./scoring { Case, ErrorCap, Score }
-import ./search { MinCases, Significance, Verdict, search }
+import ./search { Change, MinCases, Significance, Verdict, search }
 import ./window { Window }
 
 pub data Settings {
@@ -81,19 +82,25 @@ pub fn detect(
   has_filled_bucket = window.add(number, score, category)
   if not has_filled_bucket { return none }
 
-  match judge(window.full, settings, window.follows_silent_drop()) {
+  match judge(window.full, window.held_change(), settings, window.follows_silent_drop()) {
     :steady => none
+    :too_small(found) => {
+      window.hold(found)
+      none
+    }
     :unsettled_past(bucket_count) => {
       window.drop_in_silence(bucket_count)
       none
     }
     :changed(found) => {
       // A change may be too small to show in so few places. And with huge errors, the search's
-      // floats can show a gap that the exact means don't. Each later search may find it again, so
-      // this comes before the notice, which visits every category.
+      // floats can show a gap that the exact means don't.
       (cut, places) = (found.cut, settings.decimal_places)
       (before, after) = (mean_of(window.full[..cut], places), mean_of(window.full[cut..], places))
-      if before == after { return none }
+      if before == after {
+        window.hold(found)
+        return none
+      }
 
       notice = notice_of(window.full, found, places, window.history)
       proof has_one_mean(window.full[..cut], places, before, notice.before.mean_error)
@@ -104,7 +111,7 @@ pub fn detect(
   }
 }
 
-fn judge(buckets: [Bucket], settings: Settings, follows_burst: Bool) -> Verdict {
+fn judge(buckets: [Bucket], held: Change?, settings: Settings, follows_burst: Bool) -> Verdict {
   proved require every bucket in buckets { bucket.moments.count == bucket.tally.scored }
   claim if result is :changed(found) {
     found.is_inside(buckets.size)
@@ -118,5 +125,7 @@ fn judge(buckets: [Bucket], settings: Settings, follows_burst: Bool) -> Verdict 
   }
 
   moments = buckets.map(bucket => bucket.moments)
-  search(moments, settings.min_cases, settings.significance, follows_burst)
+  (min_cases, significance) = (settings.min_cases, settings.significance)
+  change = held else return search(moments, min_cases, significance, follows_burst)
+  search_since(change, moments, min_cases, significance, follows_burst, settings.decimal_places)
 }

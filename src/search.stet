@@ -13,19 +13,21 @@ pub type MinCases = Size where it >= 1
 pub data Change { cut: Size, earliest_cut: Size, latest_cut: Size }
 
 // Says that the cuts are in order, and that each has a bucket on both sides.
-pub spec fn Change.is_inside(self, bucket_count: Int) -> Bool {
+pub fn Change.is_inside(self, bucket_count: Int) -> Bool {
   0 < @earliest_cut <= @cut <= @latest_cut < bucket_count
 }
 
 pub type Verdict =
   | steady
   | changed(Change)
+  | too_small(Change)     // It's to be held back.
   | unsettled_past(Size)  // This many of the oldest buckets are no baseline for what followed.
 
 // Says that the verdict's cuts are among the buckets, and leave enough cases on each side.
 pub spec fn Verdict.is_sound(self, buckets: [Moments], min_cases: Int) -> Bool {
   match self {
     :steady => true
+    :too_small(change) => change.is_inside(buckets.size)
     :changed(change) => change.is_inside(buckets.size)
       and buckets[..change.cut].sum(bucket => bucket.count) >= max(min_cases, 64)
       and buckets[change.cut..].sum(bucket => bucket.count) >= max(min_cases, 64)
@@ -245,8 +247,13 @@ fn change_in_calm(
   plausible_cuts(calm_cuts, found).moved_to(cut)
 }
 
-fn Change.moved_to(self, cut: Size) -> Change {
+pub fn Change.moved_to(self, cut: Size) -> Change {
   Change { cut, earliest_cut: min(@earliest_cut, cut), latest_cut: max(@latest_cut, cut) }
+}
+
+// Returns the same change, with `count` more buckets in front of it.
+pub inline fn Change.later_by(self, count: Size) -> Change {
+  Change { cut: @cut + count, earliest_cut: @earliest_cut + count, latest_cut: @latest_cut + count }
 }
 
 // Says that the gap at the cut `at` is more than bursts can account for. The bound doesn't show
@@ -342,7 +349,7 @@ fn burst_from(
   if burst.contrast.stands_out(significance) { burst } else { none }
 }
 
-data Cut { older: Moments, newer: Moments }
+pub data Cut { older: Moments, newer: Moments }
 
 // Includes the two cuts that leave a side empty.
 fn all_cuts(buckets: [Moments]) -> List<Cut> {
@@ -373,16 +380,16 @@ fn strongest_cut(cuts: [Cut], min_cases: MinCases) -> Size? {
 // A side has at least this many cases whatever the minimum, which is a bucket for each part.
 const shortest_side = 64
 
-fn Cut.has_minimum(self, min_cases: MinCases) -> Bool {
+pub fn Cut.has_minimum(self, min_cases: MinCases) -> Bool {
   min(@older.count, @newer.count) >= max(min_cases, shortest_side)
 }
 
 fn Cut.gap(self) -> F64 { (@newer.mean - @older.mean).abs() }
 
-type Direction = rise | fall | level
+pub type Direction = rise | fall | level
 
 // A gap of less than a thousandth could be reported as a change of zero.
-fn Cut.direction(self) -> Direction {
+pub fn Cut.direction(self) -> Direction {
   if @gap() < 1.0 { :level } else if @newer.mean > @older.mean { :rise } else { :fall }
 }
 

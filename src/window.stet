@@ -2,6 +2,7 @@
 
 import ./bucket { Bucket, History, buckets_add_up, is_faithful, merged }
 import ./scoring { Case, Score }
+import ./search { Change }
 import ./tally { Tally }
 
 // A bucket's size is its number of known outcomes. If missing ones counted, a long run of them
@@ -12,10 +13,14 @@ const smallest_bucket = 16
 // With this many of each size, no merged bucket is more than about an eighth of its own age.
 const buckets_per_size = 16
 
+// A change's cuts, as the positions of the cases just after them. Those outlast merges.
+data HeldChange { start: Size, earliest_start: Size, latest_start: Size }
+
 pub type Window {
   pub readonly full: List<Bucket> = [],  // The oldest is first.
   pub readonly filling: Bucket = Bucket.starting_at(0),
   pub readonly silent_drop: Bucket? = none,  // The latest stretch that went with no notice.
+  held: HeldChange? = none,                  // The latest change that was too small to show.
   pub readonly history: History = proof_only([]),
 }
   claim is_faithful(@full, @history)
@@ -91,6 +96,31 @@ fn Window.merge_with_next(edit self, at: Size) {
   @full[at].absorb(next, @history)
 }
 
+// Remembers a change that's too small to show, until another is held or any cases are dropped.
+pub fn Window.hold(edit self, change: Change) {
+  require change.is_inside(@full.size)
+
+  @held = HeldChange {
+    start: @full[change.cut].start,
+    earliest_start: @full[change.earliest_cut].start,
+    latest_start: @full[change.latest_cut].start,
+  }
+}
+
+// Returns the change that's held back. A cut that has been merged away moves to its bucket's end.
+pub fn Window.held_change(self) -> Change? {
+  held = try @held
+  Change {
+    cut: @first_cut_from(held.start),
+    earliest_cut: @first_cut_from(held.earliest_start),
+    latest_cut: @first_cut_from(held.latest_start),
+  }
+}
+
+fn Window.first_cut_from(self, position: Size) -> Size {
+  @full.partition_point(bucket => bucket.start < position)
+}
+
 pub fn Window.drop_oldest(edit self, bucket_count: Size) {
   require bucket_count <= @full.size
   claim @history == old @history and identical(@silent_drop, old @silent_drop)
@@ -100,6 +130,7 @@ pub fn Window.drop_oldest(edit self, bucket_count: Size) {
     >= @full.sum(bucket => bucket.tally.scored)
 
   @full.remove_range(0, bucket_count)
+  @held = none
   proof buckets_add_up(@full, @history)
 }
 

@@ -1,4 +1,5 @@
 import ./bucket { merged }
+import ./search { Change }
 import ./tally { Tally }
 
 // Each case's error is its number. Every third one is rural, and has no outcome.
@@ -49,4 +50,18 @@ test "buckets have the stream's numbers, though the window is given only every t
   window.drop_in_silence(2)
   dropped = window.silent_drop else panic("cases were dropped")
   expect (dropped.first_case, dropped.last_case) == (7, 7 + 10 * 191)
+}
+
+test "a held change keeps its place as buckets merge, until cases are dropped" {
+  var window = Window.new()
+  for number in 0..256 { _ = window.add(number, :exact(1), "city") }
+  window.hold(Change { cut: 5, earliest_cut: 4, latest_cut: 9 })
+  expect window.held_change() == Change { cut: 5, earliest_cut: 4, latest_cut: 9 }
+
+  // The ten oldest buckets become five.
+  for number in 256..416 { _ = window.add(number, :exact(1), "city") }
+  expect window.held_change() == Change { cut: 3, earliest_cut: 2, latest_cut: 5 }
+
+  window.drop_oldest(3)
+  expect window.held_change() is none
 }

@@ -132,11 +132,26 @@ test "a change that's too small to show is held back, and reported once it has g
   kept = Summary { scored: 2048, missing: 0, capped: 0, mean_error: 2.2 }
   expect job.detector.summary() == kept and job.detector.watched()[0].summary == kept
 
-  // The first step shows once the mean since then has reached 2.5, and the second follows it.
+  // The notice is of the step that shows, and its older side has both of the levels before.
   job.feed(1024, [("city", 2.8)])
-  expect job.overall.map(means) == [(2, 3, 1), (2, 3, 1)]
-  expect job.overall.map(notice => notice.after.first_case) == [1024, 2048]
-  expect job.categories.map(notice => notice.change) == [1, 1]
+  expect job.overall.map(means) == [(2, 3, 1)]
+  expect job.overall.map(notice => (notice.before.first_case, notice.after.first_case))
+    == [(0, 2048)]
+  expect job.categories.map(notice => notice.change) == [1]
+}
+
+test "a held change is reported from its own start if its mean comes to show with no clear step" {
+  var job = new_job(0)
+  job.feed(2048, [("city", 0.0), ("city", 4.0)])
+  job.feed(600, [("city", 0.45), ("city", 4.45)])
+  expect job.overall == []
+  job.feed(4000, [("city", 0.55), ("city", 4.55)])
+  expect job.overall.map(means) == [(2, 3, 1)] and holds_start(job.overall[0], 4096)
+}
+
+test "a step that comes too soon after a held change to have a baseline isn't lost" {
+  [notice] = job_after(0, [(2605, 2.2), (199, 1.771), (4000, 2.6)]).overall else panic("one notice")
+  expect means(notice) == (2, 3, 1) and holds_start(notice, 2804)
 }
 
 // Pushes runs of errors in one watched category, whose notices have to agree with the overall ones.
@@ -204,10 +219,9 @@ test "a change in the mix alone is all mix, however the means round" {
 }
 
 test "the bucket that holds a step doesn't keep its two means from rounding apart" {
-  var job = new_job(0)
-  job.feed(1537, [("city", 2.5)])
-  job.feed(5000, [("city", 3.5)])
-  expect job.overall.map(means) == [(3, 4, 1)]
+  lead = each(1536..1552)
+  expect job_after(0, [(lead, 2.5), (5000, 3.5)]).overall.map(means) == [(3, 4, 1)]
+  expect job_after(0, [(lead, 2.5), (5000, 1.5)]).overall.map(means) == [(3, 2, -1)]
 }
 
 type Offset = Int where 0 <= it < 1000
