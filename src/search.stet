@@ -92,6 +92,13 @@ fn test_strongest_cut(
   at = strongest_cut(cuts, min_cases) else return :steady
   cut = cuts[at]
 
+  // A change of less than a thousandth is never reported, but could stay the strongest for long.
+  if cut.direction() is :level and cut.gap() > cut.spread_allowance(significance) {
+    if test_strongest_cut(buckets[at..], min_cases, significance, follows_burst) is :changed(next) {
+      return :changed(next.later_by(at))
+    }
+  }
+
   // One wild error on the older side widens the bound. That could hide a change for good, or until
   // the buckets around it are too coarse to show it.
   if cut.has_minimum(min_cases) and cut.is_hidden_by_range(significance) {

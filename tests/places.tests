@@ -188,6 +188,14 @@ test "the change after a long hold is reported once, and soon, with its own star
   expect holds_start(notice, 2 * length) and not holds_start(notice, length + 1000)
 }
 
+test "a long change of less than a thousandth doesn't hide the next one" {
+  var job = new_job(3)
+  job.feed(20_000, [("city", 2.0)])
+  job.feed(10_000, [("city", 2.0), ("city", 2.001)])
+  job.feed(300, [("city", 2.003)])
+  expect job.overall.map(means) == [(2, 2.003, 0.003)] and holds_start(job.overall[0], 40_000)
+}
+
 fn expect_nothing_dropped(job: Job, kept: Summary) {
   [watched] = job.detector.watched() else panic("one watch")
   expect job.detector.summary() == kept and job.detector.last_silent_drop() is none
