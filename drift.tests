@@ -491,6 +491,13 @@ test "the longest rush is no change, however soon it comes back and wherever the
   expect notices_for(repeated([(morning, 4.5), (100, rush), (calm - morning, 4.5)], 8)) == []
 }
 
+const two_rushes: List<Run> = [(700, 2.0), (100, 20.0), (200, 2.0), (60, 20.0)]
+
+test "a lunch rush and a dinner rush every day are no change" {
+  set_time_limit(120s)
+  expect notices_for(repeated(two_rushes, 365)) == []
+}
+
 test "a doubling amid daily rushes is reported once" {
   before = repeated([(900, 4.0), (100, 16.0)], 20)
   after = repeated([(900, 8.0), (100, 32.0)], 20)
@@ -502,6 +509,17 @@ test "a doubling amid daily rushes is reported once" {
 fn scaled_days(day: [Run], times: Size, start: Size, factor: F64) -> List<Run> {
   errors = repeated(day, times).flat_map(((count, error)) => List.filled(count, error))
   List.filled_by(errors.size, at => (Size(1), errors[at] * if at < start { 1.0 } else { factor }))
+}
+
+test "a doubling amid two daily rushes is a rise, and no fall follows it" {
+  notices = notices_for(scaled_days(two_rushes, 40, 21_200, 2.0))
+  expect not notices.is_empty()
+  expect notices.all(notice => notice.change > 0 and notice.after.last_case > 21_200)
+}
+
+test "a halving amid two daily rushes is one fall" {
+  [notice] = notices_for(scaled_days(two_rushes, 40, 21_200, 0.5)) else panic("one notice")
+  expect notice.change < 0 and notice.after.last_case > 21_200
 }
 
 test "a change in the middle of a long day with a heavy rush isn't lost" {

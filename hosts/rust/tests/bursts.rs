@@ -36,6 +36,14 @@ fn a_noisy_daily_rush_is_seldom_reported() {
 }
 
 #[test]
+fn two_noisy_daily_rushes_are_seldom_reported() {
+    let day = [(700, 2.0), (100, 20.0), (200, 2.0), (60, 20.0)];
+    let (season, mut rng) = (day.repeat(90), Rng(1));
+    let reported = (0..100).filter(|_| gives_notice(&season, &mut rng)).count();
+    assert!(reported <= 10, "{reported} of 100 streams gave a notice");
+}
+
+#[test]
 fn a_lone_burst_amid_noise_is_seldom_reported() {
     let mut rng = Rng(1);
     let reported = (0..12_000)
