@@ -1,3 +1,4 @@
+import random
 import ./src/notice { Side }
 import ./src/scoring { Amount }
 import ./src/search { MinCases }
@@ -496,6 +497,39 @@ const two_rushes: List<Run> = [(700, 2.0), (100, 20.0), (200, 2.0), (60, 20.0)]
 test "a lunch rush and a dinner rush every day are no change" {
   set_time_limit(120s)
   expect notices_for(repeated(two_rushes, 365)) == []
+}
+
+// Draws a day with two rushes. Long rushes with a short calm between them are the hardest to tell
+// from a change, so those are the likeliest.
+fn day_with_two_rushes(edit rng: random.Rng, min_cases: MinCases) -> List<Run> {
+  (calm, longest) = (F64(rng.below(10)), min_cases / 2)
+  lunch = F64(rng.below(61))
+  dinner = if rng.chance(0.5) { lunch } else { F64(rng.below(61)) }
+  [
+    (min_cases + rng.below(1500), calm),
+    (longest - rng.below(1 + rng.below(longest)), lunch),
+    (min_cases + rng.below(1 + rng.below(min_cases)), calm),
+    (longest - rng.below(1 + rng.below(longest)), dinner),
+    (rng.below(2) * rng.below(1500), calm),
+  ]
+}
+
+type Seed = Int where 0 <= it < 1_000_000
+
+test "no day with two short rushes is a change, however often it's repeated" (seed: Seed) {
+  set_time_limit(120s)
+  var rng = random.new(seed)
+  min_cases = each(200, 2 + rng.below(300))
+  expect notices_for(repeated(day_with_two_rushes(edit rng, min_cases), 40), min_cases) == []
+}
+
+test "two short rushes aren't taken for one level in the first days" (seed: Seed) {
+  set_time_limit(120s)
+  var rng = random.new(seed)
+  for _ in 0..10 {
+    min_cases = 2 + rng.below(1 + rng.below(300))
+    expect notices_for(repeated(day_with_two_rushes(edit rng, min_cases), 3), min_cases) == []
+  }
 }
 
 test "a doubling amid daily rushes is reported once" {
