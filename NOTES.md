@@ -15,7 +15,7 @@ None.
 8. A notice's change isn't zero, and its starting range holds the boundary between its sides.
 9. A notice drops exactly its older side, and the summary is that of the cases that remain.
 10. What I'm told was dropped with no notice is exactly what was dropped.
-11. The same day over and over, with only a short rush in it, gives no notice.
+11. The same day over and over, with only one or two short rushes in it, gives no notice.
 12. A category's notices depend on its own watched cases alone, so a change in the mix never causes
     or hides one. They're exactly those of a separate detector, with the whole stream's case numbers.
 13. In a category's notice, the counts are exactly those of its cases in each side's range, and each
@@ -72,8 +72,8 @@ None.
 - If a change would be clear but for the errors' range, the search is repeated without the cases
   around the older side's highest error. A notice still counts them.
 - After bursts, a missed change is better than a false notice. So a change must still be clear with
-  the clearest burst left out. If there's another, the change must also be three times what that one
-  could do to the gap, unless every remaining bucket is nearer to its own side's mean.
+  the clearest burst left out. If there are others, the change must also be three times what the
+  largest could do to the gap, unless every remaining bucket is nearer to its own side's mean.
 - Amid daily rushes too, a miss is better than a false notice. A halving or doubling of every error
   is found after a week or two of such days, but one that comes in the first few, or that's small
   beside the rush, can be missed.

@@ -134,7 +134,8 @@ fn test_strongest_cut(
   // A second burst may be a daily rush, and dropping each would leave no baseline for a change. So
   // wait until the newer side is much longer than the older.
   if cut.newer.count < 2 * cut.older.count {
-    if follows_burst or burst_from(buckets, at, min_cases, significance) is not none {
+    if follows_burst
+        or burst_from(buckets, at, min_cases, significance, Burst.clarity) is not none {
       return :steady
     }
   }
@@ -273,7 +274,7 @@ fn outweighs_bursts(
 ) -> Bool {
   require at <= buckets.size
 
-  clearest = clearest_burst(buckets, at, min_cases, significance) else return true
+  clearest = worst_burst(buckets, at, min_cases, significance, Burst.clarity) else return true
 
   // The bucket on either side goes too, since it may hold the first or the last of the burst.
   var calm = copy buckets
@@ -288,9 +289,10 @@ fn outweighs_bursts(
 
   // If there's another, bursts may recur, and the older buckets may be too coarse to show them all.
   // The first may have drawn the cut off a step, and what lies between the two isn't another.
+  // The clearest won't do as their measure, since it may be a short rush, or part of a long one.
   step = strongest_cut(calm_cuts, min_cases) else at
-  next = clearest_burst(calm, step, min_cases, significance) else return true
-  if cut.gap() * cut.effective_count() > bursts_to_outweigh * next.excess() { return true }
+  largest = worst_burst(calm, step, min_cases, significance, Burst.excess) else return true
+  if cut.gap() * cut.effective_count() > bursts_to_outweigh * largest.excess() { return true }
 
   // A short side may never outweigh them. But a gap that they opened would leave some bucket at
   // the other side's level.
@@ -298,8 +300,8 @@ fn outweighs_bursts(
     and calm[at..].all(bucket => keeps_level(bucket, cut.newer, cut.older))
 }
 
-// If a day repeats, then wherever it's cut, neither side is more than one burst from its fair
-// share. Each burst that's left out adds one, and the search may already have left out another.
+// If a day with up to two bursts repeats, then wherever it's cut, neither side is more than two
+// from its fair share. The burst that's left out adds one.
 const bursts_to_outweigh = 3.0
 
 // The buckets from `start` up to `end`. `contrast` has them as newer, and the rest of their side as
@@ -309,32 +311,41 @@ data Burst { start: Size, end: Size, contrast: Cut }
 // Returns how much the burst adds to its side's total error, or takes from it.
 fn Burst.excess(self) -> F64 { @contrast.gap() * F64(@contrast.newer.count) }
 
-// Finds the burst that stands out most from the rest of its side of the cut `at`.
-fn clearest_burst(
+// Returns how much the burst stands out from the rest of its side.
+fn Burst.clarity(self) -> F64 { @contrast.strength() }
+
+// Finds the burst that ranks highest, on either side of the cut `at`.
+fn worst_burst(
   buckets: [Moments],
   at: Size,
   min_cases: MinCases,
   significance: Significance,
+  rank: fn(Burst) -> F64,
 ) -> Burst? {
   require at <= buckets.size
 
-  older = burst_from(buckets[..at], 0, min_cases, significance)
-  newer = burst_from(buckets, at, min_cases, significance)
-  [older, newer].filter_map(burst => burst).max_by(burst => burst.contrast.strength())
+  older = burst_from(buckets[..at], 0, min_cases, significance, rank)
+  newer = burst_from(buckets, at, min_cases, significance, rank)
+  [older, newer].filter_map(burst => burst).max_by(rank)
 }
 
-// Finds the clearest burst among the buckets from `first` on. It tries each run of them that a
-// burst of half the minimum could reach.
+// A burst needs less evidence than a change, since taking noise for one only puts a notice off.
+const burst_share = 0.64
+
+// Finds the burst that ranks highest among the buckets from `first` on. It tries each run of them
+// that a burst of half the minimum could reach.
 fn burst_from(
   buckets: [Moments],
   first: Size,
   min_cases: MinCases,
   significance: Significance,
+  rank: fn(Burst) -> F64,
 ) -> Burst? {
   require first <= buckets.size
 
   cuts = all_cuts(buckets[first..])
-  var strongest: Burst? = none
+  needed = burst_share * chance_strength(cuts[0].newer, significance)
+  var worst: Burst? = none
   for start in first..buckets.size {
     if buckets[start].count == 0 { continue }
 
@@ -346,14 +357,14 @@ fn burst_from(
 
       // A run that's most of its side is the level, and it's the rest that stands out.
       if run.count > rest.count { break }
-      contrast = Cut { older: rest, newer: run }
-      if strongest is some(best) and best.contrast.strength() >= contrast.strength() { continue }
-      strongest = Burst { start, end, contrast }
+      burst = Burst { start, end, contrast: Cut { older: rest, newer: run } }
+      if burst.clarity() <= needed or burst.contrast.direction() is :level { continue }
+      if worst is some(earlier) and rank(earlier) >= rank(burst) { continue }
+      worst = burst
     }
   }
 
-  burst = try strongest
-  if burst.contrast.stands_out(significance) { burst } else { none }
+  worst
 }
 
 pub data Cut { older: Moments, newer: Moments }
@@ -432,11 +443,6 @@ fn Cut.is_clear(self, significance: Significance) -> Bool {
 // Says that the gap would be clear, but for the bound's second term.
 fn Cut.is_hidden_by_range(self, significance: Significance) -> Bool {
   @gap() > @spread_allowance(significance) and not @is_clear(significance)
-}
-
-// A burst needs less evidence than a change, since taking noise for one only puts a notice off.
-fn Cut.stands_out(self, significance: Significance) -> Bool {
-  @gap() > 0.8 * @spread_allowance(significance) and @direction() is not :level
 }
 
 // Returns the bound's first term, which comes from the errors' variance.
