@@ -499,6 +499,13 @@ test "a lunch rush and a dinner rush every day are no change" {
   expect notices_for(repeated(two_rushes, 365)) == []
 }
 
+test "two rushes that reach every bucket of a short side aren't a level" {
+  // They'd be the older side of a fall, and then the newer side of a rise.
+  expect notices_for(repeated([(728, 4.0), (62, 11.0), (200, 4.0), (100, 11.0), (1497, 4.0)], 4))
+    == []
+  expect notices_for(repeated([(202, 0.5), (13, 27.0), (31, 0.5), (13, 27.0)], 30), 31) == []
+}
+
 // Draws a day with two rushes. Long rushes with a short calm between them are the hardest to tell
 // from a change, so those are the likeliest.
 fn day_with_two_rushes(edit rng: random.Rng, min_cases: MinCases) -> List<Run> {
@@ -631,7 +638,13 @@ test "bursts that begin to recur after a calm can be reported as a rise, and the
   (short, long): (List<Run>, List<Run>) = ([(700, 2.0)], [(5000, 2.0)])
   expect notices_for(long + repeated(day, 12) + long).map(notice => notice.change > 0)
     == [true, false]
-  expect notices_for(short + repeated(day, 4) + long).map(notice => notice.change > 0) == [false]
+  expect notices_for(short + repeated(day, 4) + long) == []
+}
+
+test "a few bursts can give a fall with no rise before it" {
+  (burst, calm): (Run, Run) = ((100, 6.0), (1000, 2.0))
+  notices = notices_for([(2000, 2.0), burst, calm, burst, calm, burst, (25_000, 2.0)])
+  expect notices.map(notice => notice.change > 0) == [false]
 }
 
 test "worse predictions aren't reported if an easier mix cancels them" {

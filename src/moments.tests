@@ -12,3 +12,9 @@ test "the spread is the same wherever the errors are joined, even if they're hug
   expect (moments.mean - offset - 5.0).abs() < 0.001
   expect (moments.variance() - 4.0).abs() < 0.001
 }
+
+test "the noise counts each jump once, wherever the errors are joined, and a run only at its ends" {
+  (errors, at) = ([1.0, 1.0, 5.0, 5.0, 5.0, 5.0, 1.0, 1.0], each(0..=8))
+  moments = moments_of(errors[..at]).plus(moments_of(errors[at..]))
+  expect moments.noise() == 2.0 and (moments.variance() - 4.0).abs() < 0.001
+}

@@ -167,6 +167,7 @@ fn is_lasting(
 
   // With fewer buckets than parts, a burst on the edge between two could reach them all.
   if buckets[at..].count(bucket => bucket.count > 0) < parts_per_side { return false }
+  if may_be_two_bursts(buckets[at..], cut.newer, cut.older, min_cases) { return false }
   last_lapse(buckets[at..], cut.newer, cut.older) is none
 }
 
@@ -274,6 +275,9 @@ fn outweighs_bursts(
 ) -> Bool {
   require at <= buckets.size
 
+  whole = all_cuts(buckets)[at]
+  if may_be_two_bursts(buckets[..at], whole.older, whole.newer, min_cases) { return false }
+
   clearest = worst_burst(buckets, at, min_cases, significance, Burst.clarity) else return true
 
   // The bucket on either side goes too, since it may hold the first or the last of the burst.
@@ -284,7 +288,7 @@ fn outweighs_bursts(
 
   calm_cuts = all_cuts(calm)
   cut = calm_cuts[at]
-  if cut.direction() != all_cuts(buckets)[at].direction() { return false }
+  if cut.direction() != whole.direction() { return false }
   if not cut.is_clear(significance) { return false }
 
   // If there's another, bursts may recur, and the older buckets may be too coarse to show them all.
@@ -487,6 +491,23 @@ fn last_lapse(buckets: [Moments], own: Moments, other: Moments) -> Size? {
 // Says that a part's mean is nearer to its own side's than to the other's, or that it has none.
 fn keeps_level(part: Moments, own: Moments, other: Moments) -> Bool {
   part.count == 0 or (part.mean - own.mean).abs() < (part.mean - other.mean).abs()
+}
+
+// Two bursts can reach every part of a side, and if it has few buckets, none may show the calm
+// between them. Says that the side has so few, and is as uneven as such bursts would make it.
+fn may_be_two_bursts(
+  buckets: [Moments],
+  own: Moments,
+  other: Moments,
+  min_cases: MinCases,
+) -> Bool {
+  if buckets.count(bucket => bucket.count > 0) >= 3 * parts_per_side { return false }
+
+  // The two last no longer than the minimum, nor than the calm between them. To open the gap, they
+  // add at least this much variance, though their edges make some of it pass for noise.
+  calm_to_burst = max(F64(own.count) / F64(min_cases) - 1.0, 1.0)
+  needed = (own.mean - other.mean).powi(2) * calm_to_burst
+  own.variance() - own.noise() > 0.7 * needed
 }
 
 // Twice the log-likelihood ratio that bounds a 99% confidence set for a step's position (Siegmund,
