@@ -28,7 +28,7 @@ None.
 18. No amount in either kind of notice has more places than I asked for, apart from zeros at its end.
     The summary, the list of watched categories and silent drops always have three.
 19. An earlier change, reported or held back, doesn't hide a clear and lasting one after a steady
-    baseline.
+    baseline. Twice the fewest cases that rule 3 allows a side is enough of one.
 20. Nothing is dropped for a change that's held back.
 
 ## Other rules

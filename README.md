@@ -49,16 +49,23 @@ fn main() -> Result<(), Box<dyn std::error::Error>> {
 Push each case once, in order. Cases are numbered from 0, and `case_count()` gives the next number,
 so that you can map them to dates. `summary()` describes the cases that are still in the window.
 
-After a burst, old cases may be dropped with no notice. `last_silent_drop()` describes the latest
-unbroken stretch of those, just as a notice describes a side, and gives `None` until there has been
-one. Drops with no notice between them make one stretch. A notice leaves the answer as it was, and
-the next such drop begins a new stretch.
+After a burst, old cases may be dropped with no notice. So may a few cases around an earlier step,
+if they'd hide the next. `last_silent_drop()` describes the latest unbroken stretch of those, just as
+a notice describes a side, and gives `None` until there has been one. Drops with no notice between
+them make one stretch. A notice leaves the answer as it was, and the next such drop begins a new
+stretch.
 
 A category is *matched* if it has a known outcome on both sides of a notice. If at least 32 of the
 newer side's known outcomes are in matched categories, each unmatched category is taken to have
 shifted as those outcomes did on average, and the rest of its effect is mix. With fewer than 32, a
 new category counts wholly as mix, so if categories hardly ever recur, a stale model can pass for
 harder cases.
+
+The split has other limits:
+- A category with very few outcomes on one side can decide the whole split, so a new, hard zone can
+  be blamed on the model.
+- A steady large category can make stale small ones pass for mix, and a renamed one counts as new.
+- Rounding can give a tiny part the wrong sign.
 
 Shares are of scored cases, so hard cases that lose their outcomes look like an easier mix. Look at
 each category's `missing` count before you trust such a fall. Worse predictions that an easier mix
@@ -109,9 +116,9 @@ of 1.9, from 3.2 to 5.1.
 
 **Choose enough places to show the smallest change that you care about.** A change is held back while
 its two means round to the same amount, as 2.0 and 2.4 do with 0 places. Nothing is dropped for it,
-so it's reported if it grows enough to show. Meanwhile each case can be five times as slow, and the
-next change can be reported later. If the errors are noisy and that one only undoes the first, the
-two may pass for a burst.
+and it's reported if it grows enough to show. Amid noise, that can take long for a mean that only just
+shows. However long it's held, the next change that shows is reported with its own starting range,
+and that notice's older side includes the cases on both sides of the held one.
 
 ## Watch categories
 
@@ -155,13 +162,14 @@ Its case numbers are those of the whole stream. What's dropped from one window s
 Cases go into buckets of 16 known outcomes, which merge and double in size as they age. Whenever one
 fills, the boundary that best divides the window is tested with ADWIN's bound. A clear difference is
 reported if both sides have the minimum, each keeps its level through all four of its quarters, and
-it's more than their bursts can account for. The older side is then dropped. The split is
-Kitagawa's: each cause is weighed at the average of the other's old and new values.
+it's more than their bursts can account for. The older side is then dropped, and a bucket that clearly
+holds both levels counts as part of it. The split is Kitagawa's: each cause is weighed at the average
+of the other's old and new values.
 
 Memory grows with the logarithm of the window's length, and with the number of categories in it and
-in the last silent drop. A hundred million steady cases in one category took about 45 seconds and
-3 MB. They gave 4 false notices when the errors were exponentially distributed, and 11 when they
-were spread evenly. A daily rush can make each case three times as slow, or more under a very large
+in the last silent drop. A hundred million steady cases in one category took about a minute and
+4 MB. They gave up to 4 false notices when the errors were exponentially distributed, and up to 15
+when they were spread evenly. Daily rushes can make each case three times as slow, or more under a very large
 `min_cases`. After 5,000 exponentially distributed errors, a doubling was typically reported in 215
 cases, and a rise of a quarter in 740.
 
@@ -172,22 +180,29 @@ first, 25 KB after a thousand cases and 60 KB after twenty thousand.
 The test takes the cases to be independent, so a daily cycle that outlasts `min_cases` is reported as
 changes. So, now and then, is a faint burst amid heavy noise.
 
-A rush of up to half of `min_cases` that comes every day from the first is no change. But if bursts
-begin to recur after a long calm, that may be reported as a rise, and their end as a fall.
+A rush of up to half of `min_cases` that comes every day from the first is no change. Nor are two, if
+the calms around them have at least `min_cases`. But if bursts begin to recur after a long calm, that
+may be reported as a rise, and their end as a fall. A few bursts, or a weekend with no rush, can give
+a fall with no rise before it.
 
 A change amid daily rushes is reported later than it would be without them, often by a day or two,
-and sometimes as two notices. In simulated streams, a halving or doubling after twenty days was
-always reported if there was no noise. After only two to five days, 5% to 7% were missed. So were 7%
-of halvings that left the rush as it was, after twenty days.
+and sometimes as two notices. In 3,000 simulated streams with no noise and one or two rushes of any
+height, a halving or doubling after twenty days was missed once. After only two to five days, 12%
+were missed. So were 3% of halvings that left the rush as it was, after twenty days.
 
 If the older side holds a burst or a wild error, the search is repeated without it, so that a change
 behind it is usually still found. But a notice counts every case, so a large burst near a change can
-delay the notice, misdate it, distort its size or split it in two.
+delay the notice, misdate it, distort its size or split it in two. Bursts thousands of cases before a
+change can still hide, misdate or repeat it.
+
+A clear and lasting step is reported if twice `min_cases` steady cases come before it, and at least
+128, however large the step before those was. But a step of only a thousandth can be missed.
 
 A change can be missed for good if its baseline is short, as at the start or soon after a notice,
 and is also noisy or holds wild outcomes. After 550 errors of 2 with one of 60 among them, a rise to
-3 is reported, but one to 2.5 may not be. A lower cap helps. Two bursts shortly before a change hid
-it in 5% of simulated streams, and `last_silent_drop()` shows any cases that went with them.
+3 is reported, but one to 2.5 may not be. A lower cap helps. Under a high cap, rare wild outcomes can
+hide a change from a long baseline too. Two bursts shortly before a change hid it in 6% of simulated
+streams, and `last_silent_drop()` shows any cases that went with them.
 
 ## What's proved, and what's tested
 
@@ -242,8 +257,8 @@ amounts add up, but how they're divided between `within` and `mix`, and among ca
   other category's watch, and never ends one.
 - A category's notice ends at the case just pushed, and starts no earlier than its watch. Each side
   has the counts and mean of that category's cases in its range, and at least `min_cases` known
-  outcomes and 64. The change is the difference of the two means, and the starting range begins in
-  the older side and ends in the newer.
+  outcomes, and at least 64. The change is the difference of the two means, and the starting range
+  begins in the older side and ends in the newer.
 - `watched()` lists each watched category once, in order of name, with the start of its watch and
   the counts and mean of its cases that haven't been dropped.
 - `release` says whether the category was watched, forgets its watch and changes nothing else.
@@ -252,15 +267,17 @@ It's also proved that working out an error never panics, and that the search for
 outside its buckets.
 
 These are checked at run time: the settings' ranges when a detector is made, that `max_watched` is 0
-for a plain `push`, and that the two rounded means differ before each notice is given, so that `change`
-isn't zero.
+for a plain `push`, that a held change still lies inside the window, and that the two rounded means
+differ before each notice is given, so that `change` isn't zero.
 
 These are only tested:
 - Lasting changes are reported, after a burst or amid daily rushes too, while noise, short bursts
-  and a repeated day aren't. The tests also have examples of how bursts can spoil, hide or cause a
-  notice.
-- Without noise, a permanent step of one in the last place is reported, even after another change has
-  been held back for up to 2,000 cases. Longer holds aren't tested, and REVIEWS.md has two bugs in them.
+  and a repeated day with one or two rushes aren't. The tests also have examples of how bursts can
+  spoil, hide or cause a notice.
+- Without noise, a step of two thousandths or more is reported after twice `min_cases` steady cases,
+  whatever level came before them.
+- Nothing is dropped for a change that's held back, a burst doesn't make it show, and the next change
+  that shows is reported once, with its own starting range. The longest hold tested is 100,000 cases.
 - A stream gives the same changes with its missing outcomes left out.
 - The starting range holds the true start, and is narrow.
 - `within` and `mix` have the right sizes when a category's mean has moved. That includes the rule for

@@ -80,6 +80,7 @@ fn leftover_end(buckets: [Moments], min_cases: MinCases, significance: Significa
   none
 }
 
+// Judges the boundary that best divides the buckets.
 fn test_strongest_cut(
   buckets: [Moments],
   min_cases: MinCases,
@@ -182,9 +183,8 @@ fn holds_old_level(
     and (bucket.mean > newer.mean) == (older.mean > newer.mean)
 }
 
-// Says that the spread of the errors at `level` can't account for the bucket's mean. The bound
-// would count the bucket's own spread too, in which a few errors at another level would hide
-// themselves.
+// Says that the spread of the errors at `level` can't account for the bucket's mean. Its own spread
+// is left out, since the very errors that stray would widen it.
 fn strays_from(bucket: Moments, level: Moments, significance: Significance) -> Bool {
   Cut { older: bucket, newer: level }.strength() > chance_strength(level, significance)
 }
@@ -333,7 +333,8 @@ fn worst_burst(
   [older, newer].filter_map(burst => burst).max_by(rank)
 }
 
-// A burst needs less evidence than a change, since taking noise for one only puts a notice off.
+// A burst needs only this share of the strength that a change does, since taking noise for one only
+// puts a notice off.
 const burst_share = 0.64
 
 // Finds the burst that ranks highest among the buckets from `first` on. It tries each run of them
