@@ -324,8 +324,13 @@ test "a step after twice the minimum of steady cases is reported, whatever level
   new_level = 2.0 + F64(if is_rise { size } else { -size }) / 1000.0
   first_level = each(F64(old_level) / 1000.0, 60.0)
   notices = notices_for([(lead, first_level), (calm, 2.0), (5 * min_cases, new_level)], min_cases)
-  [notice] = notices.filter(one => one.after.last_case >= lead + calm) else panic("one notice")
-  expect (notice.change > 0) == is_rise and holds_start(notice, lead + calm)
+  [notice] = notices.filter(one => one.latest_start >= lead + calm) else panic("one notice")
+  expect (notice.change > 0) == is_rise and holds_start(notice, lead + calm) and notices.size <= 2
+}
+
+test "a step is reported even if the notice of the one before comes after it has begun" {
+  [first, second] = notices_for([(70, 0.0), (130, 2.0), (325, 2.591)], 65) else panic("two notices")
+  expect holds_start(first, 70) and first.after.last_case > 200 and holds_start(second, 200)
 }
 
 test "dropping a burst doesn't lose the change that follows it" {
