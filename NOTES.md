@@ -74,8 +74,8 @@ None.
 - After bursts, a missed change is better than a false notice. So a change must still be clear with
   the clearest burst left out. If there are others, the change must also be three times what the
   largest could do to the gap, unless every remaining bucket is nearer to its own side's mean.
-- A side that has few buckets, and is as uneven as two short bursts would make it, gives no notice
-  while it's so.
+- A side gives no notice while it has few buckets and looks like two short bursts, with a calm at the
+  other side's level between them.
 - Amid daily rushes too, a miss is better than a false notice. A halving or doubling of every error
   is found after a week or two of such days, but one that comes in the first few, or that's small
   beside the rush, can be missed.

@@ -453,6 +453,12 @@ test "dropping a burst at the start doesn't lose the fall that comes later" {
   expect notices.map(notice => notice.change > 0) == [false]
 }
 
+test "a lone burst in a short baseline isn't taken for two, and doesn't hide a fall" {
+  (lead, burst, calm) = each((0, (3, 13.0), 340), (178, (15, 21.0), 404), (186, (78, 26.0), 397))
+  notices = notices_for([(lead, 2.0), burst, (calm, 2.0), (4000, 1.0)])
+  expect not notices.is_empty() and notices.all(notice => notice.change < 0)
+}
+
 type Lead = Size where it <= 200
 type Calm = Size where 340 <= it <= 500
 

@@ -495,7 +495,7 @@ fn keeps_level(part: Moments, own: Moments, other: Moments) -> Bool {
 }
 
 // Two bursts can reach every part of a side, and if it has few buckets, none may show the calm
-// between them. Says that the side has so few, and is as uneven as such bursts would make it.
+// between them. Says that the side has so few, and is as such bursts would make it.
 fn may_be_two_bursts(
   buckets: [Moments],
   own: Moments,
@@ -503,6 +503,14 @@ fn may_be_two_bursts(
   min_cases: MinCases,
 ) -> Bool {
   if buckets.count(bucket => bucket.count > 0) >= 3 * parts_per_side { return false }
+
+  // That calm is at the other side's level, where a step leaves errors in one bucket at most.
+  reaching = buckets.count(bucket => {
+    nearest = if other.mean < own.mean { bucket.lowest } else { bucket.highest }
+    bucket.count > 0 and not keeps_level(Moments.single(nearest), own, other)
+  })
+
+  if reaching < 2 { return false }
 
   // The two last no longer than the minimum, nor than the calm between them. To open the gap, they
   // add at least this much variance, though their edges make some of it pass for noise.
