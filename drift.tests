@@ -2,28 +2,21 @@ import random
 import ./src/notice { Side }
 import ./src/scoring { Amount }
 import ./src/search { MinCases }
-
-fn new_detector(min_cases: MinCases = 200) -> Detector {
-  Detector.new(Settings { error_cap: 60.0, min_cases })
-}
-
-// Pushes `count` cases that cycle through some categories and errors. An error of none is missing.
-fn Detector.feed(edit self, count: Size, cycle: [(Str, F64?)]) -> List<Notice> {
-  var notices = List<Notice>()
-  for at in 0..count {
-    (category, error) = cycle[at % cycle.size]
-    if @push(30.0, error.map(late => 30.0 + late), category) is some(notice) {
-      notices.push(notice)
-    }
-  }
-
-  notices
+import ./tests/helpers {
+  BurstError, BurstLength, Run, Seed, Told, feed, feed_runs, holds_start, new_detector, notices_for,
+  two_bursts_then_fall,
 }
 
 test "a notice describes both sides, and the past is then dropped" {
   var detector = new_detector(min_cases: 144)
-  expect detector.feed(384, [("isle", none), ("city", 2.0), ("city", -2.0), ("rural", 8.0)]) == []
-  notices = detector.feed(192, [("city", none), ("city", 32.0), ("rural", 900.0), ("rural", 40.0)])
+  expect feed(edit detector, 96, [("isle", none), ("city", 2.0), ("city", -2.0), ("rural", 8.0)])
+    == Told {}
+  notices = feed(edit detector, 48, [
+    ("city", none),
+    ("city", 32.0),
+    ("rural", 900.0),
+    ("rural", 40.0),
+  ]).overall
 
   before = Side {
     first_case: 0,
@@ -76,8 +69,8 @@ test "the defaults are those in README.md" {
 test "a lower significance waits for more evidence" {
   delays = [0.2, 0.002, 0.00002].map(significance => {
     var detector = Detector.new(Settings { error_cap: 60.0, significance })
-    expect detector.feed(1600, [("city", 1.0), ("city", 9.0)]) == []
-    detector.feed(3000, [("city", 2.0), ("city", 10.0)])[0].after.scored
+    expect feed(edit detector, 800, [("city", 1.0), ("city", 9.0)]) == Told {}
+    feed(edit detector, 1500, [("city", 2.0), ("city", 10.0)]).overall[0].after.scored
   })
 
   expect delays[0] < delays[1] < delays[2]
@@ -85,41 +78,42 @@ test "a lower significance waits for more evidence" {
 
 test "a rise and a later recovery are each reported once" {
   var detector = new_detector()
-  expect detector.feed(1600, [("city", 2.0)]) == []
-  expect detector.feed(1600, [("city", 5.0)]).map(notice => notice.within) == [3]
-  expect detector.feed(1600, [("city", 2.0)]).map(notice => notice.within) == [-3]
+  expect feed(edit detector, 1600, [("city", 2.0)]) == Told {}
+  expect feed(edit detector, 1600, [("city", 5.0)]).overall.map(notice => notice.within) == [3]
+  expect feed(edit detector, 1600, [("city", 2.0)]).overall.map(notice => notice.within) == [-3]
 }
 
 test "outcomes that stop coming aren't an improvement" {
   var detector = new_detector()
   expect detector.summary().mean_error is none
-  expect detector.feed(1000, [("city", 9.0)]) == []
-  expect detector.feed(5003, [("city", none)]) == []
+  expect feed(edit detector, 1000, [("city", 9.0)]) == Told {}
+  expect feed(edit detector, 5003, [("city", none)]) == Told {}
   expect detector.summary() == Summary { scored: 1000, missing: 5003, capped: 0, mean_error: 9 }
 }
 
 test "missing outcomes don't count toward the minimum" {
   var detector = new_detector(min_cases: 208)
-  expect detector.feed(1600, [("city", 2.0)]) == []
-  expect detector.feed(831, [("city", none), ("city", none), ("city", none), ("city", 9.0)]) == []
-  expect detector.feed(1, [("city", 9.0)]).map(notice => notice.after.scored) == [208]
+  expect feed(edit detector, 1600, [("city", 2.0)]) == Told {}
+  round: List<(Str, F64?)> = [("city", none), ("city", none), ("city", none), ("city", 9.0)]
+  expect feed(edit detector, 207, round) == Told {}
+  expect feed(edit detector, 1, round).overall.map(notice => notice.after.scored) == [208]
 }
 
 test "a burst is still no change if outcomes then stop for a while" {
   var detector = new_detector()
-  expect detector.feed(400, [("city", 2.0)]) == []
-  expect detector.feed(96, [("city", 60.0)]) == []
-  expect detector.feed(175, [("city", 2.0)]) == []
-  expect detector.feed(26_000, [("city", none)]) == []
-  expect detector.feed(4000, [("city", 2.0)]) == []
+  expect feed(edit detector, 400, [("city", 2.0)]) == Told {}
+  expect feed(edit detector, 96, [("city", 60.0)]) == Told {}
+  expect feed(edit detector, 175, [("city", 2.0)]) == Told {}
+  expect feed(edit detector, 26_000, [("city", none)]) == Told {}
+  expect feed(edit detector, 4000, [("city", 2.0)]) == Told {}
 }
 
 test "one wild outcome neither is a change nor hides one" {
   var detector = new_detector()
-  expect detector.feed(799, [("city", 2.0)]) == []
-  expect detector.feed(1, [("city", 1.0e300)]) == []
-  expect detector.feed(800, [("city", 2.0)]) == []
-  expect detector.feed(1000, [("city", 6.0)]).map(notice => notice.change) == [3.964]
+  expect feed(edit detector, 799, [("city", 2.0)]) == Told {}
+  expect feed(edit detector, 1, [("city", 1.0e300)]) == Told {}
+  expect feed(edit detector, 800, [("city", 2.0)]) == Told {}
+  expect feed(edit detector, 1000, [("city", 6.0)]).overall.map(notice => notice.change) == [3.964]
 }
 
 test "rounding in the search doesn't give a notice of no change" {
@@ -143,17 +137,18 @@ test "a refused case gets no number" {
 
 test "a change in the mix alone is all mix, and one in the errors alone is all within" {
   var detector = new_detector()
-  expect detector.feed(1600, [("city", 2.0), ("city", 2.0), ("city", 2.0), ("rural", 10.0)]) == []
-  harder = detector.feed(1600, [("city", 2.0), ("rural", 10.0)])
+  expect feed(edit detector, 400, [("city", 2.0), ("city", 2.0), ("city", 2.0), ("rural", 10.0)])
+    == Told {}
+  harder = feed(edit detector, 800, [("city", 2.0), ("rural", 10.0)]).overall
   expect harder.map(notice => (notice.within, notice.mix)) == [(0, 2)]
-  worse = detector.feed(1600, [("city", 8.0), ("rural", 10.0)])
+  worse = feed(edit detector, 800, [("city", 8.0), ("rural", 10.0)]).overall
   expect worse.map(notice => (notice.within, notice.mix)) == [(3, 0)]
 }
 
 test "categories that come and go are in the split" {
   var detector = new_detector()
-  expect detector.feed(1600, [("city", 2.0), ("isle", 4.0)]) == []
-  notices = detector.feed(1600, [("rural", 12.0), ("city", 6.0)])
+  expect feed(edit detector, 800, [("city", 2.0), ("isle", 4.0)]) == Told {}
+  notices = feed(edit detector, 800, [("rural", 12.0), ("city", 6.0)]).overall
 
   // The isle and the country are taken to have risen by 4, as the city did.
   expect notices.map(notice => (notice.within, notice.mix)) == [(4, 2)]
@@ -163,10 +158,13 @@ test "categories that come and go are in the split" {
 // are in different ones of the same streets, and the rest are in new ones.
 fn notices_for_streets(is_old: fn(Int) -> Bool) -> List<Notice> {
   var detector = new_detector(), notices = List<Notice>()
-  for at in 0..1024 { notices.append(detector.feed(1, [("street {at}", 2.0)])) }
+  for at in 0..1024 {
+    notices.append(feed(edit detector, 1, [("street {at}", 2.0)]).overall)
+  }
+
   for at in 0..1000 {
     street = if is_old(at) { "street {at}" } else { "new street {at}" }
-    notices.append(detector.feed(1, [(street, 6.0)]))
+    notices.append(feed(edit detector, 1, [(street, 6.0)]).overall)
   }
 
   notices
@@ -187,30 +185,33 @@ test "it takes 32 outcomes in old streets to speak for the new ones" {
 test "a new, hard zone is mix, apart from the shift that the old one shows" {
   shift = each(0, 1)
   var detector = new_detector()
-  expect detector.feed(1024, [("city", 2.0)]) == []
-  notices = detector.feed(1000, [("city", F64(2 + shift)), ("isle", F64(10 + shift))])
+  expect feed(edit detector, 1024, [("city", 2.0)]) == Told {}
+  notices = feed(edit detector, 500, [("city", F64(2 + shift)), ("isle", F64(10 + shift))]).overall
   expect notices.map(parts) == [if shift == 0 { (4, 0, 4) } else { (5, 1, 4) }]
 }
 
 test "a new category's part is the shift that it's taken to have, times half its share" {
   var detector = new_detector()
-  expect detector.feed(1024, [("city", 2.0)]) == []
-  [notice] = detector.feed(1000, [("city", 3.0), ("isle", 11.0)]) else panic("one notice")
+  expect feed(edit detector, 1024, [("city", 2.0)]) == Told {}
+  [notice] =
+    feed(edit detector, 500, [("city", 3.0), ("isle", 11.0)]).overall else panic("one notice")
   expect notice.within == 1
   expect notice.within_parts == Map.of_pairs([("city", 0.75), ("isle", 0.25)])
 }
 
 test "a category whose mean didn't move has no part" {
   var detector = new_detector()
-  expect detector.feed(2048, [("city", 2.0), ("rural", 8.0)]) == []
-  [notice] = detector.feed(2000, [("city", 8.0), ("rural", 8.0)]) else panic("one notice")
+  expect feed(edit detector, 1024, [("city", 2.0), ("rural", 8.0)]) == Told {}
+  [notice] =
+    feed(edit detector, 1000, [("city", 8.0), ("rural", 8.0)]).overall else panic("one notice")
   expect notice.within_parts == Map.of_pairs([("city", 3), ("rural", 0)])
 }
 
 test "the parts add up, though each of them rounds up" {
   var detector = new_detector()
-  expect detector.feed(3072, [("a", 2.0), ("b", 2.0), ("c", 2.0)]) == []
-  [notice] = detector.feed(3000, [("a", 3.0), ("b", 3.0), ("c", 3.0)]) else panic("one notice")
+  expect feed(edit detector, 1024, [("a", 2.0), ("b", 2.0), ("c", 2.0)]) == Told {}
+  [notice] =
+    feed(edit detector, 1000, [("a", 3.0), ("b", 3.0), ("c", 3.0)]).overall else panic("one notice")
   expect notice.within == 1
   expect notice.after.categories.map((_, summary) => summary.scored) == [70, 69, 69]
 
@@ -220,17 +221,15 @@ test "the parts add up, though each of them rounds up" {
 
 test "an old burst is dropped from the window without a notice" {
   var detector = new_detector()
-  expect detector.feed(1000, [("city", 2.0)]) == []
-  expect detector.feed(100, [("city", 50.0)]) == []
-  expect detector.feed(5000, [("city", 2.0)]) == []
+  expect feed(edit detector, 1000, [("city", 2.0)]) == Told {}
+  expect feed(edit detector, 100, [("city", 50.0)]) == Told {}
+  expect feed(edit detector, 5000, [("city", 2.0)]) == Told {}
   expect detector.summary().mean_error == 2 and detector.case_count() == 6100
 }
 
 test "cases that are dropped with no notice are described, as one stretch" {
   var detector = new_detector()
-  for (count, error) in [(1710, 2.0), (48, 60.0), (367, 2.0), (82, 60.0), (8000, 1.0)] {
-    expect detector.feed(count, [("city", error)]) == []
-  }
+  expect feed_runs(edit detector, two_bursts_then_fall) == Told {}
 
   city = Summary { scored: 2304, missing: 0, capped: 0, mean_error: 5.23 }
   expect detector.last_silent_drop() == Side {
@@ -249,41 +248,26 @@ test "cases that are dropped with no notice are described, as one stretch" {
 test "there's no silent drop to describe until there has been one, even after a notice" {
   var detector = new_detector()
   expect detector.last_silent_drop() is none
-  expect detector.feed(5000, [("city", 4.0)]) == []
+  expect feed(edit detector, 5000, [("city", 4.0)]) == Told {}
   expect detector.last_silent_drop() is none
-  expect detector.feed(5000, [("city", 8.0)]).size == 1
+  expect feed(edit detector, 5000, [("city", 8.0)]).overall.size == 1
   expect detector.last_silent_drop() is none
 }
 
 test "a notice leaves the last silent drop as it was, and the next drop begins a new stretch" {
   var detector = new_detector()
-  for (count, error) in [(1000, 2.0), (100, 50.0), (3000, 2.0)] {
-    expect detector.feed(count, [("city", error)]) == []
-  }
+  expect feed_runs(edit detector, [(1000, 2.0), (100, 50.0), (3000, 2.0)]) == Told {}
 
   first = detector.last_silent_drop() else panic("the burst was dropped")
-  [notice] = detector.feed(1000, [("city", 6.0)]) else panic("one notice")
+  [notice] = feed(edit detector, 1000, [("city", 6.0)]).overall else panic("one notice")
   expect detector.last_silent_drop() == first
   expect first.first_case == 0 and first.last_case + 1 == notice.before.first_case
 
-  expect detector.feed(100, [("isle", 50.0)]) == []
-  expect detector.feed(3000, [("city", 6.0)]) == []
+  expect feed(edit detector, 100, [("isle", 50.0)]) == Told {}
+  expect feed(edit detector, 3000, [("city", 6.0)]) == Told {}
   second = detector.last_silent_drop() else panic("the burst was dropped")
   expect second.first_case == notice.after.first_case
   expect second.categories.get("isle")?.scored == 100
-}
-
-// A number of cases that all have the same error.
-type Run = (Size, F64)
-
-fn notices_for(runs: [Run], min_cases: MinCases = 200) -> List<Notice> {
-  var detector = new_detector(min_cases), notices = List<Notice>()
-  for (count, error) in runs { notices.append(detector.feed(count, [("city", error)])) }
-  notices
-}
-
-fn holds_start(notice: Notice, start: Int) -> Bool {
-  notice.earliest_start <= start <= notice.latest_start
 }
 
 test "a rise soon after a large fall is reported, wherever in a bucket the fall came" {
@@ -298,22 +282,22 @@ test "a rise soon after a large fall is reported, wherever in a bucket the fall 
 
 test "a few cases at an earlier level are dropped to show a step, and can be seen" {
   var detector = new_detector()
-  expect detector.feed(5, [("city", 60.0)]) == [] and detector.feed(1595, [("city", 2.0)]) == []
+  expect feed_runs(edit detector, [(5, 60.0), (1595, 2.0)]) == Told {}
   expect detector.last_silent_drop() is none
-  [notice] = detector.feed(1000, [("city", 2.01)]) else panic("one notice")
+  [notice] = feed(edit detector, 1000, [("city", 2.01)]).overall else panic("one notice")
   expect notice.change == 0.01 and holds_start(notice, 1600)
   dropped = detector.last_silent_drop() else panic("cases were dropped")
   expect dropped.first_case == 0 and dropped.last_case + 1 == notice.before.first_case
 }
 
-type Thousandths = Size where it <= 60_000
+type LevelInThousandths = Size where it <= 60_000
 type StepSize = Size where 2 <= it <= 2000
 type Minimum = Size where 64 <= it <= 300
 type Extra = Size where it <= 1000
 
 test "a step after twice the minimum of steady cases is reported, whatever level came before" (
   min_cases: Minimum,
-  old_level: Thousandths,
+  old_level: LevelInThousandths,
   size: StepSize,
   extra_lead: Extra,
   extra_calm: Extra,
@@ -347,8 +331,6 @@ test "dropping a burst doesn't lose the change that follows it" {
 }
 
 type Baseline = Size where 800 <= it <= 3000
-type BurstLength = Size where 1 <= it <= 100
-type BurstError = Size where it <= 60
 type Pause = Size where it <= 1200
 
 test "a halving or doubling after any burst is reported, and never the wrong way" (
@@ -532,8 +514,6 @@ fn day_with_two_rushes(edit rng: random.Rng, min_cases: MinCases) -> List<Run> {
   ]
 }
 
-type Seed = Int where 0 <= it < 1_000_000
-
 test "no day with two short rushes is a change, however often it's repeated" (seed: Seed) {
   set_time_limit(120s)
   var rng = random.new(seed)
@@ -637,7 +617,7 @@ test "a wild outcome can hide a small rise from a short baseline" {
 }
 
 test "two bursts can hide the fall that follows them" {
-  expect notices_for([(1710, 2.0), (48, 60.0), (367, 2.0), (82, 60.0), (8000, 1.0)]) == []
+  expect notices_for(two_bursts_then_fall) == []
 }
 
 test "a halving can be missed if only two days with a rush came before it" {
@@ -660,21 +640,24 @@ test "a few bursts can give a fall with no rise before it" {
 
 test "worse predictions aren't reported if an easier mix cancels them" {
   var detector = new_detector()
-  expect detector.feed(4000, [("city", 2.0), ("rural", 10.0)]) == []
-  expect detector.feed(4000, [("city", 4.0), ("city", 4.0), ("city", 4.0), ("rural", 12.0)]) == []
+  expect feed(edit detector, 2000, [("city", 2.0), ("rural", 10.0)]) == Told {}
+  expect feed(edit detector, 1000, [("city", 4.0), ("city", 4.0), ("city", 4.0), ("rural", 12.0)])
+    == Told {}
 }
 
 test "hard cases that lose their outcomes are reported as an easier mix" {
   var detector = new_detector()
-  expect detector.feed(4000, [("city", 2.0), ("rural", 10.0)]) == []
-  notices = detector.feed(4000, [("city", 2.0), ("rural", none)])
+  expect feed(edit detector, 2000, [("city", 2.0), ("rural", 10.0)]) == Told {}
+  notices = feed(edit detector, 2000, [("city", 2.0), ("rural", none)]).overall
   expect notices.map(notice => (notice.within, notice.mix)) == [(0, -4)]
 }
 
 test "worse predictions are put down to the mix if categories never recur" {
   var detector = new_detector(), notices = List<Notice>()
   for at in 0..1000 {
-    notices.append(detector.feed(1, [("street {at}", if at < 400 { 2.0 } else { 6.0 })]))
+    notices.append(
+      feed(edit detector, 1, [("street {at}", if at < 400 { 2.0 } else { 6.0 })]).overall
+    )
   }
 
   expect notices.map(notice => (notice.within, notice.mix)) == [(0, 4)]

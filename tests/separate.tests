@@ -6,6 +6,7 @@ import ../drift { Detector, Notices, Settings }
 import ../src/notice { Side }
 import ../src/places { Places }
 import ../src/watches { CategoryNotice, WatchedCategory }
+import ./helpers { FewerPlaces, Seed, SmallMinimum }
 
 // `numbers` has the whole stream's number for each case that the detector was pushed.
 data Separate { detector: Detector, numbers: List<Size> = [] }
@@ -110,10 +111,7 @@ fn compare(seed: Int, limit: Size, min_cases: Int, decimal_places: Places = 3) -
   seen
 }
 
-type Seed = Int where 0 <= it < 1_000_000
 type Limit = Size where it <= 5
-type FewerPlaces = Int where 0 <= it <= 2
-type SmallMinimum = Int where 1 <= it <= 100
 
 test "each watch is as a separate detector would be, and the overall window is left alone" (
   seed: Seed,

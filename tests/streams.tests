@@ -5,6 +5,7 @@ import ../drift { Detector, Settings }
 import ../src/notice { Notice, Side, Summary }
 import ../src/places { Places }
 import ../src/scoring { Amount }
+import ./helpers { Seed, SmallMinimum }
 
 // The error is in thousandths, and isn't capped yet.
 data Case { category: Text, error: Int? }
@@ -29,7 +30,12 @@ fn stream(seed: Int, seasons: [Season]) -> List<Case> {
   cases
 }
 
-fn watch(cases: [Case], min_cases: Int = 200, decimal_places: Places = 3) -> List<Notice> {
+// Returns the notices that a new detector gives, having compared its summary with a recount.
+fn checked_notices(
+  cases: [Case],
+  min_cases: Int = 200,
+  decimal_places: Places = 3,
+) -> List<Notice> {
   var detector = Detector.new(Settings { error_cap: 60.0, min_cases, decimal_places })
   var notices = List<Notice>()
   for number, case in cases {
@@ -103,9 +109,6 @@ fn share_and_mean(cases: [Case], name: Str) -> (F64, F64) {
   (share, F64(errors.sum(error => min(error, 60_000))) / F64(errors.size))
 }
 
-type Seed = Int where 0 <= it < 1_000_000
-type SmallMinimum = Int where 1 <= it <= 150
-
 test "every notice agrees with a recount of the cases" (seed: Seed, min_cases: SmallMinimum) {
   (places, step) = each((3, 1), (2, 10), (1, 100), (0, 1000))
   var rng = random.new(seed)
@@ -123,7 +126,7 @@ test "every notice agrees with a recount of the cases" (seed: Seed, min_cases: S
   }
 
   cases = stream(seed, seasons)
-  notices = watch(cases, min_cases, places)
+  notices = checked_notices(cases, min_cases, places)
   expect not notices.is_empty()
 
   var first_kept = 0
@@ -211,16 +214,18 @@ test "the same changes are found with the missing outcomes left out" (
 
   cases = stream(seed, seasons)
   known = cases.filter(case => case.error is not none)
-  expect watch(cases, min_cases).map(findings) == watch(known, min_cases).map(findings)
+  expect checked_notices(cases, min_cases).map(findings)
+    == checked_notices(known, min_cases).map(findings)
 }
 
 test "noise isn't reported" {
-  expect watch(stream(each(0..10), [Season { length: 20_000 }])) == []
+  expect checked_notices(stream(each(0..10), [Season { length: 20_000 }])) == []
 }
 
 test "short bursts aren't reported, then or later" {
   (calm, burst) = (Season { length: 1000 }, Season { length: each(10, 100), scale: 100.0 })
-  expect watch(stream(each(0..10), [calm, burst, calm, burst, Season { length: 10_000 }])) == []
+  expect checked_notices(stream(each(0..10), [calm, burst, calm, burst, Season { length: 10_000 }]))
+    == []
 }
 
 test "a step is reported once and soon, with its start and its cause" {
@@ -234,7 +239,7 @@ test "a step is reported once and soon, with its start and its cause" {
   for (next, is_within) in steps {
     for seed in 0..10 {
       cases = stream(seed, [Season { length: 3000 }, next])
-      [notice] = watch(cases) else panic("one notice")
+      [notice] = checked_notices(cases) else panic("one notice")
       expect notice.earliest_start <= 3000 <= notice.latest_start
       expect recount(cases[notice.earliest_start..notice.latest_start + 1]).scored <= 47 * 16
       expect notice.after.last_case < 4000
@@ -253,7 +258,7 @@ test "a step that follows a burst is reported, and never the wrong way" {
   (calm, next) = (Season { length: 2000 }, Season { length: 5000, scale: each(0.5, 6.0) })
   burst = Season { length: each(20, 100), scale: 100.0 }
   pause = Season { length: each(0, 150, 600) }
-  notices = watch(stream(each(0..4), [calm, burst, pause, next]))
+  notices = checked_notices(stream(each(0..4), [calm, burst, pause, next]))
   expect not notices.is_empty()
   expect notices.all(notice => (notice.within > 0) == (next.scale > calm.scale))
 }
@@ -261,7 +266,7 @@ test "a step that follows a burst is reported, and never the wrong way" {
 test "a step long after a burst is reported as if there had been none" {
   (calm, burst) = (Season { length: 1000 }, Season { length: 100, scale: 100.0 })
   seasons = [calm, burst, Season { length: 3000 }, Season { length: 3000, scale: each(0.5, 4.0) }]
-  notices = watch(stream(each(0..10), seasons))
+  notices = checked_notices(stream(each(0..10), seasons))
   expect notices.size == 1
   notice = notices[0]
   expect notice.before.first_case >= 1100
@@ -282,7 +287,7 @@ test "a rise soon after a large fall is nearly always reported amid mild noise" 
       }
     }
 
-    watch(cases)
+    checked_notices(cases)
       .any(notice => notice.change > 0 and notice.earliest_start <= 1600 <= notice.latest_start)
   })
 
@@ -291,6 +296,6 @@ test "a rise soon after a large fall is nearly always reported amid mild noise" 
 
 test "a slow decay is reported as rises" {
   seasons = List.filled_by(100, at => Season { length: 100, scale: 2.0 + F64(at) / 50.0 })
-  notices = watch(stream(each(0..10), seasons))
+  notices = checked_notices(stream(each(0..10), seasons))
   expect not notices.is_empty() and notices.all(notice => notice.within > 0)
 }

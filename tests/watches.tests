@@ -1,37 +1,9 @@
 // Watches categories, each on its own.
 
 import ../drift { Detector, Settings }
-import ../src/notice { Notice, Side, Summary }
+import ../src/notice { Side, Summary }
 import ../src/scoring { Amount }
-import ../src/watches { CategoryNotice }
-
-fn new_detector(max_watched: u64 = 10) -> Detector {
-  Detector.new(Settings { error_cap: 60.0, max_watched })
-}
-
-data Told { overall: List<Notice> = [], categories: List<CategoryNotice> = [] }
-
-// Pushes `rounds` rounds of some categories and errors. An error of none is missing.
-fn feed(edit detector: Detector, rounds: Size, round: [(Str, F64?)]) -> Told {
-  var told = Told {}
-  for _ in 0..rounds {
-    for (category, error) in round {
-      number = detector.case_count()
-      notices = detector.push_and_watch(0.0, error, category)
-      if notices.overall is some(notice) {
-        expect notice.after.last_case == number
-        told.overall.push(notice)
-      }
-
-      if notices.category is some(notice) {
-        expect notice.after.last_case == number and notice.category == category
-        told.categories.push(notice)
-      }
-    }
-  }
-
-  told
-}
+import ./helpers { Told, feed, new_detector, two_bursts_then_fall }
 
 // The city gets worse by as much as the country gets better.
 fn feed_hidden_change(edit detector: Detector) -> Told {
@@ -50,7 +22,7 @@ fn starts(detector: Detector) -> List<(Text, Size)> {
 }
 
 test "changes that the overall mean hides are reported for their categories" {
-  var detector = new_detector()
+  var detector = new_detector(max_watched: 10)
   told = feed_hidden_change(edit detector)
   expect told.overall == []
   [city, rural] = told.categories else panic("two notices")
@@ -74,7 +46,7 @@ test "nothing is watched by default" {
 }
 
 test "a change in the mix gives no category a notice" {
-  var detector = new_detector()
+  var detector = new_detector(max_watched: 10)
   expect feed(edit detector, 1024, [("city", 2.0), ("rural", 8.0)]) == Told {}
   told = feed(edit detector, 500, [("city", 2.0), ("rural", 8.0), ("rural", 8.0), ("rural", 8.0)])
   expect told.categories == []
@@ -84,7 +56,7 @@ test "a change in the mix gives no category a notice" {
 }
 
 test "a watched category's missing outcomes are counted as missing" {
-  var detector = new_detector()
+  var detector = new_detector(max_watched: 10)
   expect feed(edit detector, 1024, [("city", 2.0), ("city", none), ("rural", 8.0)]) == Told {}
   told = feed(edit detector, 1000, [("city", 5.0), ("city", none), ("rural", 5.0)])
   [city] = told.categories.filter(notice => notice.category == "city") else panic("one notice")
@@ -105,7 +77,7 @@ test "a place goes to the first known outcome, and not to a missing or refused o
 }
 
 test "one push can give both an overall notice and a category's" {
-  var detector = new_detector()
+  var detector = new_detector(max_watched: 10)
   expect feed(edit detector, 1024, [("city", 2.0)]) == Told {}
   told = feed(edit detector, 1000, [("city", 6.0)])
   expect told.overall.map(notice => (notice.after.last_case, notice.change)) == [(1231, 4)]
@@ -113,7 +85,7 @@ test "one push can give both an overall notice and a category's" {
 }
 
 test "an overall notice drops nothing from the categories, whose own notices come later" {
-  var detector = new_detector()
+  var detector = new_detector(max_watched: 10)
   expect feed(edit detector, 1024, [("a", 2.0), ("b", 2.0), ("c", 2.0)]) == Told {}
   told = feed(edit detector, 1000, [("a", 3.0), ("b", 3.0), ("c", 3.0)])
   expect told.overall.map(notice => notice.within) == [1]
@@ -133,8 +105,8 @@ test "watched categories are listed in order of name, with their cases since the
 }
 
 test "each category has its own silent drop" {
-  var detector = new_detector()
-  for (count, error) in [(1710, 2.0), (48, 60.0), (367, 2.0), (82, 60.0), (8000, 1.0)] {
+  var detector = new_detector(max_watched: 10)
+  for (count, error) in two_bursts_then_fall {
     expect feed(edit detector, count, [("city", error), ("rural", 8.0)]).categories == []
   }
 
@@ -159,7 +131,7 @@ test "a released place is free for another category" {
 }
 
 test "a released category's past is forgotten, though the overall window keeps it" {
-  var detector = new_detector()
+  var detector = new_detector(max_watched: 10)
   expect feed(edit detector, 1024, [("city", 2.0)]) == Told {}
   expect detector.release("city")
   told = feed(edit detector, 1000, [("city", 6.0)])
