@@ -3,6 +3,7 @@
 import ../drift { Detector, Settings }
 import ../src/notice { Notice }
 import ../src/places { Places }
+import ../src/scoring { Amount }
 import ../src/search { MinCases }
 import ../src/watches { CategoryNotice }
 
@@ -60,6 +61,15 @@ pub fn notices_for(runs: [Run], min_cases: MinCases = 200) -> List<Notice> {
   feed_runs(edit detector, runs).overall
 }
 
+// Does the same with the city watched, and checks that its notices agree with the overall ones.
+pub fn watched_notices_for(runs: [Run], places: Places) -> List<Notice> {
+  var detector = new_detector(max_watched: 1, decimal_places: places)
+  told = feed_runs(edit detector, runs)
+  expect told.categories.map(own => (own.before, own.after, own.earliest_start, own.latest_start))
+    == told.overall.map(all => (all.before, all.after, all.earliest_start, all.latest_start))
+  told.overall
+}
+
 // The bursts hide the fall, and cases 0 to 2303 are dropped with no notice.
 pub const two_bursts_then_fall: List<Run> = [
   (1710, 2.0),
@@ -71,6 +81,11 @@ pub const two_bursts_then_fall: List<Run> = [
 
 pub fn holds_start(notice: Notice, start: Int) -> Bool {
   notice.earliest_start <= start <= notice.latest_start
+}
+
+// Returns the older mean, the newer mean and the change.
+pub fn means(notice: Notice) -> (Amount, Amount, Amount) {
+  (notice.before.mean_error, notice.after.mean_error, notice.change)
 }
 
 // These are the ranges of generated inputs.
