@@ -4,7 +4,60 @@ import ./src/scoring { Amount }
 import ./src/search { MinCases }
 import ./tests/helpers {
   BurstError, BurstLength, Run, Seed, Told, feed, feed_runs, holds_start, new_detector, notices_for,
-  two_bursts_then_fall,
+  repeated, scaled_days, two_bursts_then_fall,
+}
+
+type LevelInThousandths = Size where it <= 60_000
+type StepSize = Size where 2 <= it <= 2000
+type Minimum = Size where 64 <= it <= 300
+type Extra = Size where it <= 1000
+type Baseline = Size where 800 <= it <= 3000
+type Pause = Size where it <= 1200
+type ShortBaseline = Size where 400 <= it <= 600
+type Position = Size where it <= 1200
+type Lead = Size where it <= 200
+type Calm = Size where 340 <= it <= 500
+type RushLength = Size where 1 <= it <= 150
+type Interval = Size where it <= 1500
+type DailyCalm = Size where 700 <= it <= 1500
+
+// Pushes 1,024 errors of 2, each in its own street, and then 1,000 of 6. Those that `is_old` picks
+// are in different ones of the same streets, and the rest are in new ones.
+fn notices_for_streets(is_old: fn(Int) -> Bool) -> List<Notice> {
+  var detector = new_detector(), notices = List<Notice>()
+  for at in 0..1024 {
+    notices.append(feed(edit detector, 1, [("street {at}", 2.0)]).overall)
+  }
+
+  for at in 0..1000 {
+    street = if is_old(at) { "street {at}" } else { "new street {at}" }
+    notices.append(feed(edit detector, 1, [(street, 6.0)]).overall)
+  }
+
+  notices
+}
+
+fn parts(notice: Notice) -> (Amount, Amount, Amount) { (notice.change, notice.within, notice.mix) }
+
+fn has_64_on_each_side(notice: Notice) -> Bool {
+  notice.before.scored >= 64 and notice.after.scored >= 64
+}
+
+const two_rushes: List<Run> = [(700, 2.0), (100, 20.0), (200, 2.0), (60, 20.0)]
+
+// Draws a day with two rushes. Long rushes with a short calm between them are the hardest to tell
+// from a change, so those are the likeliest.
+fn day_with_two_rushes(edit rng: random.Rng, min_cases: MinCases) -> List<Run> {
+  (calm, longest) = (F64(rng.below(10)), min_cases / 2)
+  lunch = F64(rng.below(61))
+  dinner = if rng.chance(0.5) { lunch } else { F64(rng.below(61)) }
+  [
+    (min_cases + rng.below(1500), calm),
+    (longest - rng.below(1 + rng.below(longest)), lunch),
+    (min_cases + rng.below(1 + rng.below(min_cases)), calm),
+    (longest - rng.below(1 + rng.below(longest)), dinner),
+    (rng.below(2) * rng.below(1500), calm),
+  ]
 }
 
 test "a notice describes both sides, and the past is then dropped" {
@@ -154,24 +207,6 @@ test "categories that come and go are in the split" {
   expect notices.map(notice => (notice.within, notice.mix)) == [(4, 2)]
 }
 
-// Pushes 1,024 errors of 2, each in its own street, and then 1,000 of 6. Those that `is_old` picks
-// are in different ones of the same streets, and the rest are in new ones.
-fn notices_for_streets(is_old: fn(Int) -> Bool) -> List<Notice> {
-  var detector = new_detector(), notices = List<Notice>()
-  for at in 0..1024 {
-    notices.append(feed(edit detector, 1, [("street {at}", 2.0)]).overall)
-  }
-
-  for at in 0..1000 {
-    street = if is_old(at) { "street {at}" } else { "new street {at}" }
-    notices.append(feed(edit detector, 1, [(street, 6.0)]).overall)
-  }
-
-  notices
-}
-
-fn parts(notice: Notice) -> (Amount, Amount, Amount) { (notice.change, notice.within, notice.mix) }
-
 test "a stale model is all within, though most streets are new" {
   expect notices_for_streets(at => at % 4 == 0).map(parts) == [(4, 4, 0)]
 }
@@ -290,11 +325,6 @@ test "a few cases at an earlier level are dropped to show a step, and can be see
   expect dropped.first_case == 0 and dropped.last_case + 1 == notice.before.first_case
 }
 
-type LevelInThousandths = Size where it <= 60_000
-type StepSize = Size where 2 <= it <= 2000
-type Minimum = Size where 64 <= it <= 300
-type Extra = Size where it <= 1000
-
 test "a step after twice the minimum of steady cases is reported, whatever level came before" (
   min_cases: Minimum,
   old_level: LevelInThousandths,
@@ -330,9 +360,6 @@ test "dropping a burst doesn't lose the change that follows it" {
   expect notices.map(notice => notice.change > 0) == [level > 2.0]
 }
 
-type Baseline = Size where 800 <= it <= 3000
-type Pause = Size where it <= 1200
-
 test "a halving or doubling after any burst is reported, and never the wrong way" (
   baseline: Baseline,
   length: BurstLength,
@@ -365,10 +392,6 @@ test "a burst that straddles two buckets is no change under a small minimum" {
 test "a burst is never reported if the minimum is twice its length, wherever it falls" {
   (length, lead, burst) = (each(1..=40), each(400..416), each(0.0, 20.0))
   expect notices_for([(lead, 2.0), (length, burst), (600, 2.0)], min_cases: 2 * length) == []
-}
-
-fn has_64_on_each_side(notice: Notice) -> Bool {
-  notice.before.scored >= 64 and notice.after.scored >= 64
 }
 
 test "a burst doesn't leave the older side short under a small minimum" {
@@ -413,9 +436,6 @@ test "a few very large errors don't hide the rise that follows them" {
     == [true]
 }
 
-type ShortBaseline = Size where 400 <= it <= 600
-type Position = Size where it <= 1200
-
 test "a rise or fall by half is reported wherever a wild outcome comes" (
   baseline: ShortBaseline,
   wild_at: Position,
@@ -441,9 +461,6 @@ test "a lone burst in a short baseline isn't taken for two, and doesn't hide a f
   expect not notices.is_empty() and notices.all(notice => notice.change < 0)
 }
 
-type Lead = Size where it <= 200
-type Calm = Size where 340 <= it <= 500
-
 test "a halving is reported if a baseline of its own has followed an early burst" (
   lead: Lead,
   length: BurstLength,
@@ -454,19 +471,10 @@ test "a halving is reported if a baseline of its own has followed an early burst
   expect not notices.is_empty() and notices.all(notice => notice.change < 0)
 }
 
-fn repeated(day: [Run], times: Size) -> List<Run> {
-  var runs = List<Run>()
-  for _ in 0..times { runs.extend(day) }
-  runs
-}
-
 test "the same rush every day is no change" {
   (calm, rush) = each((450, (50, 16.0)), (900, (20, 32.0)), (900, (100, 16.0)), (200, (100, 16.0)))
   expect notices_for(repeated([(calm, 4.0), rush], 30)) == []
 }
-
-type RushLength = Size where 1 <= it <= 150
-type Interval = Size where it <= 1500
 
 test "no day is a change if it's repeated, and its rush is at most half the minimum" (
   length: RushLength,
@@ -485,8 +493,6 @@ test "the longest rush is no change, however soon it comes back and wherever the
   expect notices_for(repeated([(morning, 4.5), (100, rush), (calm - morning, 4.5)], 8)) == []
 }
 
-const two_rushes: List<Run> = [(700, 2.0), (100, 20.0), (200, 2.0), (60, 20.0)]
-
 test "a lunch rush and a dinner rush every day are no change" {
   set_time_limit(120s)
   expect notices_for(repeated(two_rushes, 365)) == []
@@ -497,21 +503,6 @@ test "two rushes that reach every bucket of a short side aren't a level" {
   expect notices_for(repeated([(728, 4.0), (62, 11.0), (200, 4.0), (100, 11.0), (1497, 4.0)], 4))
     == []
   expect notices_for(repeated([(202, 0.5), (13, 27.0), (31, 0.5), (13, 27.0)], 30), 31) == []
-}
-
-// Draws a day with two rushes. Long rushes with a short calm between them are the hardest to tell
-// from a change, so those are the likeliest.
-fn day_with_two_rushes(edit rng: random.Rng, min_cases: MinCases) -> List<Run> {
-  (calm, longest) = (F64(rng.below(10)), min_cases / 2)
-  lunch = F64(rng.below(61))
-  dinner = if rng.chance(0.5) { lunch } else { F64(rng.below(61)) }
-  [
-    (min_cases + rng.below(1500), calm),
-    (longest - rng.below(1 + rng.below(longest)), lunch),
-    (min_cases + rng.below(1 + rng.below(min_cases)), calm),
-    (longest - rng.below(1 + rng.below(longest)), dinner),
-    (rng.below(2) * rng.below(1500), calm),
-  ]
 }
 
 test "no day with two short rushes is a change, however often it's repeated" (seed: Seed) {
@@ -535,12 +526,6 @@ test "a doubling amid daily rushes is reported once" {
   after = repeated([(900, 8.0), (100, 32.0)], 20)
   [notice] = notices_for(before + after) else panic("one notice")
   expect notice.change > 0 and notice.after.last_case > 20_000
-}
-
-// Returns `times` days, in which every error from case number `start` on is multiplied by `factor`.
-fn scaled_days(day: [Run], times: Size, start: Size, factor: F64) -> List<Run> {
-  errors = repeated(day, times).flat_map(((count, error)) => List.filled(count, error))
-  List.filled_by(errors.size, at => (Size(1), errors[at] * if at < start { 1.0 } else { factor }))
 }
 
 test "a doubling amid two daily rushes is a rise, and no fall follows it" {
@@ -571,8 +556,6 @@ test "an extra rush in one quarter of a long baseline doesn't cost that baseline
   expect notice.change > 0 and notice.before.first_case == 0
 }
 
-type DailyCalm = Size where 700 <= it <= 1500
-
 test "a halving or doubling is reported at any time of day, against a baseline of many days" (
   calm: DailyCalm,
   length: BurstLength,
@@ -589,76 +572,4 @@ test "a halving or doubling is reported at any time of day, against a baseline o
   // of rushes, and the past no longer looks unsettled.
   expect not notices.is_empty() and notices[0].before.first_case < 8 * day
   expect notices.all(notice => notice.after.last_case >= start and (notice.change > 0) == is_rise)
-}
-
-// The remaining tests record the limits that README.md and NOTES.md warn of.
-test "a large burst can delay, misdate and overstate the rise that follows it" {
-  calm: Run = (1000, 2.0)
-  rise: Run = (5000, 4.0)
-  [clean] = notices_for([calm, (100, 2.0), (300, 2.0), rise]) else panic("one notice")
-  expect clean.earliest_start <= 1400 <= clean.latest_start
-  expect clean.after.last_case < 1616 and (clean.change - 2).abs() < 0.1
-
-  [late] = notices_for([calm, (100, 60.0), (300, 2.0), rise]) else panic("one notice")
-  expect late.earliest_start <= 1000 <= late.latest_start < 1400
-  expect 1616 < late.after.last_case < 3400 and 2.1 < late.change < 4
-}
-
-test "a burst can split the rise that follows it into two notices" {
-  notices = notices_for([(1000, 2.0), (50, 10.0), (500, 2.0), (5000, 3.0)])
-  expect notices.map(notice => notice.change > 0) == [true, true]
-  expect notices[1].earliest_start <= 1550 <= notices[1].latest_start
-}
-
-test "a wild outcome can hide a small rise from a short baseline" {
-  rise: Run = (9000, 2.5)
-  expect notices_for([(549, 2.0), rise]).size == 1
-  expect notices_for([(404, 2.0), (1, 60.0), (144, 2.0), rise]) == []
-}
-
-test "two bursts can hide the fall that follows them" {
-  expect notices_for(two_bursts_then_fall) == []
-}
-
-test "a halving can be missed if only two days with a rush came before it" {
-  expect notices_for(scaled_days([(314, 4.0), (84, 27.6)], 17, 796, 0.5)) == []
-}
-
-test "bursts that begin to recur after a calm can be reported as a rise, and their end as a fall" {
-  day: List<Run> = [(300, 2.0), (50, 20.0)]
-  (short, long): (List<Run>, List<Run>) = ([(700, 2.0)], [(5000, 2.0)])
-  expect notices_for(long + repeated(day, 12) + long).map(notice => notice.change > 0)
-    == [true, false]
-  expect notices_for(short + repeated(day, 4) + long) == []
-}
-
-test "a few bursts can give a fall with no rise before it" {
-  (burst, calm): (Run, Run) = ((100, 6.0), (1000, 2.0))
-  notices = notices_for([(2000, 2.0), burst, calm, burst, calm, burst, (25_000, 2.0)])
-  expect notices.map(notice => notice.change > 0) == [false]
-}
-
-test "worse predictions aren't reported if an easier mix cancels them" {
-  var detector = new_detector()
-  expect feed(edit detector, 2000, [("city", 2.0), ("rural", 10.0)]) == Told {}
-  expect feed(edit detector, 1000, [("city", 4.0), ("city", 4.0), ("city", 4.0), ("rural", 12.0)])
-    == Told {}
-}
-
-test "hard cases that lose their outcomes are reported as an easier mix" {
-  var detector = new_detector()
-  expect feed(edit detector, 2000, [("city", 2.0), ("rural", 10.0)]) == Told {}
-  notices = feed(edit detector, 2000, [("city", 2.0), ("rural", none)]).overall
-  expect notices.map(notice => (notice.within, notice.mix)) == [(0, -4)]
-}
-
-test "worse predictions are put down to the mix if categories never recur" {
-  var detector = new_detector(), notices = List<Notice>()
-  for at in 0..1000 {
-    notices.append(
-      feed(edit detector, 1, [("street {at}", if at < 400 { 2.0 } else { 6.0 })]).overall
-    )
-  }
-
-  expect notices.map(notice => (notice.within, notice.mix)) == [(0, 4)]
 }

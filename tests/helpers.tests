@@ -70,6 +70,18 @@ pub fn watched_notices_for(runs: [Run], places: Places) -> List<Notice> {
   told.overall
 }
 
+pub fn repeated(day: [Run], times: Size) -> List<Run> {
+  var runs = List<Run>()
+  for _ in 0..times { runs.extend(day) }
+  runs
+}
+
+// Returns `times` days, in which every error from case number `start` on is multiplied by `factor`.
+pub fn scaled_days(day: [Run], times: Size, start: Size, factor: F64) -> List<Run> {
+  errors = repeated(day, times).flat_map(((count, error)) => List.filled(count, error))
+  List.filled_by(errors.size, at => (Size(1), errors[at] * if at < start { 1.0 } else { factor }))
+}
+
 // The bursts hide the fall, and cases 0 to 2303 are dropped with no notice.
 pub const two_bursts_then_fall: List<Run> = [
   (1710, 2.0),
