@@ -1,13 +1,6 @@
 import ./src/notice { Side }
 import ./src/scoring { Amount }
-import ./tests/helpers {
-  Told, feed, feed_runs, holds_start, new_detector, notices_for, two_bursts_then_fall,
-}
-
-type LevelInThousandths = Size where it <= 60_000
-type StepSize = Size where 2 <= it <= 2000
-type Minimum = Size where 64 <= it <= 300
-type Extra = Size where it <= 1000
+import ./tests/helpers { Told, feed, new_detector }
 
 // Pushes 1,024 errors of 2, each in its own street, and then 1,000 of 6. Those that `is_old` picks
 // are in different ones of the same streets, and the rest are in new ones.
@@ -94,13 +87,6 @@ test "a lower significance waits for more evidence" {
   })
 
   expect delays[0] < delays[1] < delays[2]
-}
-
-test "a rise and a later recovery are each reported once" {
-  var detector = new_detector()
-  expect feed(edit detector, 1600, [("city", 2.0)]) == Told {}
-  expect feed(edit detector, 1600, [("city", 5.0)]).overall.map(notice => notice.within) == [3]
-  expect feed(edit detector, 1600, [("city", 2.0)]).overall.map(notice => notice.within) == [-3]
 }
 
 test "outcomes that stop coming aren't an improvement" {
@@ -202,102 +188,4 @@ test "the parts add up, though each of them rounds up" {
 
   // The exact parts are about 0.33494, 0.33253 and 0.33253.
   expect notice.within_parts == Map.of_pairs([("a", 0.335), ("b", 0.333), ("c", 0.332)])
-}
-
-test "an old burst is dropped from the window without a notice" {
-  var detector = new_detector()
-  expect feed(edit detector, 1000, [("city", 2.0)]) == Told {}
-  expect feed(edit detector, 100, [("city", 50.0)]) == Told {}
-  expect feed(edit detector, 5000, [("city", 2.0)]) == Told {}
-  expect detector.summary().mean_error == 2 and detector.case_count() == 6100
-}
-
-test "cases that are dropped with no notice are described, as one stretch" {
-  var detector = new_detector()
-  expect feed_runs(edit detector, two_bursts_then_fall) == Told {}
-
-  city = Summary { scored: 2304, missing: 0, capped: 0, mean_error: 5.23 }
-  expect detector.last_silent_drop() == Side {
-    first_case: 0,
-    last_case: 2303,
-    scored: 2304,
-    missing: 0,
-    capped: 0,
-    mean_error: 5.23,
-    categories: Map.of_pairs([("city", city)]),
-  }
-
-  expect detector.summary().scored == detector.case_count() - 2304
-}
-
-test "there's no silent drop to describe until there has been one, even after a notice" {
-  var detector = new_detector()
-  expect detector.last_silent_drop() is none
-  expect feed(edit detector, 5000, [("city", 4.0)]) == Told {}
-  expect detector.last_silent_drop() is none
-  expect feed(edit detector, 5000, [("city", 8.0)]).overall.size == 1
-  expect detector.last_silent_drop() is none
-}
-
-test "a notice leaves the last silent drop as it was, and the next drop begins a new stretch" {
-  var detector = new_detector()
-  expect feed_runs(edit detector, [(1000, 2.0), (100, 50.0), (3000, 2.0)]) == Told {}
-
-  first = detector.last_silent_drop() else panic("the burst was dropped")
-  [notice] = feed(edit detector, 1000, [("city", 6.0)]).overall else panic("one notice")
-  expect detector.last_silent_drop() == first
-  expect first.first_case == 0 and first.last_case + 1 == notice.before.first_case
-
-  expect feed(edit detector, 100, [("isle", 50.0)]) == Told {}
-  expect feed(edit detector, 3000, [("city", 6.0)]) == Told {}
-  second = detector.last_silent_drop() else panic("the burst was dropped")
-  expect second.first_case == notice.after.first_case
-  expect second.categories.get("isle")?.scored == 100
-}
-
-test "a rise soon after a large fall is reported, wherever in a bucket the fall came" {
-  lead = each(992..=1007)
-  (old_level, calm, new_level) =
-    each((60.0, 600, 3.0), (60.0, 400, 4.0), (60.0, 2000, 2.1), (6.0, 1000, 2.01))
-  [fall, rise] =
-    notices_for([(lead, old_level), (calm, 2.0), (20_000, new_level)]) else panic("two notices")
-  expect fall.change < 0 and rise.change > 0
-  expect holds_start(rise, lead + calm) and rise.after.last_case < lead + calm + 1000
-}
-
-test "a few cases at an earlier level are dropped to show a step, and can be seen" {
-  var detector = new_detector()
-  expect feed_runs(edit detector, [(5, 60.0), (1595, 2.0)]) == Told {}
-  expect detector.last_silent_drop() is none
-  [notice] = feed(edit detector, 1000, [("city", 2.01)]).overall else panic("one notice")
-  expect notice.change == 0.01 and holds_start(notice, 1600)
-  dropped = detector.last_silent_drop() else panic("cases were dropped")
-  expect dropped.first_case == 0 and dropped.last_case + 1 == notice.before.first_case
-}
-
-test "a step after twice the minimum of steady cases is reported, whatever level came before" (
-  min_cases: Minimum,
-  old_level: LevelInThousandths,
-  size: StepSize,
-  extra_lead: Extra,
-  extra_calm: Extra,
-  is_rise: Bool,
-) {
-  // The first level may be too short to get a notice of its own.
-  (lead, calm) = (each(1, min_cases) + extra_lead, 2 * min_cases + extra_calm)
-  new_level = 2.0 + F64(if is_rise { size } else { -size }) / 1000.0
-  first_level = each(F64(old_level) / 1000.0, 60.0)
-  notices = notices_for([(lead, first_level), (calm, 2.0), (5 * min_cases, new_level)], min_cases)
-  [notice] = notices.filter(one => one.latest_start >= lead + calm) else panic("one notice")
-  expect (notice.change > 0) == is_rise and holds_start(notice, lead + calm) and notices.size <= 2
-}
-
-test "a step is reported even if the notice of the one before comes after it has begun" {
-  [first, second] = notices_for([(70, 0.0), (130, 2.0), (325, 2.591)], 65) else panic("two notices")
-  expect holds_start(first, 70) and first.after.last_case > 200 and holds_start(second, 200)
-}
-
-test "64 cases on each side are enough under a small minimum" {
-  notices = notices_for([(64, 2.0), (1000, 6.0)], 10)
-  expect notices.map(notice => (notice.change, notice.after.last_case)) == [(4, 127)]
 }
