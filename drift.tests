@@ -1,24 +1,7 @@
+// Tests the calls and the settings. Each other subject has a file in tests/.
+
 import ./src/notice { Side }
-import ./src/scoring { Amount }
 import ./tests/helpers { Told, feed, new_detector }
-
-// Pushes 1,024 errors of 2, each in its own street, and then 1,000 of 6. Those that `is_old` picks
-// are in different ones of the same streets, and the rest are in new ones.
-fn notices_for_streets(is_old: fn(Int) -> Bool) -> List<Notice> {
-  var detector = new_detector(), notices = List<Notice>()
-  for at in 0..1024 {
-    notices.append(feed(edit detector, 1, [("street {at}", 2.0)]).overall)
-  }
-
-  for at in 0..1000 {
-    street = if is_old(at) { "street {at}" } else { "new street {at}" }
-    notices.append(feed(edit detector, 1, [(street, 6.0)]).overall)
-  }
-
-  notices
-}
-
-fn parts(notice: Notice) -> (Amount, Amount, Amount) { (notice.change, notice.within, notice.mix) }
 
 test "a notice describes both sides, and the past is then dropped" {
   var detector = new_detector(min_cases: 144)
@@ -122,70 +105,4 @@ test "a refused case gets no number" {
   var detector = new_detector()
   expect detector.push(30.0, 0.0 / 0.0, "city") fails :actual_not_finite
   expect detector.case_count() == 0
-}
-
-test "a change in the mix alone is all mix, and one in the errors alone is all within" {
-  var detector = new_detector()
-  expect feed(edit detector, 400, [("city", 2.0), ("city", 2.0), ("city", 2.0), ("rural", 10.0)])
-    == Told {}
-  harder = feed(edit detector, 800, [("city", 2.0), ("rural", 10.0)]).overall
-  expect harder.map(notice => (notice.within, notice.mix)) == [(0, 2)]
-  worse = feed(edit detector, 800, [("city", 8.0), ("rural", 10.0)]).overall
-  expect worse.map(notice => (notice.within, notice.mix)) == [(3, 0)]
-}
-
-test "categories that come and go are in the split" {
-  var detector = new_detector()
-  expect feed(edit detector, 800, [("city", 2.0), ("isle", 4.0)]) == Told {}
-  notices = feed(edit detector, 800, [("rural", 12.0), ("city", 6.0)]).overall
-
-  // The isle and the country are taken to have risen by 4, as the city did.
-  expect notices.map(notice => (notice.within, notice.mix)) == [(4, 2)]
-}
-
-test "a stale model is all within, though most streets are new" {
-  expect notices_for_streets(at => at % 4 == 0).map(parts) == [(4, 4, 0)]
-}
-
-test "it takes 32 outcomes in old streets to speak for the new ones" {
-  expect notices_for_streets(at => at < 32).map(parts) == [(4, 4, 0)]
-  [notice] = notices_for_streets(at => at < 31) else panic("one notice")
-  expect notice.change == 4 and notice.within < 1
-}
-
-test "a new, hard zone is mix, apart from the shift that the old one shows" {
-  shift = each(0, 1)
-  var detector = new_detector()
-  expect feed(edit detector, 1024, [("city", 2.0)]) == Told {}
-  notices = feed(edit detector, 500, [("city", F64(2 + shift)), ("isle", F64(10 + shift))]).overall
-  expect notices.map(parts) == [if shift == 0 { (4, 0, 4) } else { (5, 1, 4) }]
-}
-
-test "a new category's part is the shift that it's taken to have, times half its share" {
-  var detector = new_detector()
-  expect feed(edit detector, 1024, [("city", 2.0)]) == Told {}
-  [notice] =
-    feed(edit detector, 500, [("city", 3.0), ("isle", 11.0)]).overall else panic("one notice")
-  expect notice.within == 1
-  expect notice.within_parts == Map.of_pairs([("city", 0.75), ("isle", 0.25)])
-}
-
-test "a category whose mean didn't move has no part" {
-  var detector = new_detector()
-  expect feed(edit detector, 1024, [("city", 2.0), ("rural", 8.0)]) == Told {}
-  [notice] =
-    feed(edit detector, 1000, [("city", 8.0), ("rural", 8.0)]).overall else panic("one notice")
-  expect notice.within_parts == Map.of_pairs([("city", 3), ("rural", 0)])
-}
-
-test "the parts add up, though each of them rounds up" {
-  var detector = new_detector()
-  expect feed(edit detector, 1024, [("a", 2.0), ("b", 2.0), ("c", 2.0)]) == Told {}
-  [notice] =
-    feed(edit detector, 1000, [("a", 3.0), ("b", 3.0), ("c", 3.0)]).overall else panic("one notice")
-  expect notice.within == 1
-  expect notice.after.categories.map((_, summary) => summary.scored) == [70, 69, 69]
-
-  // The exact parts are about 0.33494, 0.33253 and 0.33253.
-  expect notice.within_parts == Map.of_pairs([("a", 0.335), ("b", 0.333), ("c", 0.332)])
 }
