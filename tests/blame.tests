@@ -20,6 +20,23 @@ fn notices_for_streets(is_old: fn(Int) -> Bool) -> List<Notice> {
   notices
 }
 
+// Pushes 64 rounds of 16 cases, with errors of 2 in the moor and the city. Then pushes as many with
+// 12 in the isle and 10 in the city. The last `in_city` cases of each round are the city's.
+fn notice_for_moor_then_isle(in_city: Size) -> Notice {
+  var detector = new_detector()
+  older =
+    List<(Str, F64?)>.filled_by(16, at => (if at < 16 - in_city { "moor" } else { "city" }, 2.0))
+  newer = List<(Str, F64?)>.filled_by(16, at => if at < 16 - in_city {
+    ("isle", 12.0)
+  } else {
+    ("city", 10.0)
+  })
+
+  expect feed(edit detector, 64, older) == Told {}
+  [notice] = feed(edit detector, 64, newer).overall else panic("one notice")
+  notice
+}
+
 fn parts(notice: Notice) -> (Amount, Amount, Amount) { (notice.change, notice.within, notice.mix) }
 
 test "a change in the mix alone is all mix, and one in the errors alone is all within" {
@@ -49,6 +66,20 @@ test "it takes 32 outcomes in old streets to speak for the new ones" {
   expect notices_for_streets(at => at < 32).map(parts) == [(4, 4, 0)]
   [notice] = notices_for_streets(at => at < 31) else panic("one notice")
   expect notice.change == 4 and notice.within < 1
+}
+
+test "with few matched outcomes, a category that went has shifted a little, and a new one hasn't" {
+  notice = notice_for_moor_then_isle(1)
+  expect notice.after.last_case == 1231 and notice.after.categories["city"].scored == 13
+  expect parts(notice) == (9.875, 0.734, 9.141)
+  expect notice.within_parts == Map.of_pairs([("city", 0.5), ("moor", 0.234), ("isle", 0)])
+}
+
+test "with enough matched outcomes, both of those have shifted as the matched ones did" {
+  notice = notice_for_moor_then_isle(4)
+  expect notice.after.last_case == 1231 and notice.after.categories["city"].scored == 52
+  expect parts(notice) == (9.5, 8, 1.5)
+  expect notice.within_parts == Map.of_pairs([("city", 2), ("moor", 3), ("isle", 3)])
 }
 
 test "a new, hard zone is mix, apart from the shift that the old one shows" {

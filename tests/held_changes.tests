@@ -147,3 +147,58 @@ test "a burst doesn't make a held change show" (
   runs: List<Run> = [(1000, older), (calm, newer), (length, F64(burst)), (6000, newer)]
   expect watched_notices_for(runs, 0) == []
 }
+
+test "a burst that comes while a change is held back is dropped with it, and gives no notice" {
+  var detector = new_detector(decimal_places: 0)
+  expect feed_runs(edit detector, [(1024, 2.0), (1024, 2.4), (96, 60.0), (5000, 2.4)]) == Told {}
+  dropped = detector.last_silent_drop() else panic("the burst was dropped")
+  expect (dropped.first_case, dropped.last_case, dropped.mean_error) == (0, 2239, 4.686)
+  expect detector.summary() == Summary { scored: 4904, missing: 0, capped: 0, mean_error: 2.4 }
+}
+
+test "the overall window and a category's each hold a change back, and find the next" {
+  var detector = new_detector(max_watched: 2, decimal_places: 0)
+  for error in [1.6, 2.4] {
+    expect feed(edit detector, 2048, [("city", error), ("city", none), ("rural", 8.0)]) == Told {}
+  }
+
+  told = feed(edit detector, 2048, [("city", 6.0), ("city", none), ("rural", 8.0)])
+  [notice] = told.overall else panic("one notice")
+  expect notice.after.last_case == 12_599 and means(notice) == (5, 7, 2) and notice.within == 2
+  expect notice.within_parts == Map.of_pairs([("city", 2), ("rural", 0)])
+  expect (notice.before.scored, notice.before.missing) == (8192, 4096)
+
+  [city] = told.categories else panic("one notice")
+  expect (city.category, city.after.last_case) == ("city", 12_909)
+  expect (city.before.mean_error, city.after.mean_error) == (2, 6)
+  expect (city.earliest_start, city.latest_start) == (12_238, 12_333)
+  expect detector.last_silent_drop() is none
+  expect detector.watched().all(watched => watched.last_silent_drop is none)
+}
+
+test "a released category forgets its held change, and the overall window doesn't" {
+  var detector = new_detector(max_watched: 1, decimal_places: 0)
+  expect feed_runs(edit detector, [(1024, 1.6), (1024, 2.4)]) == Told {}
+  expect detector.release("city")
+  told = feed_runs(edit detector, [(1024, 2.4), (1000, 5.0)])
+
+  [notice] = told.overall else panic("one notice")
+  expect notice.after.last_case == 3279 and means(notice) == (2, 5, 3)
+  expect (notice.before.first_case, notice.before.last_case) == (0, 3071)
+
+  [city] = told.categories else panic("one notice")
+  expect (city.after.last_case, city.before.mean_error, city.after.mean_error) == (3279, 2, 5)
+  expect (city.before.first_case, city.before.last_case) == (2048, 3071)
+}
+
+test "a change in the mix is held back too, and the next one is all mix" {
+  var detector = new_detector(decimal_places: 0)
+  (city, rural): ((Str, F64?), (Str, F64?)) = (("city", 1.0), ("rural", 4.0))
+  expect feed(edit detector, 1024, [city, city, city, rural]) == Told {}
+  expect feed(edit detector, 2048, [city, city, rural]) == Told {}
+  [notice] = feed(edit detector, 500, [city, rural, rural, rural]).overall else panic("one notice")
+  expect notice.after.last_case == 10_447 and means(notice) == (2, 3, 1)
+  expect (notice.within, notice.mix) == (0, 1)
+  expect notice.within_parts == Map.of_pairs([("city", 0), ("rural", 0)])
+  expect (notice.before.first_case, notice.before.last_case) == (0, 10_239)
+}

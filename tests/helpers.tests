@@ -1,7 +1,7 @@
 // What the tests of a whole detector share.
 
 import ../drift { Detector, Settings }
-import ../src/notice { Notice }
+import ../src/notice { Notice, Side }
 import ../src/places { Places }
 import ../src/scoring { Amount }
 import ../src/search { MinCases }
@@ -98,6 +98,11 @@ pub fn holds_start(notice: Notice, start: Int) -> Bool {
 // Returns the older mean, the newer mean and the change.
 pub fn means(notice: Notice) -> (Amount, Amount, Amount) {
   (notice.before.mean_error, notice.after.mean_error, notice.change)
+}
+
+// Returns a side's first and last case, its scored and missing counts, and its mean.
+pub fn outline(side: Side) -> (Size, Size, Size, Size, Amount) {
+  (side.first_case, side.last_case, side.scored, side.missing, side.mean_error)
 }
 
 // These are the ranges of generated inputs.

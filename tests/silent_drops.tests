@@ -1,7 +1,9 @@
 // Drops old cases with no notice, and describes them.
 
 import ../src/notice { Side, Summary }
-import ./helpers { Told, feed, feed_runs, holds_start, new_detector, two_bursts_then_fall }
+import ./helpers {
+  Told, feed, feed_runs, holds_start, means, new_detector, outline, two_bursts_then_fall,
+}
 
 test "an old burst is dropped from the window without a notice" {
   var detector = new_detector()
@@ -62,4 +64,20 @@ test "a few cases at an earlier level are dropped to show a step, and can be see
   expect notice.change == 0.01 and holds_start(notice, 1600)
   dropped = detector.last_silent_drop() else panic("cases were dropped")
   expect dropped.first_case == 0 and dropped.last_case + 1 == notice.before.first_case
+}
+
+test "an earlier level's leftover is dropped with its missing outcomes, from a watch too" {
+  var detector = new_detector(max_watched: 1)
+  expect feed(edit detector, 5, [("city", 900.0), ("city", none)]) == Told {}
+  expect feed(edit detector, 1595, [("city", 2.0), ("city", none)]) == Told {}
+  told = feed(edit detector, 1000, [("city", 2.01), ("city", none)])
+
+  dropped = detector.last_silent_drop() else panic("cases were dropped")
+  expect outline(dropped) == (0, 254, 128, 127, 4.266) and dropped.capped == 5
+  expect detector.watched().map(watched => watched.last_silent_drop) == [dropped]
+
+  [notice] = told.overall else panic("one notice")
+  expect notice.after.last_case == 3646 and means(notice) == (2, 2.01, 0.01)
+  expect (notice.before.first_case, notice.before.last_case) == (255, 3198)
+  expect told.categories.map(own => (own.before, own.after)) == [(notice.before, notice.after)]
 }

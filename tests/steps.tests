@@ -1,6 +1,6 @@
 // Reports a step from one level to another, whatever steps came before it.
 
-import ./helpers { Told, feed, holds_start, new_detector, notices_for }
+import ./helpers { Told, feed, feed_runs, holds_start, means, new_detector, notices_for }
 
 type LevelInThousandths = Size where it <= 60_000
 type StepSize = Size where 2 <= it <= 2000
@@ -17,6 +17,18 @@ test "a rise and a later recovery are each reported once" {
 test "64 cases on each side are enough under a small minimum" {
   notices = notices_for([(64, 2.0), (1000, 6.0)], 10)
   expect notices.map(notice => (notice.change, notice.after.last_case)) == [(4, 127)]
+}
+
+test "a bucket with both levels goes with a fall's older side, and leaves a clean baseline" {
+  var detector = new_detector()
+  told = feed_runs(edit detector, [(1000, 60.0), (600, 2.0), (1000, 3.0)])
+  [fall, rise] = told.overall else panic("two notices")
+  expect fall.after.last_case == 1215 and means(fall) == (59.54, 2, -57.54)
+  expect (fall.before.first_case, fall.before.last_case) == (0, 1007)
+  expect rise.after.last_case == 1807 and means(rise) == (2, 3, 1)
+  expect (rise.before.scored, rise.after.scored) == (592, 208)
+  expect (rise.earliest_start, rise.latest_start) == (1584, 1615)
+  expect detector.last_silent_drop() is none
 }
 
 test "a rise soon after a large fall is reported, wherever in a bucket the fall came" {

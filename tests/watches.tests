@@ -1,19 +1,13 @@
 // Watches categories, each on its own.
 
 import ../drift { Detector, Settings }
-import ../src/notice { Side, Summary }
-import ../src/scoring { Amount }
-import ./helpers { Told, feed, new_detector, two_bursts_then_fall }
+import ../src/notice { Summary }
+import ./helpers { Told, feed, new_detector, outline, two_bursts_then_fall }
 
 // The city gets worse by as much as the country gets better.
 fn feed_hidden_change(edit detector: Detector) -> Told {
   expect feed(edit detector, 1024, [("city", 2.0), ("rural", 8.0)]) == Told {}
   feed(edit detector, 1000, [("city", 5.0), ("rural", 5.0)])
-}
-
-// Returns a side's first and last case, its scored and missing counts, and its mean.
-fn outline(side: Side) -> (Size, Size, Size, Size, Amount) {
-  (side.first_case, side.last_case, side.scored, side.missing, side.mean_error)
 }
 
 // Returns each watched category, and the case at which its watch began.
