@@ -1,12 +1,15 @@
 // Puts a case into a window, and acts on what the search then finds.
 
+import ./bound { Significance }
 import ./bucket { Bucket, has_one_mean, mean_of }
+import ./change { Change }
+import ./cut { MinCases }
 import ./holding { search_since }
 import ./notice { Notice, notice_of }
 import ./numbering { is_in_order }
 import ./places { Places, all_places }
 import ./scoring { Case, ErrorCap, Score }
-import ./search { Change, MinCases, Significance, Verdict, search }
+import ./search { Verdict, search }
 import ./window { Window }
 
 pub data Settings {

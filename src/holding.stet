@@ -2,9 +2,12 @@
 
 must only panic explicitly
 
+import ./bound { Significance }
+import ./change { Change }
+import ./cut { Cut, MinCases }
 import ./moments { Moments }
 import ./places { Places, step_of }
-import ./search { Change, Cut, MinCases, Significance, Verdict, search }
+import ./search { Verdict, search }
 
 // The held change would be the strongest cut for a long time, and then be taken for a burst once
 // its older side had few buckets. So only the cases since it are searched.

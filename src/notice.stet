@@ -1,11 +1,11 @@
 // What the caller is told about a change.
 
 import ./bucket { Bucket, History, buckets_are_in_order, is_faithful, is_mean_of, merged }
+import ./change { Change }
 import ./grouping { in_category, is_grouping, keeps_each_mean, keeps_mean, tally_for }
 import ./numbering { is_in_order }
 import ./places { Places, has_places, is_rounded }
 import ./scoring { Amount, Case }
-import ./search { Change }
 import ./split { Category, parts_of, split }
 import ./tally { Tally, total_error }
 

@@ -2,20 +2,12 @@
 
 must only panic explicitly
 
-import ./moments { Moments }
-
-// About how likely noise alone may be to look like a change. A lower value needs more evidence.
-pub type Significance = F64 where 0.0 < it < 1.0
-
-pub type MinCases = Size where it >= 1
-
-// Cut number n divides the first n buckets from the rest.
-pub data Change { cut: Size, earliest_cut: Size, latest_cut: Size }
-
-// Says that the cuts are in order, and that each has a bucket on both sides.
-pub fn Change.is_inside(self, bucket_count: Int) -> Bool {
-  0 < @earliest_cut <= @cut <= @latest_cut < bucket_count
+import ./bound {
+  Significance, chance_strength, is_beyond_spread, is_clear, is_hidden_by_range, strays_from,
 }
+import ./change { Change, plausible_cuts }
+import ./cut { Cut, MinCases }
+import ./moments { Moments }
 
 pub type Verdict =
   | steady
@@ -94,7 +86,7 @@ fn test_strongest_cut(
   cut = cuts[at]
 
   // A change of less than a thousandth is never reported, but could stay the strongest for long.
-  if cut.direction() is :level and cut.gap() > cut.spread_allowance(significance) {
+  if cut.direction() is :level and is_beyond_spread(cut, significance) {
     if test_strongest_cut(buckets[at..], min_cases, significance, follows_burst) is :changed(next) {
       return :changed(next.later_by(at))
     }
@@ -102,7 +94,7 @@ fn test_strongest_cut(
 
   // One wild error on the older side widens the bound. That could hide a change for good, or until
   // the buckets around it are too coarse to show it.
-  if cut.has_minimum(min_cases) and cut.is_hidden_by_range(significance) {
+  if cut.has_minimum(min_cases) and is_hidden_by_range(cut, significance) {
     change =
       change_behind_wild_error(buckets, cuts, at, min_cases, significance) else return :steady
     return :changed(change)
@@ -164,7 +156,7 @@ fn is_lasting(
 
   // If the newer side is too short, wait. Moving the cut back to fill it would misdate the change.
   cut = cuts[at]
-  if not cut.has_minimum(min_cases) or not cut.is_clear(significance) { return false }
+  if not cut.has_minimum(min_cases) or not is_clear(cut, significance) { return false }
 
   // With fewer buckets than parts, a burst on the edge between two could reach them all.
   if buckets[at..].count(bucket => bucket.count > 0) < parts_per_side { return false }
@@ -181,12 +173,6 @@ fn holds_old_level(
 ) -> Bool {
   strays_from(bucket, newer, significance)
     and (bucket.mean > newer.mean) == (older.mean > newer.mean)
-}
-
-// Says that the spread of the errors at `level` can't account for the bucket's mean. Its own spread
-// is left out, since the very errors that stray would widen it.
-fn strays_from(bucket: Moments, level: Moments, significance: Significance) -> Bool {
-  Cut { older: bucket, newer: level }.strength() > chance_strength(level, significance)
 }
 
 // Searches again, leaving out the buckets around the highest error before the cut `at`.
@@ -256,15 +242,6 @@ fn change_in_calm(
   plausible_cuts(calm_cuts, found).moved_to(cut)
 }
 
-pub fn Change.moved_to(self, cut: Size) -> Change {
-  Change { cut, earliest_cut: min(@earliest_cut, cut), latest_cut: max(@latest_cut, cut) }
-}
-
-// Returns the same change, with `count` more buckets in front of it.
-pub inline fn Change.later_by(self, count: Size) -> Change {
-  Change { cut: @cut + count, earliest_cut: @earliest_cut + count, latest_cut: @latest_cut + count }
-}
-
 // Says that the gap at the cut `at` is more than bursts can account for. The bound doesn't show
 // that, since it takes the cases to be independent, and a burst's cases come together.
 fn outweighs_bursts(
@@ -289,7 +266,7 @@ fn outweighs_bursts(
   calm_cuts = all_cuts(calm)
   cut = calm_cuts[at]
   if cut.direction() != whole.direction() { return false }
-  if not cut.is_clear(significance) { return false }
+  if not is_clear(cut, significance) { return false }
 
   // If there's another, bursts may recur, and the older buckets may be too coarse to show them all.
   // The first may have drawn the cut off a step, and what lies between the two isn't another.
@@ -372,8 +349,6 @@ fn burst_from(
   worst
 }
 
-pub data Cut { older: Moments, newer: Moments }
-
 // Includes the two cuts that leave a side empty.
 fn all_cuts(buckets: [Moments]) -> List<Cut> {
   claim result.size == buckets.size + 1
@@ -398,70 +373,6 @@ fn strongest_cut(cuts: [Cut], min_cases: MinCases) -> Size? {
   first = max(try cuts.find_where(cut => cut.older.count >= min_cases), parts_per_side)
   if first >= cuts.size { return none }
   first + try cuts[first..].find_max_by(cut => cut.strength())
-}
-
-// A side has at least this many cases whatever the minimum, which is a bucket for each part.
-const shortest_side = 64
-
-pub fn Cut.has_minimum(self, min_cases: MinCases) -> Bool {
-  min(@older.count, @newer.count) >= max(min_cases, shortest_side)
-}
-
-fn Cut.gap(self) -> F64 { (@newer.mean - @older.mean).abs() }
-
-pub type Direction = rise | fall | level
-
-// A gap of less than a thousandth could be reported as a change of zero.
-pub fn Cut.direction(self) -> Direction {
-  if @gap() < 1.0 { :level } else if @newer.mean > @older.mean { :rise } else { :fall }
-}
-
-// A gap is as well known as the mean of this many cases would be.
-fn Cut.effective_count(self) -> F64 {
-  (older, newer) = (F64(@older.count), F64(@newer.count))
-  older * newer / (older + newer)
-}
-
-// Returns how much of the squared deviation is explained by giving each side its own mean.
-fn Cut.strength(self) -> F64 { @gap() * @gap() * @effective_count() }
-
-// This is the bound of ADWIN (Bifet and Gavaldà, 2007). The paper's values lie between 0 and 1, so
-// here its second term is scaled by the errors' range, as far as that could have opened the gap.
-fn Cut.is_clear(self, significance: Significance) -> Bool {
-  whole = @older.plus(@newer)
-
-  // The older side never grows, so with the whole range, one wild error would hide a change for
-  // good. But only its own errors, in the gap's direction, can have pulled it away. For errors that
-  // lie evenly about their mean, twice that reach is the range.
-  reach = if @direction() is :rise {
-    whole.mean - @older.lowest
-  } else {
-    @older.highest - whole.mean
-  }
-
-  pull = min(2.0 * reach, whole.range()) / F64(@older.count) + whole.range() / F64(@newer.count)
-
-  bound = @spread_allowance(significance) + 2.0 / 3.0 * evidence(whole, significance) * pull
-  @gap() > bound and @direction() is not :level
-}
-
-// Says that the gap would be clear, but for the bound's second term.
-fn Cut.is_hidden_by_range(self, significance: Significance) -> Bool {
-  @gap() > @spread_allowance(significance) and not @is_clear(significance)
-}
-
-// Returns the bound's first term, which comes from the errors' variance.
-fn Cut.spread_allowance(self, significance: Significance) -> F64 {
-  (chance_strength(@older.plus(@newer), significance) / @effective_count()).sqrt()
-}
-
-// Returns the strength that the errors' variance could give a cut through them by chance.
-fn chance_strength(errors: Moments, significance: Significance) -> F64 {
-  2.0 * errors.variance() * evidence(errors, significance)
-}
-
-fn evidence(errors: Moments, significance: Significance) -> F64 {
-  (2.0 * F64(errors.count).ln()).ln() - significance.ln()
 }
 
 // Divides a side's buckets into parts with about as many scored cases each. If any part's mean is
@@ -517,28 +428,4 @@ fn may_be_two_bursts(
   calm_to_burst = max(F64(own.count) / F64(min_cases) - 1.0, 1.0)
   needed = (own.mean - other.mean).powi(2) * calm_to_burst
   own.variance() - own.noise() > 0.7 * needed
-}
-
-// Twice the log-likelihood ratio that bounds a 99% confidence set for a step's position (Siegmund,
-// 1988).
-const plausible_shortfall = 10.6
-
-// Finds the first and last of the cuts that explain the errors nearly as well as the strongest.
-fn plausible_cuts(cuts: [Cut], strongest: Size) -> Change {
-  require strongest < cuts.size
-  claim result.cut == strongest
-  claim if 0 < strongest < cuts.size - 1 { result.is_inside(cuts.size - 1) }
-
-  best = cuts[strongest]
-  noise = max(best.older.variance(), best.newer.variance())
-  needed = best.strength() - plausible_shortfall * noise
-
-  var change = Change { cut: strongest, earliest_cut: strongest, latest_cut: strongest }
-  for at in 1..cuts.size - 1 {
-    if cuts[at].strength() < needed { continue }
-    change.earliest_cut = min(change.earliest_cut, at)
-    change.latest_cut = max(change.latest_cut, at)
-  }
-
-  change
 }

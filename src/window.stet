@@ -1,8 +1,8 @@
 // Keeps the recent cases in buckets that double in size as they age.
 
 import ./bucket { Bucket, History, buckets_add_up, is_faithful, merged }
+import ./change { Change }
 import ./scoring { Case, Score }
-import ./search { Change }
 import ./tally { Tally }
 
 // A bucket's size is its number of known outcomes. If missing ones counted, a long run of them

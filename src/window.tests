@@ -1,5 +1,5 @@
 import ./bucket { merged }
-import ./search { Change }
+import ./change { Change }
 import ./tally { Tally }
 
 // Each case's error is its number. Every third one is rural, and has no outcome.

@@ -1,10 +1,10 @@
 // What the tests of a whole detector share.
 
 import ../drift { Detector, Settings }
+import ../src/cut { MinCases }
 import ../src/notice { Notice, Side }
 import ../src/places { Places }
 import ../src/scoring { Amount }
-import ../src/search { MinCases }
 import ../src/watches { CategoryNotice }
 
 pub fn new_detector(

@@ -1,7 +1,7 @@
 // Repeats a day that has one or two short rushes, with and without a change amid them.
 
 import random
-import ../src/search { MinCases }
+import ../src/cut { MinCases }
 import ./helpers { BurstError, BurstLength, Run, Seed, notices_for, repeated, scaled_days }
 
 type RushLength = Size where 1 <= it <= 150
