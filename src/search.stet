@@ -8,6 +8,7 @@ import ./bound {
 import ./change { Change, plausible_cuts }
 import ./cut { Cut, MinCases }
 import ./moments { Moments }
+import ./series { Series, Span, parts_per_side }
 
 pub type Verdict =
   | steady
@@ -38,34 +39,35 @@ pub fn search(
 ) -> Verdict {
   claim result.is_sound(buckets, min_cases)
 
-  verdict = test_strongest_cut(buckets, min_cases, significance, follows_burst)
+  series = Series(buckets, min_cases, significance)
+  verdict = test_strongest_cut(series, follows_burst)
   if verdict is not :steady or follows_burst { return verdict }
 
   // What's left of an earlier level can hide a step, or reverse it in a notice, which counts every
   // case. So if there's a step behind it, it's dropped, and the next search finds that step.
-  end = leftover_end(buckets, min_cases, significance) else return :steady
-  if all_cuts(buckets)[end].newer.count < minimums_to_keep * min_cases { return :steady }
-  behind = test_strongest_cut(buckets[end..], min_cases, significance, follows_burst: true)
+  end = leftover_end(series) else return :steady
+  if series.cuts[end].newer.count < minimums_to_keep * min_cases { return :steady }
+  behind = test_strongest_cut(series.since(end), follows_burst: true)
   if behind is :changed(_) { :unsettled_past(end) } else { :steady }
 }
 
-// If the window begins with errors that are unlike those after them, returns where they end. It
+// If the series begins with errors that are unlike those after them, returns where they end. It
 // looks at twice the minimum of cases, or a bucket for each part if that's more.
-fn leftover_end(buckets: [Moments], min_cases: MinCases, significance: Significance) -> Size? {
-  claim if result is some(end) { 0 < end < buckets.size }
+fn leftover_end(series: Series) -> Size? {
+  claim if result is some(end) { 0 < end < series.buckets.size }
 
   var size = 0, count = i128(0)
-  for bucket in buckets {
-    if size >= parts_per_side and count + bucket.count > 2 * min_cases { break }
+  for bucket in series.buckets {
+    if size >= parts_per_side and count + bucket.count > 2 * series.min_cases { break }
     size += 1
     count += bucket.count
   }
 
   // The last part of those sets the level, and each bucket that agrees with it adds to it.
   var level = Moments.empty()
-  for at, bucket in reverse buckets[..size] {
+  for at, bucket in reverse series.buckets[..size] {
     is_set = at + 1 < size and level.count * parts_per_side >= count
-    if is_set and strays_from(bucket, level, significance) { return at + 1 }
+    if is_set and strays_from(bucket, level, series.significance) { return at + 1 }
     level = bucket.plus(level)
   }
 
@@ -73,69 +75,53 @@ fn leftover_end(buckets: [Moments], min_cases: MinCases, significance: Significa
 }
 
 // Judges the boundary that best divides the buckets.
-fn test_strongest_cut(
-  buckets: [Moments],
-  min_cases: MinCases,
-  significance: Significance,
-  follows_burst: Bool,
-) -> Verdict {
-  claim result.is_sound(buckets, min_cases)
+fn test_strongest_cut(series: Series, follows_burst: Bool) -> Verdict {
+  claim result.is_sound(series.buckets, series.min_cases)
 
-  cuts = all_cuts(buckets)
-  at = strongest_cut(cuts, min_cases) else return :steady
-  cut = cuts[at]
+  at = series.strongest_cut() else return :steady
+  cut = series.cuts[at]
 
   // A change of less than a thousandth is never reported, but could stay the strongest for long.
-  if cut.direction() is :level and is_beyond_spread(cut, significance) {
-    if test_strongest_cut(buckets[at..], min_cases, significance, follows_burst) is :changed(next) {
+  if cut.direction() is :level and is_beyond_spread(cut, series.significance) {
+    if test_strongest_cut(series.since(at), follows_burst) is :changed(next) {
       return :changed(next.later_by(at))
     }
   }
 
   // One wild error on the older side widens the bound. That could hide a change for good, or until
   // the buckets around it are too coarse to show it.
-  if cut.has_minimum(min_cases) and is_hidden_by_range(cut, significance) {
-    change =
-      change_behind_wild_error(buckets, cuts, at, min_cases, significance) else return :steady
+  if cut.has_minimum(series.min_cases) and is_hidden_by_range(cut, series.significance) {
+    change = change_behind_wild_error(series, at) else return :steady
     return :changed(change)
   }
 
-  if not is_lasting(buckets, cuts, at, min_cases, significance) { return :steady }
+  if not is_lasting(series, at) { return :steady }
 
   // An old burst lifts the older side's mean, and would be reported as a fall that never happened.
-  lapse_end = last_lapse(buckets[..at], cut.older, cut.newer) else {
-    if not outweighs_bursts(buckets, at, min_cases, significance) { return :steady }
+  lapse_end = last_lapse(series.buckets[..at], cut.older, cut.newer) else {
+    if not outweighs_bursts(series, at) { return :steady }
 
     // The newer side is the next baseline, where a few errors at the old level could hide a step.
-    start = if holds_old_level(buckets[at], cut.older, cuts[at + 1].newer, significance) {
-      at + 1
-    } else {
-      at
-    }
-
-    if not cuts[start].has_minimum(min_cases) { return :steady }
-    return :changed(plausible_cuts(cuts, at).moved_to(start))
+    start = if holds_old_level(series, at) { at + 1 } else { at }
+    if not series.cuts[start].has_minimum(series.min_cases) { return :steady }
+    return :changed(plausible_cuts(series.cuts, at).moved_to(start))
   }
 
   // Once the past is dropped, nothing shows that the errors used to have another level.
-  if change_behind_burst(buckets, cuts, at, min_cases, significance) is some(change) {
-    return :changed(change)
-  }
+  if change_behind_burst(series, at) is some(change) { return :changed(change) }
 
-  if cut.newer.count < minimums_to_keep * min_cases { return :steady }
+  if cut.newer.count < minimums_to_keep * series.min_cases { return :steady }
 
   // A second burst may be a daily rush, and dropping each would leave no baseline for a change. So
   // wait until the newer side is much longer than the older.
   if cut.newer.count < 2 * cut.older.count {
-    if follows_burst
-        or burst_from(buckets, at, min_cases, significance, Burst.clarity) is not none {
-      return :steady
-    }
+    if follows_burst or burst_in(series.since(at), at, Burst.clarity) is not none { return :steady }
   }
 
   // The minimum may have pushed the cut well past an early burst, and the calm between the two is
   // the next baseline. The bucket after the burst goes too, since it may hold the last of it.
-  burst_end = cuts[..=at].find_max_by(earlier => earlier.strength()) else panic("there's a cut")
+  burst_end =
+    series.cuts[..=at].find_max_by(earlier => earlier.strength()) else panic("there's a cut")
   :unsettled_past(min(lapse_end, burst_end + 1))
 }
 
@@ -144,150 +130,109 @@ fn test_strongest_cut(
 const minimums_to_keep = 4
 
 // Says that the sides of the cut `at` differ clearly, and that the newer one has kept its level.
-fn is_lasting(
-  buckets: [Moments],
-  cuts: [Cut],
-  at: Size,
-  min_cases: MinCases,
-  significance: Significance,
-) -> Bool {
-  require cuts.size == buckets.size + 1 and at < cuts.size
-  claim if result { cuts[at].has_minimum(min_cases) }
+fn is_lasting(series: Series, at: Size) -> Bool {
+  require at < series.cuts.size
+  claim if result { series.cuts[at].has_minimum(series.min_cases) }
 
   // If the newer side is too short, wait. Moving the cut back to fill it would misdate the change.
-  cut = cuts[at]
-  if not cut.has_minimum(min_cases) or not is_clear(cut, significance) { return false }
+  cut = series.cuts[at]
+  if not cut.has_minimum(series.min_cases) or not is_clear(cut, series.significance) {
+    return false
+  }
 
   // With fewer buckets than parts, a burst on the edge between two could reach them all.
-  if buckets[at..].count(bucket => bucket.count > 0) < parts_per_side { return false }
-  if may_be_two_bursts(buckets[at..], cut.newer, cut.older, min_cases) { return false }
-  last_lapse(buckets[at..], cut.newer, cut.older) is none
+  newer = series.buckets[at..]
+  if newer.count(bucket => bucket.count > 0) < parts_per_side { return false }
+  if may_be_two_bursts(newer, cut.newer, cut.older, series.min_cases) { return false }
+  last_lapse(newer, cut.newer, cut.older) is none
 }
 
-// Says that the bucket between `older` and `newer` still has some errors at the older level.
-fn holds_old_level(
-  bucket: Moments,
-  older: Moments,
-  newer: Moments,
-  significance: Significance,
-) -> Bool {
-  strays_from(bucket, newer, significance)
+// Says that the bucket just after the cut `at` still has some errors at the older level.
+fn holds_old_level(series: Series, at: Size) -> Bool {
+  require at < series.buckets.size
+
+  (older, bucket, newer) = (series.cuts[at].older, series.buckets[at], series.cuts[at + 1].newer)
+  strays_from(bucket, newer, series.significance)
     and (bucket.mean > newer.mean) == (older.mean > newer.mean)
 }
 
 // Searches again, leaving out the buckets around the highest error before the cut `at`.
-fn change_behind_wild_error(
-  buckets: [Moments],
-  cuts: [Cut],
-  at: Size,
-  min_cases: MinCases,
-  significance: Significance,
-) -> Change? {
-  require cuts.size == buckets.size + 1 and at < cuts.size
+fn change_behind_wild_error(series: Series, at: Size) -> Change? {
+  require at < series.cuts.size
 
-  wildest = try buckets[..at].find_max_by(bucket => bucket.highest)
+  wildest = try series.buckets[..at].find_max_by(bucket => bucket.highest)
 
-  // It may be one of a few in a row, which can reach into the bucket on either side.
-  (start, end) = (max(wildest - 1, 0), min(wildest + 2, at))
-  var calm = copy buckets
-  for near in start..end { calm[near] = Moments.empty() }
-  change_in_calm(calm, cuts, start, end, min_cases, significance)
+  // It may be one of a few in a row, so its neighbors on the older side count as the burst too.
+  burst = Span { start: wildest, end: wildest + 1 }.with_neighbors(at)
+  change_in_calm(series, series.without(burst), burst)
 }
 
-// Searches again, leaving out the buckets from where the past was disturbed up to the cut `end`.
-fn change_behind_burst(
-  buckets: [Moments],
-  cuts: [Cut],
-  end: Size,
-  min_cases: MinCases,
-  significance: Significance,
-) -> Change? {
-  require cuts.size == buckets.size + 1 and end < buckets.size
+// Searches again, leaving out the buckets from where the past was disturbed up to the cut `at`.
+fn change_behind_burst(series: Series, at: Size) -> Change? {
+  require at < series.cuts.size
 
-  start = try strongest_cut(all_cuts(buckets[..end]), min_cases)
-  if start - 1 < parts_per_side { return none }
-
-  // The buckets just outside those two cuts may hold the first and the last of the burst.
-  var calm = copy buckets
-  for at in start - 1..=end { calm[at] = Moments.empty() }
-
-  change_in_calm(calm, cuts, start, end, min_cases, significance)
+  burst = Span { start: try series.before(at).strongest_cut(), end: at }
+  left_out = burst.with_neighbors(series.buckets.size)
+  if left_out.start < parts_per_side { return none }
+  change_in_calm(series, series.without(left_out), burst)
 }
 
-// Searches buckets from which a burst between the cuts `start` and `end` has been emptied. `cuts`
-// still counts it.
-fn change_in_calm(
-  calm: [Moments],
-  cuts: [Cut],
-  start: Size,
-  end: Size,
-  min_cases: MinCases,
-  significance: Significance,
-) -> Change? {
-  require cuts.size == calm.size + 1 and start < cuts.size and end < cuts.size
+// Searches `calm`, which is the series without the burst, and places what it finds in the series.
+fn change_in_calm(series: Series, calm: Series, burst: Span) -> Change? {
+  require calm.cuts.size == series.cuts.size
+  require burst.start < series.cuts.size and burst.end < series.cuts.size
 
-  calm_cuts = all_cuts(calm)
-  found = try strongest_cut(calm_cuts, min_cases)
-  if not is_lasting(calm, calm_cuts, found, min_cases, significance) { return none }
-  if calm[..found].count(bucket => bucket.count > 0) < parts_per_side { return none }
-  step = calm_cuts[found]
-  if last_lapse(calm[..found], step.older, step.newer) is not none { return none }
-  if not outweighs_bursts(calm, found, min_cases, significance) { return none }
+  found = try calm.strongest_cut()
+  if not is_lasting(calm, found) { return none }
+  if calm.buckets[..found].count(bucket => bucket.count > 0) < parts_per_side { return none }
+  step = calm.cuts[found]
+  if last_lapse(calm.buckets[..found], step.older, step.newer) is not none { return none }
+  if not outweighs_bursts(calm, found) { return none }
 
   // A notice counts every case. The burst goes on its older side, unless that reverses the change.
-  cut = try [max(found, end), min(found, start)].first_where(at => {
-    cuts[at].has_minimum(min_cases) and cuts[at].direction() == step.direction()
+  at = try [max(found, burst.end), min(found, burst.start)].first_where(choice => {
+    cut = series.cuts[choice]
+    cut.has_minimum(series.min_cases) and cut.direction() == step.direction()
   })
 
-  plausible_cuts(calm_cuts, found).moved_to(cut)
+  plausible_cuts(calm.cuts, found).moved_to(at)
 }
 
 // Says that the gap at the cut `at` is more than bursts can account for. The bound doesn't show
 // that, since it takes the cases to be independent, and a burst's cases come together.
-fn outweighs_bursts(
-  buckets: [Moments],
-  at: Size,
-  min_cases: MinCases,
-  significance: Significance,
-) -> Bool {
-  require at <= buckets.size
+fn outweighs_bursts(series: Series, at: Size) -> Bool {
+  require at < series.cuts.size
 
-  whole = all_cuts(buckets)[at]
-  if may_be_two_bursts(buckets[..at], whole.older, whole.newer, min_cases) { return false }
-
-  clearest = worst_burst(buckets, at, min_cases, significance, Burst.clarity) else return true
-
-  // The bucket on either side goes too, since it may hold the first or the last of the burst.
-  var calm = copy buckets
-  for near in max(clearest.start - 1, 0)..min(clearest.end + 1, calm.size) {
-    calm[near] = Moments.empty()
+  whole = series.cuts[at]
+  if may_be_two_bursts(series.buckets[..at], whole.older, whole.newer, series.min_cases) {
+    return false
   }
 
-  calm_cuts = all_cuts(calm)
-  cut = calm_cuts[at]
+  clearest = worst_burst(series, at, Burst.clarity) else return true
+  calm = series.without(clearest.span.with_neighbors(series.buckets.size))
+  cut = calm.cuts[at]
   if cut.direction() != whole.direction() { return false }
-  if not is_clear(cut, significance) { return false }
+  if not is_clear(cut, series.significance) { return false }
 
   // If there's another, bursts may recur, and the older buckets may be too coarse to show them all.
   // The first may have drawn the cut off a step, and what lies between the two isn't another.
   // The clearest won't do as their measure, since it may be a short rush, or part of a long one.
-  step = strongest_cut(calm_cuts, min_cases) else at
-  largest = worst_burst(calm, step, min_cases, significance, Burst.excess) else return true
+  step = calm.strongest_cut() else at
+  largest = worst_burst(calm, step, Burst.excess) else return true
   if cut.gap() * cut.effective_count() > bursts_to_outweigh * largest.excess() { return true }
 
   // A short side may never outweigh them. But a gap that they opened would leave some bucket at
   // the other side's level.
-  calm[..at].all(bucket => keeps_level(bucket, cut.older, cut.newer))
-    and calm[at..].all(bucket => keeps_level(bucket, cut.newer, cut.older))
+  calm.buckets[..at].all(bucket => keeps_level(bucket, cut.older, cut.newer))
+    and calm.buckets[at..].all(bucket => keeps_level(bucket, cut.newer, cut.older))
 }
 
 // If a day with up to two bursts repeats, then wherever it's cut, neither side is more than two
 // from its fair share. The burst that's left out adds one.
 const bursts_to_outweigh = 3.0
 
-// The buckets from `start` up to `end`. `contrast` has them as newer, and the rest of their side as
-// older.
-data Burst { start: Size, end: Size, contrast: Cut }
+// `contrast` has the burst's errors as newer, and the rest of their side as older.
+data Burst { span: Span, contrast: Cut }
 
 // Returns how much the burst adds to its side's total error, or takes from it.
 fn Burst.excess(self) -> F64 { @contrast.gap() * F64(@contrast.newer.count) }
@@ -296,17 +241,11 @@ fn Burst.excess(self) -> F64 { @contrast.gap() * F64(@contrast.newer.count) }
 fn Burst.clarity(self) -> F64 { @contrast.strength() }
 
 // Finds the burst that ranks highest, on either side of the cut `at`.
-fn worst_burst(
-  buckets: [Moments],
-  at: Size,
-  min_cases: MinCases,
-  significance: Significance,
-  rank: fn(Burst) -> F64,
-) -> Burst? {
-  require at <= buckets.size
+fn worst_burst(series: Series, at: Size, rank: fn(Burst) -> F64) -> Burst? {
+  require at < series.cuts.size
 
-  older = burst_from(buckets[..at], 0, min_cases, significance, rank)
-  newer = burst_from(buckets, at, min_cases, significance, rank)
+  older = burst_in(series.before(at), 0, rank)
+  newer = burst_in(series.since(at), at, rank)
   [older, newer].filter_map(burst => burst).max_by(rank)
 }
 
@@ -314,32 +253,25 @@ fn worst_burst(
 // puts a notice off.
 const burst_share = 0.64
 
-// Finds the burst that ranks highest among the buckets from `first` on. It tries each run of them
-// that a burst of half the minimum could reach.
-fn burst_from(
-  buckets: [Moments],
-  first: Size,
-  min_cases: MinCases,
-  significance: Significance,
-  rank: fn(Burst) -> F64,
-) -> Burst? {
-  require first <= buckets.size
-
-  cuts = all_cuts(buckets[first..])
-  needed = burst_share * chance_strength(cuts[0].newer, significance)
+// Finds the burst that ranks highest in a side that begins at the cut `first` of its series. It
+// tries each run of buckets that a burst of half the minimum could reach.
+fn burst_in(side: Series, first: Size, rank: fn(Burst) -> F64) -> Burst? {
+  (buckets, cuts) = (side.buckets[..], side.cuts[..])
+  needed = burst_share * chance_strength(cuts[0].newer, side.significance)
   var worst: Burst? = none
-  for start in first..buckets.size {
+  for start in 0..buckets.size {
     if buckets[start].count == 0 { continue }
 
     var run = Moments.empty()
     for end in start + 1..=buckets.size {
-      if run.count - buckets[start].count > min_cases / 2 { break }
+      if run.count - buckets[start].count > side.min_cases / 2 { break }
       run = run.plus(buckets[end - 1])
-      rest = cuts[start - first].older.plus(cuts[end - first].newer)
+      rest = cuts[start].older.plus(cuts[end].newer)
 
       // A run that's most of its side is the level, and it's the rest that stands out.
       if run.count > rest.count { break }
-      burst = Burst { start, end, contrast: Cut { older: rest, newer: run } }
+      span = Span { start: first + start, end: first + end }
+      burst = Burst { span, contrast: Cut { older: rest, newer: run } }
       if burst.clarity() <= needed or burst.contrast.direction() is :level { continue }
       if worst is some(earlier) and rank(earlier) >= rank(burst) { continue }
       worst = burst
@@ -347,32 +279,6 @@ fn burst_from(
   }
 
   worst
-}
-
-// Includes the two cuts that leave a side empty.
-fn all_cuts(buckets: [Moments]) -> List<Cut> {
-  claim result.size == buckets.size + 1
-  claim every at in 0..result.size {
-    result[at].older.count == buckets[..at].sum(bucket => bucket.count)
-      and result[at].newer.count == buckets[at..].sum(bucket => bucket.count)
-  }
-
-  var cuts = List.filled(buckets.size + 1, Cut { older: Moments.empty(), newer: Moments.empty() })
-  for at, bucket in buckets { cuts[at + 1].older = cuts[at].older.plus(bucket) }
-  for at, bucket in reverse buckets { cuts[at].newer = bucket.plus(cuts[at + 1].newer) }
-  cuts
-}
-
-// A side has to keep its level in each of this many parts.
-const parts_per_side = 4
-
-// The older side needs a bucket for each part, or a burst could hide inside one large bucket.
-fn strongest_cut(cuts: [Cut], min_cases: MinCases) -> Size? {
-  claim if result is some(at) { parts_per_side <= at < cuts.size }
-
-  first = max(try cuts.find_where(cut => cut.older.count >= min_cases), parts_per_side)
-  if first >= cuts.size { return none }
-  first + try cuts[first..].find_max_by(cut => cut.strength())
 }
 
 // Divides a side's buckets into parts with about as many scored cases each. If any part's mean is
