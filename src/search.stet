@@ -7,6 +7,7 @@ import ./bound {
 }
 import ./change { Change, plausible_cuts }
 import ./cut { Cut, MinCases }
+import ./levels { is_lasting, newer_level, older_level }
 import ./moments { Moments }
 import ./series { Series, Span, parts_per_side }
 
@@ -98,7 +99,7 @@ fn test_strongest_cut(series: Series, follows_burst: Bool) -> Verdict {
   if not is_lasting(series, at) { return :steady }
 
   // An old burst lifts the older side's mean, and would be reported as a fall that never happened.
-  lapse_end = last_lapse(series.buckets[..at], cut.older, cut.newer) else {
+  lapse_end = older_level(series, at).last_lapse() else {
     if not outweighs_bursts(series, at) { return :steady }
 
     // The newer side is the next baseline, where a few errors at the old level could hide a step.
@@ -128,24 +129,6 @@ fn test_strongest_cut(series: Series, follows_burst: Bool) -> Verdict {
 // The past is only dropped in silence once this many times the minimum has followed it. By then, a
 // change since the burst has either lasted long enough to be found, or has a baseline of its own.
 const minimums_to_keep = 4
-
-// Says that the sides of the cut `at` differ clearly, and that the newer one has kept its level.
-fn is_lasting(series: Series, at: Size) -> Bool {
-  require at < series.cuts.size
-  claim if result { series.cuts[at].has_minimum(series.min_cases) }
-
-  // If the newer side is too short, wait. Moving the cut back to fill it would misdate the change.
-  cut = series.cuts[at]
-  if not cut.has_minimum(series.min_cases) or not is_clear(cut, series.significance) {
-    return false
-  }
-
-  // With fewer buckets than parts, a burst on the edge between two could reach them all.
-  newer = series.buckets[at..]
-  if newer.count(bucket => bucket.count > 0) < parts_per_side { return false }
-  if may_be_two_bursts(newer, cut.newer, cut.older, series.min_cases) { return false }
-  last_lapse(newer, cut.newer, cut.older) is none
-}
 
 // Says that the bucket just after the cut `at` still has some errors at the older level.
 fn holds_old_level(series: Series, at: Size) -> Bool {
@@ -184,15 +167,14 @@ fn change_in_calm(series: Series, calm: Series, burst: Span) -> Change? {
 
   found = try calm.strongest_cut()
   if not is_lasting(calm, found) { return none }
-  if calm.buckets[..found].count(bucket => bucket.count > 0) < parts_per_side { return none }
-  step = calm.cuts[found]
-  if last_lapse(calm.buckets[..found], step.older, step.newer) is not none { return none }
+  older = older_level(calm, found)
+  if not older.has_bucket_for_each_part() or older.last_lapse() is not none { return none }
   if not outweighs_bursts(calm, found) { return none }
 
   // A notice counts every case. The burst goes on its older side, unless that reverses the change.
   at = try [max(found, burst.end), min(found, burst.start)].first_where(choice => {
     cut = series.cuts[choice]
-    cut.has_minimum(series.min_cases) and cut.direction() == step.direction()
+    cut.has_minimum(series.min_cases) and cut.direction() == calm.cuts[found].direction()
   })
 
   plausible_cuts(calm.cuts, found).moved_to(at)
@@ -203,15 +185,12 @@ fn change_in_calm(series: Series, calm: Series, burst: Span) -> Change? {
 fn outweighs_bursts(series: Series, at: Size) -> Bool {
   require at < series.cuts.size
 
-  whole = series.cuts[at]
-  if may_be_two_bursts(series.buckets[..at], whole.older, whole.newer, series.min_cases) {
-    return false
-  }
+  if older_level(series, at).may_be_two_bursts(series.min_cases) { return false }
 
   clearest = worst_burst(series, at, Burst.clarity) else return true
   calm = series.without(clearest.span.with_neighbors(series.buckets.size))
   cut = calm.cuts[at]
-  if cut.direction() != whole.direction() { return false }
+  if cut.direction() != series.cuts[at].direction() { return false }
   if not is_clear(cut, series.significance) { return false }
 
   // If there's another, bursts may recur, and the older buckets may be too coarse to show them all.
@@ -223,8 +202,8 @@ fn outweighs_bursts(series: Series, at: Size) -> Bool {
 
   // A short side may never outweigh them. But a gap that they opened would leave some bucket at
   // the other side's level.
-  calm.buckets[..at].all(bucket => keeps_level(bucket, cut.older, cut.newer))
-    and calm.buckets[at..].all(bucket => keeps_level(bucket, cut.newer, cut.older))
+  older_level(calm, at).is_kept_by_every_bucket()
+    and newer_level(calm, at).is_kept_by_every_bucket()
 }
 
 // If a day with up to two bursts repeats, then wherever it's cut, neither side is more than two
@@ -279,59 +258,4 @@ fn burst_in(side: Series, first: Size, rank: fn(Burst) -> F64) -> Burst? {
   }
 
   worst
-}
-
-// Divides a side's buckets into parts with about as many scored cases each. If any part's mean is
-// no nearer to its own side's than to the other's, returns the end of the last such part.
-fn last_lapse(buckets: [Moments], own: Moments, other: Moments) -> Size? {
-  claim if result is some(end) { 0 < end <= buckets.size }
-
-  var lapse: Size? = none
-  var part = Moments.empty(), parts_done = i128(0), cases_done = i128(0)
-  for at, bucket in buckets {
-    part = part.plus(bucket)
-    cases_done += bucket.count
-
-    // A part ends at the nearest boundary. At the next one, a bucket that's just short of a part
-    // would be joined to its neighbor, and one burst could then reach every part.
-    halfway_to_next = cases_done + (buckets.get(at + 1)?.count else 0) / 2
-    is_full = halfway_to_next * parts_per_side >= own.count * (parts_done + 1)
-    if part.count == 0 or not is_full { continue }
-
-    if not keeps_level(part, own, other) { lapse = at + 1 }
-    part = Moments.empty()
-    parts_done += 1
-  }
-
-  lapse
-}
-
-// Says that a part's mean is nearer to its own side's than to the other's, or that it has none.
-fn keeps_level(part: Moments, own: Moments, other: Moments) -> Bool {
-  part.count == 0 or (part.mean - own.mean).abs() < (part.mean - other.mean).abs()
-}
-
-// Two bursts can reach every part of a side, and if it has few buckets, none may show the calm
-// between them. Says that the side has so few, and is as such bursts would make it.
-fn may_be_two_bursts(
-  buckets: [Moments],
-  own: Moments,
-  other: Moments,
-  min_cases: MinCases,
-) -> Bool {
-  if buckets.count(bucket => bucket.count > 0) >= 3 * parts_per_side { return false }
-
-  // That calm is at the other side's level, where a step leaves errors in one bucket at most.
-  reaching = buckets.count(bucket => {
-    nearest = if other.mean < own.mean { bucket.lowest } else { bucket.highest }
-    bucket.count > 0 and not keeps_level(Moments.single(nearest), own, other)
-  })
-
-  if reaching < 2 { return false }
-
-  // The two last no longer than the minimum, nor than the calm between them. To open the gap, they
-  // add at least this much variance, though their edges make some of it pass for noise.
-  calm_to_burst = max(F64(own.count) / F64(min_cases) - 1.0, 1.0)
-  needed = (own.mean - other.mean).powi(2) * calm_to_burst
-  own.variance() - own.noise() > 0.7 * needed
 }

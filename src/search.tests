@@ -121,17 +121,6 @@ test "a step of one thousandth is a change, if there's no noise" {
   expect search(level(100, 5.0, 0.0) + level(100, 6.0, 0.0), 100, 0.01) is :changed(_)
 }
 
-test "a part that's halfway between the two levels has lapsed" {
-  (own, other) = (Moments.single(2000.0), Moments.single(1000.0))
-  expect last_lapse([Moments.single(1500.0)], own, other) == 1
-  expect last_lapse([Moments.single(1501.0)], own, other) is none
-}
-
-test "a part with no outcomes isn't taken for one with no errors" {
-  own = level(1, 2000.0)[0]
-  expect last_lapse([own, Moments.empty(), Moments.empty()], own, Moments.single(1000.0)) is none
-}
-
 test "a window that's empty, constant or without outcomes is steady" {
   expect search([], 1, 0.5) == :steady
   expect search(level(50, 1.0e15, 0.0), 1, 0.5) == :steady
