@@ -2,14 +2,14 @@
 
 must only panic explicitly
 
-import ./bound {
-  Significance, chance_strength, is_beyond_spread, is_clear, is_hidden_by_range, strays_from,
-}
+import ./bound { Significance, is_beyond_spread, is_hidden_by_range, strays_from }
+import ./bursts { has_burst_since, outweighs_bursts }
+import ./calm { change_behind_burst, change_behind_wild_error }
 import ./change { Change, plausible_cuts }
-import ./cut { Cut, MinCases }
-import ./levels { is_lasting, newer_level, older_level }
+import ./cut { MinCases }
+import ./levels { is_lasting, older_level }
 import ./moments { Moments }
-import ./series { Series, Span, parts_per_side }
+import ./series { Series, parts_per_side }
 
 pub type Verdict =
   | steady
@@ -116,7 +116,7 @@ fn test_strongest_cut(series: Series, follows_burst: Bool) -> Verdict {
   // A second burst may be a daily rush, and dropping each would leave no baseline for a change. So
   // wait until the newer side is much longer than the older.
   if cut.newer.count < 2 * cut.older.count {
-    if follows_burst or burst_in(series.since(at), at, Burst.clarity) is not none { return :steady }
+    if follows_burst or has_burst_since(series, at) { return :steady }
   }
 
   // The minimum may have pushed the cut well past an early burst, and the calm between the two is
@@ -137,125 +137,4 @@ fn holds_old_level(series: Series, at: Size) -> Bool {
   (older, bucket, newer) = (series.cuts[at].older, series.buckets[at], series.cuts[at + 1].newer)
   strays_from(bucket, newer, series.significance)
     and (bucket.mean > newer.mean) == (older.mean > newer.mean)
-}
-
-// Searches again, leaving out the buckets around the highest error before the cut `at`.
-fn change_behind_wild_error(series: Series, at: Size) -> Change? {
-  require at < series.cuts.size
-
-  wildest = try series.buckets[..at].find_max_by(bucket => bucket.highest)
-
-  // It may be one of a few in a row, so its neighbors on the older side count as the burst too.
-  burst = Span { start: wildest, end: wildest + 1 }.with_neighbors(at)
-  change_in_calm(series, series.without(burst), burst)
-}
-
-// Searches again, leaving out the buckets from where the past was disturbed up to the cut `at`.
-fn change_behind_burst(series: Series, at: Size) -> Change? {
-  require at < series.cuts.size
-
-  burst = Span { start: try series.before(at).strongest_cut(), end: at }
-  left_out = burst.with_neighbors(series.buckets.size)
-  if left_out.start < parts_per_side { return none }
-  change_in_calm(series, series.without(left_out), burst)
-}
-
-// Searches `calm`, which is the series without the burst, and places what it finds in the series.
-fn change_in_calm(series: Series, calm: Series, burst: Span) -> Change? {
-  require calm.cuts.size == series.cuts.size
-  require burst.start < series.cuts.size and burst.end < series.cuts.size
-
-  found = try calm.strongest_cut()
-  if not is_lasting(calm, found) { return none }
-  older = older_level(calm, found)
-  if not older.has_bucket_for_each_part() or older.last_lapse() is not none { return none }
-  if not outweighs_bursts(calm, found) { return none }
-
-  // A notice counts every case. The burst goes on its older side, unless that reverses the change.
-  at = try [max(found, burst.end), min(found, burst.start)].first_where(choice => {
-    cut = series.cuts[choice]
-    cut.has_minimum(series.min_cases) and cut.direction() == calm.cuts[found].direction()
-  })
-
-  plausible_cuts(calm.cuts, found).moved_to(at)
-}
-
-// Says that the gap at the cut `at` is more than bursts can account for. The bound doesn't show
-// that, since it takes the cases to be independent, and a burst's cases come together.
-fn outweighs_bursts(series: Series, at: Size) -> Bool {
-  require at < series.cuts.size
-
-  if older_level(series, at).may_be_two_bursts(series.min_cases) { return false }
-
-  clearest = worst_burst(series, at, Burst.clarity) else return true
-  calm = series.without(clearest.span.with_neighbors(series.buckets.size))
-  cut = calm.cuts[at]
-  if cut.direction() != series.cuts[at].direction() { return false }
-  if not is_clear(cut, series.significance) { return false }
-
-  // If there's another, bursts may recur, and the older buckets may be too coarse to show them all.
-  // The first may have drawn the cut off a step, and what lies between the two isn't another.
-  // The clearest won't do as their measure, since it may be a short rush, or part of a long one.
-  step = calm.strongest_cut() else at
-  largest = worst_burst(calm, step, Burst.excess) else return true
-  if cut.gap() * cut.effective_count() > bursts_to_outweigh * largest.excess() { return true }
-
-  // A short side may never outweigh them. But a gap that they opened would leave some bucket at
-  // the other side's level.
-  older_level(calm, at).is_kept_by_every_bucket()
-    and newer_level(calm, at).is_kept_by_every_bucket()
-}
-
-// If a day with up to two bursts repeats, then wherever it's cut, neither side is more than two
-// from its fair share. The burst that's left out adds one.
-const bursts_to_outweigh = 3.0
-
-// `contrast` has the burst's errors as newer, and the rest of their side as older.
-data Burst { span: Span, contrast: Cut }
-
-// Returns how much the burst adds to its side's total error, or takes from it.
-fn Burst.excess(self) -> F64 { @contrast.gap() * F64(@contrast.newer.count) }
-
-// Returns how much the burst stands out from the rest of its side.
-fn Burst.clarity(self) -> F64 { @contrast.strength() }
-
-// Finds the burst that ranks highest, on either side of the cut `at`.
-fn worst_burst(series: Series, at: Size, rank: fn(Burst) -> F64) -> Burst? {
-  require at < series.cuts.size
-
-  older = burst_in(series.before(at), 0, rank)
-  newer = burst_in(series.since(at), at, rank)
-  [older, newer].filter_map(burst => burst).max_by(rank)
-}
-
-// A burst needs only this share of the strength that a change does, since taking noise for one only
-// puts a notice off.
-const burst_share = 0.64
-
-// Finds the burst that ranks highest in a side that begins at the cut `first` of its series. It
-// tries each run of buckets that a burst of half the minimum could reach.
-fn burst_in(side: Series, first: Size, rank: fn(Burst) -> F64) -> Burst? {
-  (buckets, cuts) = (side.buckets[..], side.cuts[..])
-  needed = burst_share * chance_strength(cuts[0].newer, side.significance)
-  var worst: Burst? = none
-  for start in 0..buckets.size {
-    if buckets[start].count == 0 { continue }
-
-    var run = Moments.empty()
-    for end in start + 1..=buckets.size {
-      if run.count - buckets[start].count > side.min_cases / 2 { break }
-      run = run.plus(buckets[end - 1])
-      rest = cuts[start].older.plus(cuts[end].newer)
-
-      // A run that's most of its side is the level, and it's the rest that stands out.
-      if run.count > rest.count { break }
-      span = Span { start: first + start, end: first + end }
-      burst = Burst { span, contrast: Cut { older: rest, newer: run } }
-      if burst.clarity() <= needed or burst.contrast.direction() is :level { continue }
-      if worst is some(earlier) and rank(earlier) >= rank(burst) { continue }
-      worst = burst
-    }
-  }
-
-  worst
 }
