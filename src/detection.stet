@@ -114,7 +114,12 @@ pub fn detect(
   }
 }
 
-fn judge(buckets: [Bucket], held: Change?, settings: Settings, follows_burst: Bool) -> Verdict {
+fn judge(
+  buckets: [Bucket],
+  held: Change?,
+  settings: Settings,
+  follows_silent_drop: Bool,
+) -> Verdict {
   proved require every bucket in buckets { bucket.moments.count == bucket.tally.scored }
   claim if result is :changed(found) {
     found.is_inside(buckets.size)
@@ -129,6 +134,8 @@ fn judge(buckets: [Bucket], held: Change?, settings: Settings, follows_burst: Bo
 
   moments = buckets.map(bucket => bucket.moments)
   (min_cases, significance) = (settings.min_cases, settings.significance)
-  change = held else return search(moments, min_cases, significance, follows_burst)
-  search_since(change, moments, min_cases, significance, follows_burst, settings.decimal_places)
+  change = held else return search(moments, min_cases, significance, follows_silent_drop)
+  search_since(
+    change, moments, min_cases, significance, follows_silent_drop, settings.decimal_places,
+  )
 }

@@ -16,13 +16,13 @@ pub fn search_since(
   buckets: [Moments],
   min_cases: MinCases,
   significance: Significance,
-  follows_burst: Bool,
+  follows_silent_drop: Bool,
   places: Places,
 ) -> Verdict {
   require held.is_inside(buckets.size)
   claim result.is_sound(buckets, min_cases)
 
-  verdict = search(buckets[held.cut..], min_cases, significance, follows_burst)
+  verdict = search(buckets[held.cut..], min_cases, significance, follows_silent_drop)
   if verdict is :changed(next) { return :changed(next.later_by(held.cut)) }
 
   // The bucket before the cut may hold the first of the newer errors, and they may be all that

@@ -1,4 +1,5 @@
-// Decides whether the older and newer parts of a window differ clearly and lastingly.
+// Decides whether the older and newer parts of a window differ clearly and lastingly. This module
+// has the order of the decisions, and those that it imports have the tests that they rest on.
 
 must only panic explicitly
 
@@ -30,26 +31,147 @@ pub spec fn Verdict.is_sound(self, buckets: [Moments], min_cases: Int) -> Bool {
   }
 }
 
-// `buckets` has the moments of each bucket, oldest first. `follows_burst` says that the cases just
-// before them were dropped as an unsettled past.
+// `buckets` has the moments of each bucket, oldest first. `follows_silent_drop` says that the
+// latest cases to leave the window went with no notice, whether for a burst or as a leftover.
 pub fn search(
-  buckets: [Moments],
+  take buckets: List<Moments>,
   min_cases: MinCases,
   significance: Significance,
-  follows_burst: Bool = false,
+  follows_silent_drop: Bool = false,
 ) -> Verdict {
   claim result.is_sound(buckets, min_cases)
 
   series = Series(buckets, min_cases, significance)
-  verdict = test_strongest_cut(series, follows_burst)
-  if verdict is not :steady or follows_burst { return verdict }
+  verdict = judge_strongest_cut(series, follows_silent_drop)
+  if verdict is :steady and not follows_silent_drop { judge_leftover(series) } else { verdict }
+}
 
-  // What's left of an earlier level can hide a step, or reverse it in a notice, which counts every
-  // case. So if there's a step behind it, it's dropped, and the next search finds that step.
+// Judges the boundary that best divides the buckets. The first step that applies decides.
+fn judge_strongest_cut(series: Series, follows_silent_drop: Bool) -> Verdict {
+  claim result.is_sound(series.buckets, series.min_cases)
+
+  at = series.strongest_cut() else return :steady
+
+  // 1. The gap is too faint ever to report, and there's a change after it.
+  if change_after_faint_step(series, at) is some(change) { return :changed(change) }
+
+  // 2. The gap would be clear but for a wild error, so the calm around that decides.
+  if may_be_hidden_by_wild_error(series, at) {
+    return changed_or_steady(change_behind_wild_error(series, at))
+  }
+
+  // 3. The gap isn't clear, or the newer side hasn't lasted.
+  if not is_lasting(series, at) { return :steady }
+
+  // 4. The older side kept its level too, so the gap is a step, unless bursts can account for it.
+  lapse_end =
+    older_level(series, at).last_lapse() else return changed_or_steady(step_at(series, at))
+
+  // 5. It didn't, and an old burst that lifts its mean would be reported as a fall that never
+  // happened. But there may be a real change too, which nothing would show once the past is gone.
+  if change_behind_burst(series, at) is some(change) { return :changed(change) }
+
+  // 6. There's only the burst, which is dropped once enough has followed it.
+  if not may_drop_burst(series, at, follows_silent_drop) { return :steady }
+  :unsettled_past(min(lapse_end, end_of_burst(series, at)))
+}
+
+fn changed_or_steady(found: Change?) -> Verdict {
+  if found is some(change) { :changed(change) } else { :steady }
+}
+
+// A step of less than a thousandth could stay the strongest cut for long, so the cases since it are
+// searched too. Unlike a held change, it needn't be remembered. Its gap never counts as clear, so
+// its older side is never dropped, and each search finds it again for as long as it's in the way.
+fn change_after_faint_step(series: Series, at: Size) -> Change? {
+  require at < series.cuts.size
+
+  cut = series.cuts[at]
+  if cut.direction() is not :level or not is_beyond_spread(cut, series.significance) { return none }
+  change_since(series, at)
+}
+
+// Finds a change among the buckets from the cut `start` on, as if those before had been dropped.
+fn change_since(series: Series, start: Size) -> Change? {
+  require start < series.cuts.size
+  claim if result is some(change) {
+    Verdict.changed(change).is_sound(series.buckets, series.min_cases)
+  }
+
+  :changed(change) =
+    judge_strongest_cut(series.since(start), follows_silent_drop: true) else return none
+  change.later_by(start)
+}
+
+// One wild error on the older side widens the bound. That could hide a change for good, or until
+// the buckets around it are too coarse to show it.
+fn may_be_hidden_by_wild_error(series: Series, at: Size) -> Bool {
+  require at < series.cuts.size
+
+  cut = series.cuts[at]
+  cut.has_minimum(series.min_cases) and is_hidden_by_range(cut, series.significance)
+}
+
+// Returns the step at the cut `at`, if it outweighs any bursts and leaves each side the minimum.
+fn step_at(series: Series, at: Size) -> Change? {
+  require at < series.buckets.size
+
+  if not outweighs_bursts(series, at) { return none }
+
+  // The newer side is the next baseline, where a few errors at the old level could hide a step.
+  start = if holds_old_level(series, at) { at + 1 } else { at }
+  if not series.cuts[start].has_minimum(series.min_cases) { return none }
+  plausible_cuts(series.cuts, at).moved_to(start)
+}
+
+// Says that the bucket just after the cut `at` still has some errors at the older level.
+fn holds_old_level(series: Series, at: Size) -> Bool {
+  require at < series.buckets.size
+
+  (older, bucket, newer) = (series.cuts[at].older, series.buckets[at], series.cuts[at + 1].newer)
+  strays_from(bucket, newer, series.significance)
+    and (bucket.mean > newer.mean) == (older.mean > newer.mean)
+}
+
+// The past is only dropped in silence once this many times the minimum has followed it. By then, a
+// change since the burst has either lasted long enough to be found, or has a baseline of its own.
+const minimums_to_keep = 4
+
+fn has_enough_since(series: Series, at: Size) -> Bool {
+  require at < series.cuts.size
+
+  series.cuts[at].newer.count >= minimums_to_keep * series.min_cases
+}
+
+// Says that enough has followed the burst before the cut `at` for it to be dropped.
+fn may_drop_burst(series: Series, at: Size, follows_silent_drop: Bool) -> Bool {
+  require at < series.cuts.size
+
+  if not has_enough_since(series, at) { return false }
+
+  // A second burst may be a daily rush, and dropping each would leave no baseline for a change. So
+  // if there may be another, wait until the newer side is much longer than the older.
+  cut = series.cuts[at]
+  cut.newer.count >= 2 * cut.older.count or not (follows_silent_drop or has_burst_since(series, at))
+}
+
+// The minimum may have pushed the cut `at` well past an early burst, and the calm between the two
+// is the next baseline. The bucket after the burst goes too, since it may hold the last of it.
+fn end_of_burst(series: Series, at: Size) -> Size {
+  require at < series.cuts.size
+
+  strongest = series.cuts[..=at].find_max_by(cut => cut.strength()) else panic("there's a cut")
+  strongest + 1
+}
+
+// What's left of an earlier level can hide a step, or reverse it in a notice, which counts every
+// case. So if there's a step behind it, it's dropped, and the next search finds that step.
+fn judge_leftover(series: Series) -> Verdict {
+  claim result.is_sound(series.buckets, series.min_cases)
+
   end = leftover_end(series) else return :steady
-  if series.cuts[end].newer.count < minimums_to_keep * min_cases { return :steady }
-  behind = test_strongest_cut(series.since(end), follows_burst: true)
-  if behind is :changed(_) { :unsettled_past(end) } else { :steady }
+  hides_step = has_enough_since(series, end) and change_since(series, end) is not none
+  if hides_step { :unsettled_past(end) } else { :steady }
 }
 
 // If the series begins with errors that are unlike those after them, returns where they end. It
@@ -73,68 +195,4 @@ fn leftover_end(series: Series) -> Size? {
   }
 
   none
-}
-
-// Judges the boundary that best divides the buckets.
-fn test_strongest_cut(series: Series, follows_burst: Bool) -> Verdict {
-  claim result.is_sound(series.buckets, series.min_cases)
-
-  at = series.strongest_cut() else return :steady
-  cut = series.cuts[at]
-
-  // A change of less than a thousandth is never reported, but could stay the strongest for long.
-  if cut.direction() is :level and is_beyond_spread(cut, series.significance) {
-    if test_strongest_cut(series.since(at), follows_burst) is :changed(next) {
-      return :changed(next.later_by(at))
-    }
-  }
-
-  // One wild error on the older side widens the bound. That could hide a change for good, or until
-  // the buckets around it are too coarse to show it.
-  if cut.has_minimum(series.min_cases) and is_hidden_by_range(cut, series.significance) {
-    change = change_behind_wild_error(series, at) else return :steady
-    return :changed(change)
-  }
-
-  if not is_lasting(series, at) { return :steady }
-
-  // An old burst lifts the older side's mean, and would be reported as a fall that never happened.
-  lapse_end = older_level(series, at).last_lapse() else {
-    if not outweighs_bursts(series, at) { return :steady }
-
-    // The newer side is the next baseline, where a few errors at the old level could hide a step.
-    start = if holds_old_level(series, at) { at + 1 } else { at }
-    if not series.cuts[start].has_minimum(series.min_cases) { return :steady }
-    return :changed(plausible_cuts(series.cuts, at).moved_to(start))
-  }
-
-  // Once the past is dropped, nothing shows that the errors used to have another level.
-  if change_behind_burst(series, at) is some(change) { return :changed(change) }
-
-  if cut.newer.count < minimums_to_keep * series.min_cases { return :steady }
-
-  // A second burst may be a daily rush, and dropping each would leave no baseline for a change. So
-  // wait until the newer side is much longer than the older.
-  if cut.newer.count < 2 * cut.older.count {
-    if follows_burst or has_burst_since(series, at) { return :steady }
-  }
-
-  // The minimum may have pushed the cut well past an early burst, and the calm between the two is
-  // the next baseline. The bucket after the burst goes too, since it may hold the last of it.
-  burst_end =
-    series.cuts[..=at].find_max_by(earlier => earlier.strength()) else panic("there's a cut")
-  :unsettled_past(min(lapse_end, burst_end + 1))
-}
-
-// The past is only dropped in silence once this many times the minimum has followed it. By then, a
-// change since the burst has either lasted long enough to be found, or has a baseline of its own.
-const minimums_to_keep = 4
-
-// Says that the bucket just after the cut `at` still has some errors at the older level.
-fn holds_old_level(series: Series, at: Size) -> Bool {
-  require at < series.buckets.size
-
-  (older, bucket, newer) = (series.cuts[at].older, series.buckets[at], series.cuts[at + 1].newer)
-  strays_from(bucket, newer, series.significance)
-    and (bucket.mean > newer.mean) == (older.mean > newer.mean)
 }

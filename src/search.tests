@@ -73,8 +73,9 @@ test "an old burst stays until four times the minimum has followed it" {
 
 test "a second burst stays until the calm after it is twice as long as the past" {
   past = level(36, 1000.0) + level(4, 9000.0)
-  expect search(past + level(79, 1000.0), 128, 0.01, follows_burst: true) == :steady
-  expect search(past + level(80, 1000.0), 128, 0.01, follows_burst: true) is :unsettled_past(_)
+  expect search(past + level(79, 1000.0), 128, 0.01, follows_silent_drop: true) == :steady
+  expect search(past + level(80, 1000.0), 128, 0.01, follows_silent_drop: true)
+    is :unsettled_past(_)
 }
 
 test "no more than one bucket is dropped after a burst's end, however early that is" {
