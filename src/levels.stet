@@ -81,7 +81,7 @@ pub fn Level.last_lapse(self) -> Size? {
 // Two bursts can reach every part of a side, and if it has few buckets, none may show the calm
 // between them. Says that the side has so few, and is as such bursts would make it.
 pub fn Level.may_be_two_bursts(self, min_cases: MinCases) -> Bool {
-  if @bucket_count() >= 3 * parts_per_side { return false }
+  if @bucket_count() >= buckets_to_show_calm { return false }
 
   // That calm is at the other side's level, where a step leaves errors in one bucket at most.
   reaching = @buckets.count(bucket => {
@@ -92,8 +92,18 @@ pub fn Level.may_be_two_bursts(self, min_cases: MinCases) -> Bool {
   if reaching < 2 { return false }
 
   // The two last no longer than the minimum, nor than the calm between them. To open the gap, they
-  // add at least this much variance, though their edges make some of it pass for noise.
+  // add at least this much variance.
   calm_to_burst = max(F64(@own.count) / F64(min_cases) - 1.0, 1.0)
   needed = (@own.mean - @other.mean).powi(2) * calm_to_burst
-  @own.variance() - @own.noise() > 0.7 * needed
+  @own.variance() - @own.noise() > surviving_share * needed
 }
+
+// Each burst can straddle two buckets, so a side with three for each part has whole buckets of calm
+// left over, and the other tests can find its bursts. The size has a margin: on 30,000 days drawn
+// as in tests/rushes.tests, 6 buckets let 216 false notices through, and 8 let none.
+const buckets_to_show_calm = 3 * parts_per_side
+
+// The jumps at the bursts' edges make some of their variance pass for noise, so only this share is
+// asked for. It has a margin too: on those days, 0.9 let 11 false notices through, and 0.8 let
+// none. A lower share, like a higher limit on the buckets, misses a few more real changes.
+const surviving_share = 0.7

@@ -82,7 +82,7 @@ fn changed_or_steady(found: Change?) -> Verdict {
 
 // A step of less than a thousandth could stay the strongest cut for long, so the cases since it are
 // searched too. Unlike a held change, it needn't be remembered. Its gap never counts as clear, so
-// its older side is never dropped, and each search finds it again for as long as it's in the way.
+// nothing is ever dropped for it, and each search finds it again for as long as it's in the way.
 fn change_after_faint_step(series: Series, at: Size) -> Change? {
   require at < series.cuts.size
 
