@@ -6,10 +6,11 @@ import ./src/notice { Notice, Side, Summary, side_of, summary_of }
 import ./src/numbering { is_whole_stream }
 import ./src/places { all_places }
 import ./src/scoring { BadCase, Case, score }
+import ./src/settings
 import ./src/watches { CategoryNotice, WatchedCategory, Watches }
 import ./src/window { Window }
 
-pub type Settings = detection.Settings
+pub type Settings = settings.Settings
 
 // What one case revealed. It may be either of these, both or neither.
 pub data Notices {

@@ -1,32 +1,12 @@
 // Puts a case into a window, and acts on what the search then finds.
 
-import ./bound { Significance }
-import ./bucket { Bucket, has_one_mean, mean_of }
-import ./change { Change }
-import ./cut { MinCases }
-import ./holding { search_since }
+import ./bucket { has_one_mean, mean_of }
+import ./holding { next_action }
 import ./notice { Notice, notice_of }
 import ./numbering { is_in_order }
-import ./places { Places, all_places }
-import ./scoring { Case, ErrorCap, Score }
-import ./search { Verdict, search }
+import ./scoring { Case, Score }
+import ./settings { Settings }
 import ./window { Window }
-
-pub data Settings {
-  // A larger error counts as this much, which limits what a wild outcome can hide. Choose
-  // the error beyond which a prediction is simply useless, in the same unit as the predictions.
-  error_cap: ErrorCap,
-  // The fewest cases with known outcomes on each side of a notice. A change has to last about this
-  // long to be reported.
-  min_cases: MinCases = 200,
-  // About how likely noise alone may be to look like a change. A lower value needs more evidence.
-  significance: Significance = 0.002,
-  // The most categories to watch, each on its own. Above 0, push cases with `push_and_watch`.
-  max_watched: u64 = 0,
-  // How many decimal places each amount in a notice is rounded to, from 0 to 3. A change isn't
-  // reported while its two means round to the same amount.
-  decimal_places: Places = all_places,
-}
 
 // Adds a case. If this reveals a lasting change, returns a notice of it and drops its older side.
 pub fn detect(
@@ -85,57 +65,24 @@ pub fn detect(
   has_filled_bucket = window.add(number, score, category)
   if not has_filled_bucket { return none }
 
-  match judge(window.full, window.held_change(), settings, window.follows_silent_drop()) {
-    :steady => none
-    :too_small(found) => {
-      window.hold(found)
+  match next_action(window.full, window.held_change(), window.follows_silent_drop(), settings) {
+    :wait => none
+    :hold(change) => {
+      window.hold(change)
       none
     }
-    :unsettled_past(bucket_count) => {
+    :drop_in_silence(bucket_count) => {
       window.drop_in_silence(bucket_count)
       none
     }
-    :changed(found) => {
-      // A change may be too small to show in so few places. And with huge errors, the search's
-      // floats can show a gap that the exact means don't.
-      (cut, places) = (found.cut, settings.decimal_places)
-      (before, after) = (mean_of(window.full[..cut], places), mean_of(window.full[cut..], places))
-      if before == after {
-        window.hold(found)
-        return none
-      }
-
-      notice = notice_of(window.full, found, places, window.history)
-      proof has_one_mean(window.full[..cut], places, before, notice.before.mean_error)
-      proof has_one_mean(window.full[cut..], places, after, notice.after.mean_error)
-      window.drop_oldest(cut)
+    :report(change) => {
+      notice = notice_of(window.full, change, settings.decimal_places, window.history)
+      spec (older, newer) = (window.full[..change.cut], window.full[change.cut..])
+      spec places = settings.decimal_places
+      proof has_one_mean(older, places, mean_of(older, places), notice.before.mean_error)
+      proof has_one_mean(newer, places, mean_of(newer, places), notice.after.mean_error)
+      window.drop_oldest(change.cut)
       notice
     }
   }
-}
-
-fn judge(
-  buckets: [Bucket],
-  held: Change?,
-  settings: Settings,
-  follows_silent_drop: Bool,
-) -> Verdict {
-  proved require every bucket in buckets { bucket.moments.count == bucket.tally.scored }
-  claim if result is :changed(found) {
-    found.is_inside(buckets.size)
-      and buckets[..found.cut].sum(bucket => bucket.tally.scored) >= max(settings.min_cases, 64)
-      and buckets[found.cut..].sum(bucket => bucket.tally.scored) >= max(settings.min_cases, 64)
-  }
-
-  claim if result is :unsettled_past(end) {
-    0 < end < buckets.size
-      and buckets[end..].sum(bucket => bucket.tally.scored) >= 4 * settings.min_cases
-  }
-
-  moments = buckets.map(bucket => bucket.moments)
-  (min_cases, significance) = (settings.min_cases, settings.significance)
-  change = held else return search(moments, min_cases, significance, follows_silent_drop)
-  search_since(
-    change, moments, min_cases, significance, follows_silent_drop, settings.decimal_places,
-  )
 }

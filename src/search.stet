@@ -15,14 +15,12 @@ import ./series { Series, parts_per_side }
 pub type Verdict =
   | steady
   | changed(Change)
-  | too_small(Change)     // It's to be held back.
   | unsettled_past(Size)  // This many of the oldest buckets are no baseline for what followed.
 
 // Says that the verdict's cuts are among the buckets, and leave enough cases on each side.
 pub spec fn Verdict.is_sound(self, buckets: [Moments], min_cases: Int) -> Bool {
   match self {
     :steady => true
-    :too_small(change) => change.is_inside(buckets.size)
     :changed(change) => change.is_inside(buckets.size)
       and buckets[..change.cut].sum(bucket => bucket.count) >= max(min_cases, 64)
       and buckets[change.cut..].sum(bucket => bucket.count) >= max(min_cases, 64)

@@ -1,12 +1,13 @@
 // Watches some categories, each in a window of its own.
 
 import ./bucket { History }
-import ./detection { Settings, detect }
+import ./detection { detect }
 import ./grouping { in_category }
 import ./notice { Side, Summary, side_of, summary_of }
 import ./numbering { is_whole_stream, own_cases_are_in_order, run_fills_its_range }
 import ./places { Places, all_places, has_places }
 import ./scoring { Amount, Case, Score }
+import ./settings { Settings }
 import ./window { Window }
 
 // A lasting change in one watched category's mean absolute error. Its sides hold only that
