@@ -82,6 +82,16 @@ test "with enough matched outcomes, both of those have shifted as the matched on
   expect notice.within_parts == Map.of_pairs([("city", 2), ("moor", 3), ("isle", 3)])
 }
 
+test "a contribution of exactly a half keeps its rounding when a category has gone" {
+  var detector = new_detector(min_cases: 192, decimal_places: 0)
+  expect feed(edit detector, 512, [("city", 4.0), ("moor", 3.0)]) == Told {}
+  var round = List<(Str, F64?)>.filled(12, ("isle", 5.0))
+  round[0] = ("city", 8.0)
+
+  // The exact contributions are 1.25 and 0.5, and the last digit of the working decides the tie.
+  expect feed(edit detector, 16, round).overall.map(parts) == [(1, 1, 0)]
+}
+
 test "a new, hard zone is mix, apart from the shift that the old one shows" {
   shift = each(0, 1)
   var detector = new_detector()
