@@ -33,10 +33,6 @@ pub data Contributions { within: Amount, mix: Amount }
 // The working is in millionths of a thousandth, so that only the last rounding shows.
 const fine_per_thousandth = 1_000_000
 
-// It takes this many newer outcomes in matched categories to say how a new category has shifted. A
-// category is matched if it has a known outcome on both sides.
-const fewest_matched = 32
-
 // `change` is the difference between the two sides' means, each rounded to that many places. Each
 // side needs a scored case.
 pub fn split(change: Amount, categories: [Category], places: Places = all_places) -> Contributions {
@@ -49,35 +45,17 @@ pub fn split(change: Amount, categories: [Category], places: Places = all_places
   claim if every category in categories { category.is_unchanged() } { result.within == 0 }
   claim result.within == 0 or any category in categories { category.has_moved() }
 
-  shifts = categories.map(shift_of)
   spec is_all_mix = every category in categories { not category.has_moved() }
   prove if every category in categories { category.is_unchanged() } { is_all_mix }
-  prove if is_all_mix {
-    every shift in shifts { shift.old_mean == shift.new_mean }
-  }
 
-  old_count = shifts.sum(shift => shift.old_count)
-  new_count = shifts.sum(shift => shift.new_count)
-  before = shifts.sum(shift => shift.old_count * shift.old_mean) / old_count
-  after = shifts.sum(shift => shift.new_count * shift.new_mean) / new_count
+  sides = compare(categories)
+  (before, after, only_mix_changed) = (sides.old_mean, sides.new_mean, sides.unshifted_mean)
 
-  // With many small categories, most are new by chance. Each is taken to have shifted as the
-  // matched outcomes did on average, if there are enough of those to tell.
-  arrival_shift = matched_shift(shifts) else 0
-  prove if is_all_mix { arrival_shift == 0 }
-  only_mix_changed = shifts.sum(shift => {
-    shift.new_count
-      * if shift.old_count > 0 { shift.old_mean } else { shift.old_mean - arrival_shift }
-  }) / new_count
-
-  // The newer side is short, so it may lack many categories by chance. Each of those is taken to
-  // have shifted as the newer cases did on average, or a stale model would pass for a changed mix.
-  unseen_shift = after - only_mix_changed
-  prove if is_all_mix { unseen_shift == 0 }
-  only_errors_changed = shifts.sum(shift => {
-    shift.old_count
-      * if shift.new_count > 0 { shift.new_mean } else { shift.old_mean + unseen_shift }
-  }) / old_count
+  // This is the unseen shift, with the rounding of those two means in it. That's at most 1 in the
+  // working, but it decides which way an exact half goes, so the answers depend on it.
+  supposed = Supposed { ..sides.supposed, unseen_shift: after - only_mix_changed }
+  only_errors_changed =
+    sides.means.sum(one => one.old_count * (one.old_mean + one.shift(supposed))) / sides.old_count
 
   prove if is_all_mix { only_errors_changed == before }
 
@@ -114,21 +92,11 @@ pub fn parts_of(
     every _, part in result { part == 0 }
   }
 
-  shifts = categories.values().map(shift_of)
-  old_count = shifts.sum(shift => shift.old_count)
-  new_count = shifts.sum(shift => shift.new_count)
-
-  // These are the shifts that `split` supposes. Rounding toward 0 keeps them at 0 where the exact
-  // means' changes cancel.
-  arrival_shift = matched_shift(shifts) else 0
-  unseen_shift = matched_shift(shifts) else matched_growth(shifts) / new_count
-
+  sides = compare(categories.values())
   spec is_all_mix = every _, category in categories { category.is_unchanged() }
   prove if is_all_mix {
-    every shift in shifts { shift.old_mean == shift.new_mean }
+    sides.supposed.arrival_shift == 0 and sides.supposed.unseen_shift == 0
   }
-
-  prove if is_all_mix { arrival_shift == 0 and unseen_shift == 0 }
 
   var parts = Map<Text, Amount>(), shifted = List<Rounding>()
   for name, category in categories {
@@ -149,18 +117,12 @@ pub fn parts_of(
     invariant every _, part in parts { has_places(part.units, places) }
     invariant has_places(parts.values().sum(part => part.units), places)
 
-    shift = shift_of(category)
-    growth = match (shift.old_count > 0, shift.new_count > 0) {
-      (true, true) => shift.new_mean - shift.old_mean
-      (false, true) => arrival_shift
-      (true, false) => unseen_shift
-      (false, false) => 0
-    }
-
-    twice = growth * shift.old_count / old_count + growth * shift.new_count / new_count
+    own = means_of(category)
+    shift = own.shift(sides.supposed)
+    twice = shift * own.old_count / sides.old_count + shift * own.new_count / sides.new_count
     part = rounded_half(twice, places)
     parts[name] = part
-    if growth != 0 {
+    if shift != 0 {
       shifted.push(Rounding { name, gain: i128(part.units) * 2 * fine_per_thousandth - twice })
     }
   }
@@ -210,21 +172,77 @@ fn share_leftover(
 // How much a category's part gained by being rounded.
 data Rounding { name: Text, gain: i128 }
 
-// Returns the average shift of the newer outcomes in matched categories, if there are enough.
-fn matched_shift(shifts: [Shift]) -> i128? {
-  matched = shifts.sum(shift => if shift.old_count > 0 { shift.new_count } else { 0 })
-  if matched >= fewest_matched { matched_growth(shifts) / matched } else { none }
+// The two sides of a change, as both the contributions and the parts see them.
+data Comparison {
+  means: List<Means>,
+  old_count: Size,
+  old_mean: i128,
+  new_count: Size,
+  new_mean: i128,
+  unshifted_mean: i128,  // What `new_mean` would be if no category had shifted.
+  supposed: Supposed,
 }
 
-fn matched_growth(shifts: [Shift]) -> i128 {
-  shifts.sum(shift => shift.new_count * (shift.new_mean - shift.old_mean))
+// The shifts that a category is taken to have if it has outcomes on only the newer side, or on only
+// the older.
+data Supposed { arrival_shift: i128, unseen_shift: i128 }
+
+// It takes this many newer outcomes in matched categories to say how a new category has shifted. A
+// category is matched if it has a known outcome on both sides.
+const fewest_matched = 32
+
+fn compare(categories: [Category]) -> Comparison {
+  claim (result.new_mean - result.unshifted_mean - result.supposed.unseen_shift).abs() <= 1
+  claim if every category in categories { not category.has_moved() } {
+    result.supposed == Supposed { arrival_shift: 0, unseen_shift: 0 }
+      and result.unshifted_mean == result.new_mean
+      and every one in result.means { one.old_mean == one.new_mean }
+  }
+
+  means = categories.map(means_of)
+  old_count = means.sum(one => one.old_count)
+  new_count = means.sum(one => one.new_count)
+  matched_count = means.sum(one => if one.old_count > 0 { one.new_count } else { 0 })
+  matched_shifts = means.sum(one => one.new_count * (one.new_mean - one.old_mean))
+
+  // With many small categories, most are new by chance. Each is taken to have shifted as the
+  // matched outcomes did on average, if there are enough of those to tell.
+  arrival_shift = if matched_count >= fewest_matched { matched_shifts / matched_count } else { 0 }
+
+  // The newer side is short, so it may lack many categories by chance. Each of those is taken to
+  // have shifted as the newer cases did on average, or a stale model would pass for a changed mix.
+  // Rounding toward 0 keeps both shifts at 0 where the exact means' changes cancel.
+  all_shifts = matched_shifts + (new_count - matched_count) * arrival_shift
+  unseen_shift = all_shifts / new_count
+
+  new_total = means.sum(one => one.new_count * one.new_mean)
+  Comparison {
+    old_count,
+    old_mean: means.sum(one => one.old_count * one.old_mean) / old_count,
+    new_count,
+    new_mean: new_total / new_count,
+    unshifted_mean: (new_total - all_shifts) / new_count,
+    supposed: Supposed { arrival_shift, unseen_shift },
+    means,
+  }
 }
 
-data Shift { old_count: Size, old_mean: i128, new_count: Size, new_mean: i128 }
+// One category's mean error on each side, and how many outcomes each is the mean of.
+data Means { old_count: Size, old_mean: i128, new_count: Size, new_mean: i128 }
+
+// Returns how far the category's mean has moved, or is taken to have.
+fn Means.shift(self, supposed: Supposed) -> i128 {
+  match (@old_count > 0, @new_count > 0) {
+    (true, true) => @new_mean - @old_mean
+    (false, true) => supposed.arrival_shift
+    (true, false) => supposed.unseen_shift
+    (false, false) => 0
+  }
+}
 
 // An unmatched category gives no sign of its own that its predictions changed, so here it has the
 // same mean on both sides. Where a mean defaults to 0, it has no weight.
-fn shift_of(category: Category) -> Shift {
+fn means_of(category: Category) -> Means {
   claim (result.old_mean != result.new_mean) == category.has_moved()
   claim if category.is_unchanged() { result.old_mean == result.new_mean } by {
     equal_quotients(
@@ -236,7 +254,7 @@ fn shift_of(category: Category) -> Shift {
   }
 
   (old_mean, new_mean) = (fine_mean(category.before), fine_mean(category.after))
-  Shift {
+  Means {
     old_count: category.before.scored,
     old_mean: old_mean else new_mean else 0,
     new_count: category.after.scored,
