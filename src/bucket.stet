@@ -143,14 +143,41 @@ pub spec fn is_mean_of(mean: Amount, buckets: [Bucket], places: Places) -> Bool 
 }
 
 // Returns the mean error of all their cases, at least one of which has to be scored.
-pub fn mean_of(buckets: [Bucket], places: Places) -> Amount {
+fn mean_of(buckets: [Bucket], places: Places) -> Amount {
   claim is_mean_of(result, buckets, places)
 
   total = buckets.sum(bucket => bucket.tally.total)
   rounded(total, buckets.sum(bucket => bucket.tally.scored), places)
 }
 
-pub proof fn has_one_mean(buckets: [Bucket], places: Places, a: Amount, b: Amount) {
+// Says that no amount with that many places is the mean of both sides.
+pub spec fn round_apart(older: [Bucket], newer: [Bucket], places: Places) -> Bool {
+  every mean: Amount {
+    not (is_mean_of(mean, older, places) and is_mean_of(mean, newer, places))
+  }
+}
+
+// Says that the two sides' means differ, once they're rounded to that many places.
+pub fn means_differ(older: [Bucket], newer: [Bucket], places: Places) -> Bool {
+  claim result == round_apart(older, newer, places)
+
+  (before, after) = (mean_of(older, places), mean_of(newer, places))
+  prove every mean: Amount {
+    if is_mean_of(mean, older, places) { mean == before }
+  } by {
+    has_one_mean(older, places, mean, before)
+  }
+
+  prove every mean: Amount {
+    if is_mean_of(mean, newer, places) { mean == after }
+  } by {
+    has_one_mean(newer, places, mean, after)
+  }
+
+  before != after
+}
+
+proof fn has_one_mean(buckets: [Bucket], places: Places, a: Amount, b: Amount) {
   require is_mean_of(a, buckets, places) and is_mean_of(b, buckets, places)
   claim a == b
 

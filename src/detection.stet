@@ -1,6 +1,5 @@
 // Puts a case into a window, and acts on what the search then finds.
 
-import ./bucket { has_one_mean, mean_of }
 import ./holding { next_action }
 import ./notice { Notice, notice_of }
 import ./numbering { is_in_order }
@@ -77,10 +76,6 @@ pub fn detect(
     }
     :report(change) => {
       notice = notice_of(window.full, change, settings.decimal_places, window.history)
-      spec (older, newer) = (window.full[..change.cut], window.full[change.cut..])
-      spec places = settings.decimal_places
-      proof has_one_mean(older, places, mean_of(older, places), notice.before.mean_error)
-      proof has_one_mean(newer, places, mean_of(newer, places), notice.after.mean_error)
       window.drop_oldest(change.cut)
       notice
     }

@@ -5,7 +5,7 @@
 
 must only panic explicitly
 
-import ./bucket { Bucket, mean_of }
+import ./bucket { Bucket, means_differ, round_apart }
 import ./change { Change }
 import ./cut { Cut }
 import ./moments { Moments }
@@ -31,8 +31,7 @@ pub fn next_action(
     found.is_inside(buckets.size)
       and buckets[..found.cut].sum(bucket => bucket.tally.scored) >= max(settings.min_cases, 64)
       and buckets[found.cut..].sum(bucket => bucket.tally.scored) >= max(settings.min_cases, 64)
-      and mean_of(buckets[..found.cut], settings.decimal_places)
-        != mean_of(buckets[found.cut..], settings.decimal_places)
+      and round_apart(buckets[..found.cut], buckets[found.cut..], settings.decimal_places)
   }
 
   claim if result is :hold(found) { found.is_inside(buckets.size) }
@@ -47,10 +46,22 @@ pub fn next_action(
       search(moments_of(buckets), settings.min_cases, settings.significance, follows_silent_drop)
   }
 
+  prove every at in 0..=buckets.size {
+    moments_of(buckets)[..at].sum(errors => errors.count)
+        == buckets[..at].sum(bucket => bucket.tally.scored)
+      and moments_of(buckets)[at..].sum(errors => errors.count)
+        == buckets[at..].sum(bucket => bucket.tally.scored)
+  }
+
   places = settings.decimal_places
   match verdict {
     :steady => :wait
-    :changed(found) => if shows(buckets, found.cut, places) { :report(found) } else { :hold(found) }
+    :changed(found) => {
+      // This takes the exact means, since with huge errors, the search's floats can show a gap that
+      // those don't.
+      shows = means_differ(buckets[..found.cut], buckets[found.cut..], places)
+      if shows { :report(found) } else { :hold(found) }
+    }
     :unsettled_past(end) => match held {
       some(change) if can_move_cut(buckets, change.cut, end, places) => :hold(change.moved_to(end))
       else => :drop_in_silence(end)
@@ -58,17 +69,9 @@ pub fn next_action(
   }
 }
 
-// Says that the means on the two sides of the cut `at` round apart. It takes the exact means, since
-// with huge errors, the search's floats can show a gap that those don't.
-fn shows(buckets: [Bucket], at: Size, places: Places) -> Bool {
-  require at <= buckets.size
-
-  mean_of(buckets[..at], places) != mean_of(buckets[at..], places)
-}
-
 // An unsettled past just after a held change may be the last of that change, or another that's as
-// small. Unless it shows in the older side's mean, the held cut moves past it, and nothing's
-// dropped.
+// small. If it leaves the older side's rounded mean as it was, the held cut can move to its `end`.
+// Then it's left out of the search as a drop would leave it, and the baseline stays.
 fn can_move_cut(buckets: [Bucket], cut: Size, end: Size, places: Places) -> Bool {
   require cut <= buckets.size and end <= buckets.size
 

@@ -45,10 +45,10 @@ pub fn split(change: Amount, categories: [Category], places: Places = all_places
   claim if every category in categories { category.is_unchanged() } { result.within == 0 }
   claim result.within == 0 or any category in categories { category.has_moved() }
 
+  sides = compare(categories)
   spec is_all_mix = every category in categories { not category.has_moved() }
   prove if every category in categories { category.is_unchanged() } { is_all_mix }
 
-  sides = compare(categories)
   (before, after, only_mix_changed) = (sides.old_mean, sides.new_mean, sides.unshifted_mean)
 
   // This is the unseen shift, with the rounding of those two means in it. That's at most 1 in the
