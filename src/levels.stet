@@ -15,10 +15,10 @@ pub fn is_lasting(series: Series, at: Size) -> Bool {
   // If the newer side is too short, wait. Moving the cut back to fill it would misdate the change.
   cut = series.cuts[at]
   if not cut.has_minimum(series.min_cases) { return false }
+  if not is_clear(cut, series.significance) { return false }
 
   newer = newer_level(series, at)
-  is_clear(cut, series.significance)
-    and newer.has_bucket_for_each_part()
+  newer.has_bucket_for_each_part()
     and not newer.may_be_two_bursts(series.min_cases)
     and newer.last_lapse() is none
 }
@@ -98,12 +98,12 @@ pub fn Level.may_be_two_bursts(self, min_cases: MinCases) -> Bool {
   @own.variance() - @own.noise() > surviving_share * needed
 }
 
-// Each burst can straddle two buckets, so a side with three for each part has whole buckets of calm
-// left over, and the other tests can find its bursts. The size has a margin: on 30,000 days drawn
-// as in tests/rushes.tests, 6 buckets let 216 false notices through, and 8 let none.
+// Each burst can straddle two buckets, and with three for each part, that leaves enough calm ones
+// for it to be found as a burst. The size has a margin. On 30,000 days drawn as in
+// tests/rushes.tests, 6 buckets let 216 false notices through, and 8 let none.
 const buckets_to_show_calm = 3 * parts_per_side
 
 // The jumps at the bursts' edges make some of their variance pass for noise, so only this share is
-// asked for. It has a margin too: on those days, 0.9 let 11 false notices through, and 0.8 let
+// asked for. It has a margin too. On those days, 0.9 let 11 false notices through, and 0.8 let
 // none. A lower share, like a higher limit on the buckets, misses a few more real changes.
 const surviving_share = 0.7

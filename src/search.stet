@@ -1,5 +1,5 @@
 // Decides whether the older and newer parts of a window differ clearly and lastingly. This module
-// has the order of the decisions, and those that it imports have the tests that they rest on.
+// has the order of the decisions, and those that it imports do the measuring.
 
 must only panic explicitly
 
